@@ -1,0 +1,37 @@
+// What the supplier and the certifier have on record, in the form that their servers send it.
+import json { Json }
+import time { Date }
+
+// Identifies a delivery, a tray, a batch or a site. Codes are compared exactly.
+pub type Code = Text where not it.is_blank(), "can't be blank"
+
+// Names a way of slaughtering, in the certifier's words.
+pub type Method = Text where not it.is_blank(), "can't be blank"
+
+pub type Activity = slaughter | cutting | mixing | packing
+
+// ## The certifier's register
+// Every period includes both its first day and its last.
+
+// An approval has to have an end, so that one whose end was left out doesn't last forever.
+pub data Approval { reference: Text, activity: Activity, from: Date, until: Date }
+  where from <= until, "ends before it starts"
+
+// A suspension with no activity covers the whole site, and one with no end is still in force.
+pub data Suspension { activity: Activity?, from: Date, until: Date? }
+  where from <= (until else from), "ends before it starts"
+
+pub data RecordedMethod { method: Method, from: Date, until: Date? }
+  where from <= (until else from), "ends before it starts"
+
+// `suspensions` has no default, since an entry that leaves it out hasn't said that there are none.
+pub data Site {
+  id: Code,
+  name: Text,
+  certifier: Text,
+  approvals: List<Approval>,
+  suspensions: List<Suspension>,
+  methods: List<RecordedMethod> = [],
+}
+
+pub Site is Json
