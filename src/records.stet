@@ -10,6 +10,22 @@ pub type Method = Text where not it.is_blank(), "can't be blank"
 
 pub type Activity = slaughter | cutting | mixing | packing
 
+// ## The supplier's records
+
+// One piece of work, and the meat that came out of it. A split is several batches with the same
+// source, and a mixture is one batch with several. Details may be left out, so that the rest of the
+// record can still be followed, and the supplier can be asked for just those.
+pub data Batch {
+  id: Code,
+  activity: Activity,
+  site: Code?,
+  date: Date?,
+  sources: List<Code> = [],
+  method: Method?,
+}
+
+pub Batch is Json
+
 // ## The certifier's register
 // Every period includes both its first day and its last.
 
@@ -35,3 +51,27 @@ pub data Site {
 }
 
 pub Site is Json
+
+// ## What was looked up
+
+pub type Lookup<T> = found(T) | absent(Absence)
+
+pub type Absence =
+  | missing            // The server says that there's no such record.
+  | unreadable(Text)   // It sent something that isn't the record.
+  | unavailable(Text)  // It gave no answer, so the record may well exist.
+
+pub data Records {
+  batches: Map<Text, Lookup<Batch>> = Map(),
+  sites: Map<Text, Lookup<Site>> = Map(),
+}
+
+const not_looked_up = "it wasn't looked up"
+
+pub fn Records.batch(self, id: Str) -> Lookup<Batch> {
+  @batches.get(id) else :absent(:unavailable(not_looked_up))
+}
+
+pub fn Records.site(self, id: Str) -> Lookup<Site> {
+  @sites.get(id) else :absent(:unavailable(not_looked_up))
+}

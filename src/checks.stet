@@ -1,0 +1,117 @@
+// Checks one batch: its own record, and its site's entry in the register.
+import time { Date }
+import ./findings { Finding, Work }
+import ./policy { Policy, is_acceptable, is_ruled_out }
+import ./records { Batch, Records, Site }
+import ./register { approval_on, methods_on, suspension_on, was_approved, was_suspended }
+
+// ## The terms that the claims use
+
+// Leaving aside the batches that it came from, this one is as the shop requires.
+pub spec fn is_in_order(id: Text, known: Records, shop: Policy, today: Date) -> Bool {
+  known.batch(id) is :found(batch)
+    and is_consistent(batch, known, today)
+    and is_certified(batch, known, shop)
+}
+
+pub spec fn is_consistent(batch: Batch, known: Records, today: Date) -> Bool {
+  batch.date is some(day)
+    and day <= today
+    and (batch.sources.size == 0) == (batch.activity is :slaughter)
+    and every id in batch.sources {
+      not (known.batch(id) is :found(source) and source.date is some(made) and day < made)
+    }
+}
+
+pub spec fn is_certified(batch: Batch, known: Records, shop: Policy) -> Bool {
+  batch.site is some(id)
+    and batch.date is some(day)
+    and known.site(id) is :found(site)
+    and site.certifier == shop.certifier
+    and was_approved(site, batch.activity, day)
+    and not was_suspended(site, batch.activity, day)
+    and (batch.activity is not :slaughter
+      or is_acceptable(shop, batch.method, methods_on(site, day)))
+}
+
+// The batch's record and our certifier's entry are both there, and they show a suspension or a
+// method that the shop doesn't accept.
+pub spec fn shows_breach(id: Text, known: Records, shop: Policy) -> Bool {
+  known.batch(id) is :found(batch) and is_breach(batch, known, shop)
+}
+
+pub spec fn is_breach(batch: Batch, known: Records, shop: Policy) -> Bool {
+  batch.site is some(id)
+    and batch.date is some(day)
+    and known.site(id) is :found(site)
+    and site.certifier == shop.certifier
+    and (was_suspended(site, batch.activity, day)
+      or (batch.activity is :slaughter and is_ruled_out(shop, batch.method, methods_on(site, day))))
+}
+
+// ## The checks
+
+pub fn check_batch(id: Text, known: Records, shop: Policy, today: Date) -> List<Finding> {
+  claim result.is_empty() == is_in_order(id, known, shop, today)
+  claim result.any(finding => finding.is_breach()) == shows_breach(id, known, shop)
+
+  match known.batch(id) {
+    :found(batch) => check_record(batch, known, today) + check_site(batch, known, shop)
+    :absent(why) => [:no_record(why)]
+  }
+}
+
+fn check_record(batch: Batch, known: Records, today: Date) -> List<Finding> {
+  claim result.is_empty() == is_consistent(batch, known, today)
+  claim every finding in result { not finding.is_breach() }
+
+  var found = List<Finding>()
+  if batch.activity is :slaughter {
+    if not batch.sources.is_empty() { found.push(:slaughter_has_sources) }
+  } else if batch.sources.is_empty() {
+    found.push(:no_sources)
+  }
+
+  day = batch.date else return found + [Finding.no_date]
+  if day > today { found.push(:in_future(day)) }
+  for id in batch.sources {
+    if known.batch(id) is :found(source) and source.date is some(source_day) and day < source_day {
+      found.push(:before_source(day, id, source_day))
+    }
+  }
+
+  found
+}
+
+fn check_site(batch: Batch, known: Records, shop: Policy) -> List<Finding> {
+  claim if batch.date is not none { result.is_empty() == is_certified(batch, known, shop) }
+  claim result.any(finding => finding.is_breach()) == is_breach(batch, known, shop)
+
+  id = batch.site else return [:no_site]
+  site = match known.site(id) {
+    :found(entry) => entry
+    :absent(why) => return [:no_entry(id, why)]
+  }
+
+  if site.certifier != shop.certifier { return [:other_certifier(id, site.certifier)] }
+
+  day = batch.date else return []  // check_record reports that it's missing.
+  work = Work { activity: batch.activity, site: id, day }
+
+  var found = List<Finding>()
+  if approval_on(site, work.activity, day) is none { found.push(:not_approved(work)) }
+  if suspension_on(site, work.activity, day) is some(suspension) {
+    found.push(:suspended(work, suspension))
+  }
+
+  if work.activity is :slaughter {
+    match shop.rule_on_method(batch.method, methods_on(site, day)) {
+      :accepted => {}
+      :refused(methods) => found.push(:method_refused(work, methods))
+      :ambiguous(methods) => found.push(:method_ambiguous(work, methods))
+      :not_recorded(stated) => found.push(:method_not_recorded(work, stated))
+    }
+  }
+
+  found
+}

@@ -1,0 +1,27 @@
+// The things that keep a batch from being verified.
+import time { Date }
+import ./records { Absence, Activity, Suspension }
+
+// What was done, where and when.
+pub data Work { activity: Activity, site: Text, day: Date }
+
+pub type Finding =
+  // In the supplier's records
+  | no_record(Absence)
+  | no_site
+  | no_date
+  | no_sources
+  | slaughter_has_sources
+  | in_future(Date)
+  | before_source(day: Date, source: Text, source_day: Date)
+  // Against the register and the policy
+  | no_entry(site: Text, Absence)
+  | other_certifier(site: Text, certifier: Text)
+  | not_approved(Work)
+  | suspended(Work, Suspension)
+  | method_refused(Work, List<Text>)
+  | method_ambiguous(Work, List<Text>)
+  | method_not_recorded(Work, Text?)
+
+// Whether a record shows that the shop's policy wasn't met. Every other finding is only a gap.
+pub fn Finding.is_breach(self) -> Bool { self is :suspended(_, _) | :method_refused(_, _) }
