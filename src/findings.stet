@@ -1,4 +1,4 @@
-// The things that keep a batch from being verified.
+// The things that keep a tray or a batch from being verified.
 import time { Date }
 import ./records { Absence, Activity, Suspension }
 
@@ -7,6 +7,8 @@ pub data Work { activity: Activity, site: Text, day: Date }
 
 pub type Finding =
   // In the supplier's records
+  | no_batch
+  | after_delivery(batch: Text, day: Date, delivered: Date)
   | no_record(Absence)
   | no_site
   | no_date
@@ -14,6 +16,7 @@ pub type Finding =
   | slaughter_has_sources
   | in_future(Date)
   | before_source(day: Date, source: Text, source_day: Date)
+  | loops_through(source: Text)
   // Against the register and the policy
   | no_entry(site: Text, Absence)
   | other_certifier(site: Text, certifier: Text)

@@ -12,6 +12,11 @@ pub type Activity = slaughter | cutting | mixing | packing
 
 // ## The supplier's records
 
+pub data Delivery { code: Code, date: Date, trays: List<Tray> }
+pub data Tray { label: Code, product: Text, batch: Code? }
+
+pub Delivery is Json
+
 // One piece of work, and the meat that came out of it. A split is several batches with the same
 // source, and a mixture is one batch with several. Details may be left out, so that the rest of the
 // record can still be followed, and the supplier can be asked for just those.
@@ -74,4 +79,8 @@ pub fn Records.batch(self, id: Str) -> Lookup<Batch> {
 
 pub fn Records.site(self, id: Str) -> Lookup<Site> {
   @sites.get(id) else :absent(:unavailable(not_looked_up))
+}
+
+pub fn Records.sources(self, id: Str) -> List<Code> {
+  if @batch(id) is :found(batch) { batch.sources } else { [] }
 }

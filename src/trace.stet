@@ -1,0 +1,157 @@
+// Follows a tray back through its batches to slaughter, and gives the verdict on it.
+import time { Date }
+import ./checks { check_batch, is_in_order, shows_breach }
+import ./findings { Finding }
+import ./policy { Policy }
+import ./records { Code, Records, Tray }
+
+pub type Verdict = verified | unverified | outside_policy
+
+pub data Step { batch: Text, findings: List<Finding> }
+
+// `findings` are about the tray itself. `steps` has each batch that went into it once, after its
+// sources, so the tray's own batch is last.
+pub data Trail { findings: List<Finding>, steps: List<Step> }
+
+pub fn Trail.verdict(self) -> Verdict {
+  if @steps.any(step => step.findings.any(finding => finding.is_breach())) {
+    return :outside_policy
+  }
+
+  is_clear = @findings.is_empty() and @steps.all(step => step.findings.is_empty())
+  if is_clear { :verified } else { :unverified }
+}
+
+// ## The terms that the claims use
+
+// `line` starts at the batch `first`, and goes from each batch to one of its sources.
+spec fn is_lineage(line: [Text], first: Text, known: Records) -> Bool {
+  line.size > 0 and line[0] == first and every i in 1..line.size {
+    any source in known.sources(line[i - 1]) { source == line[i] }
+  }
+}
+
+spec fn follows_its_sources(order: [Text], at: Int, known: Records) -> Bool {
+  0 <= at < order.size and every source in known.sources(order[at]) {
+    any earlier in 0..at { order[earlier] == source }
+  }
+}
+
+// The step's findings neither hide a fault nor make up a breach.
+spec fn is_fair(step: Step, known: Records, shop: Policy, today: Date) -> Bool {
+  (not step.findings.is_empty() or is_in_order(step.batch, known, shop, today))
+    and step.findings.any(finding => finding.is_breach()) == shows_breach(step.batch, known, shop)
+}
+
+// ## Tracing
+
+pub fn trace(tray: Tray, delivered: Date, known: Records, shop: Policy, today: Date) -> Trail {
+  // A verified tray names a batch, which wasn't made after it was delivered.
+  claim if result.verdict() is :verified {
+    tray.batch is some(id)
+      and known.batch(id) is :found(batch)
+      and batch.date is some(day)
+      and day <= delivered
+  }
+
+  // Whichever sources you follow from a verified tray, you reach only batches that are in order,
+  // and you can't go on forever. So you end at a slaughter, as no other batch may lack sources.
+  claim if result.verdict() is :verified and tray.batch is some(first) {
+    every line: [Text] {
+      if is_lineage(line, first, known) {
+        is_in_order(line[line.size - 1], known, shop, today) and line.size <= result.steps.size
+      }
+    }
+  }
+
+  // A tray is held against the policy only on the evidence of records that are there.
+  claim (result.verdict() is :outside_policy)
+    == any step in result.steps { shows_breach(step.batch, known, shop) }
+
+  first = tray.batch else return Trail { findings: [:no_batch], steps: [] }
+  var findings = List<Finding>()
+  if known.batch(first) is :found(batch) and batch.date is some(day) and day > delivered {
+    findings.push(:after_delivery(first, day, delivered))
+  }
+
+  order = ancestors(first, known) + [first]
+  steps = check_in_turn(order, known, shop, today)
+  prove every line: [Text] {
+    if steps.all(step => step.findings.is_empty()) and is_lineage(line, first, known) {
+      any at in 0..=order.size - line.size { order[at] == line[line.size - 1] }
+    }
+  } by {
+    lineage_is_among(order, line, first, known)
+  }
+
+  Trail { findings, steps }
+}
+
+// A batch whose sources are being visited. `unvisited` is in reverse, so that the next is last.
+type Visit { batch: Text, unvisited: List<Code> }
+
+// Returns each batch that went into `first` once, after its sources, except where the records go
+// round in a loop. It keeps its own stack, since the supplier decides how long a chain is.
+fn ancestors(first: Text, known: Records) -> List<Text> {
+  var order = List<Text>(), seen = Set.of([first])
+  var path: List<Visit> = [Visit { batch: first, unvisited: known.sources(first).reversed() }]
+  while path.pop() is some(last) {
+    var visit = last
+    if visit.unvisited.pop() is some(source) {
+      path.push(visit)
+      if seen.add(source) {
+        path.push(Visit { batch: source, unvisited: known.sources(source).reversed() })
+      }
+    } else if not path.is_empty() {
+      order.push(visit.batch)
+    }
+  }
+
+  order
+}
+
+// Checks batches that are in the order of `ancestors`, where a source that hasn't had its turn yet
+// can only be part of a loop.
+fn check_in_turn(order: [Text], known: Records, shop: Policy, today: Date) -> List<Step> {
+  claim result.size == order.size
+  claim every at, step in result { step.batch == order[at] }
+  claim every step in result { is_fair(step, known, shop, today) }
+  claim every at, step in result {
+    if step.findings.is_empty() { follows_its_sources(order, at, known) }
+  }
+
+  var steps = List<Step>(), checked = Set<Text>()
+  for done, id in order {
+    invariant steps.size == done
+    invariant every at, step in steps { step.batch == order[at] }
+    invariant every step in steps { is_fair(step, known, shop, today) }
+    invariant every other in checked {
+      any at in 0..done { order[at] == other }
+    }
+
+    invariant every at, step in steps {
+      if step.findings.is_empty() { follows_its_sources(order, at, known) }
+    }
+
+    var findings = check_batch(id, known, shop, today)
+    if known.sources(id).first_where(source => not checked.has(source)) is some(source) {
+      findings.push(:loops_through(source))
+    }
+
+    steps.push(Step { batch: id, findings })
+    checked.add(id)
+  }
+
+  steps
+}
+
+// Each move from a batch to its source leads to an earlier step.
+proof fn lineage_is_among(order: [Text], line: [Text], first: Text, known: Records) {
+  require order.size > 0 and order[order.size - 1] == first
+  require every at in 0..order.size { follows_its_sources(order, at, known) }
+  require is_lineage(line, first, known)
+
+  claim any at in 0..=order.size - line.size { order[at] == line[line.size - 1] }
+
+  if line.size > 1 { lineage_is_among(order, line[..line.size - 1], first, known) }
+}
