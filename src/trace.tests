@@ -64,3 +64,53 @@ test "a tray needs a batch that was made by the day of its delivery" {
   expect trail_of("Late", known).findings == [:after_delivery("Late", jan(16), jan(15))]
   expect trail_of(each("Late", none), known).verdict() == :unverified
 }
+
+// ## A model, for every way that four batches can be linked
+
+// Bit `4 * batch + source` of `links` says whether that batch lists that source. A batch with no
+// sources is a slaughter.
+fn model_sources(links: Int, of: Int) -> List<Int> {
+  var sources = List<Int>()
+  for source in 0..4 {
+    if ((links >> (4 * of + source)) & 1) == 1 { sources.push(source) }
+  }
+
+  sources
+}
+
+// With four batches, a chain of five has gone round a loop.
+fn model_is_verified(links: Int, of: Int, lost: Int, depth: Int) -> Bool {
+  depth < 4
+    and of != lost
+    and model_sources(links, of).all(source => model_is_verified(links, source, lost, depth + 1))
+}
+
+fn model_reached(links: Int, lost: Int) -> List<Text> {
+  var reached: List<Int> = [0]
+  for _ in 0..4 {
+    for from in copy reached {
+      if from == lost { continue }
+      for source in model_sources(links, from) { reached.push_unique(source) }
+    }
+  }
+
+  reached.map(number => "{number}").sorted()
+}
+
+test "the verdict and the batches agree with the model" {
+  set_time_limit(120s)
+  lost = each(3, 4)  // There's no batch 4, so then no record is lost.
+  var known = records_of([])
+  for links in 0..1 << 16 {
+    for number in 0..4 {
+      sources: List<Code> = model_sources(links, number).map(source => Code("{source}"))
+      made = batch("{number}", if sources.is_empty() { :slaughter } else { :mixing }, 12, sources)
+      known.batches[made.id] = if number == lost { :absent(:missing) } else { :found(made) }
+    }
+
+    trail = trail_of("0", known)
+    expected: Verdict = if model_is_verified(links, 0, lost, 0) { :verified } else { :unverified }
+    expect trail.verdict() == expected
+    expect trail.steps.map(step => step.batch).sorted() == model_reached(links, lost)
+  }
+}
