@@ -1,0 +1,82 @@
+// Asks the supplier and the certifier for one record at a time. No lookup fails: it says why its
+// record is absent, so that the other trays can still be traced.
+import error
+import json { Json }
+import settings
+import web
+import ./records { Batch, Delivery, Lookup, Site }
+
+pub type Services { supplier: web.Client, register: web.Client }
+
+// The register is public. The supplier's token, if there is one, goes only to the supplier.
+pub fn from_env() -> Services {
+  supplier_url = settings.url("SUPPLIER_URL") else fail error.other("SUPPLIER_URL isn't set")
+  register_url = settings.url("REGISTER_URL") else fail error.other("REGISTER_URL isn't set")
+  var supplier = client_for(supplier_url)
+  if settings.has("SUPPLIER_TOKEN") {
+    supplier.auth = web.bearer_from_env("SUPPLIER_TOKEN", supplier_url)
+  }
+
+  Services { supplier, register: client_for(register_url) }
+}
+
+fn client_for(url: Url) -> web.Client {
+  web.Client { site: web.site(url), retry: web.Retry { max_attempts: 3 } }
+}
+
+pub fn Services.delivery(self, code: Str) -> Lookup<Delivery> {
+  lookup =
+    read_reply<Delivery>(@supplier.send("/deliveries/{code}", web.Request {}), code, it => it.code)
+
+  // Two cards with one label could put a verified card beside the wrong meat.
+  if lookup is :found(delivery) {
+    var labels = Set<Text>()
+    for tray in delivery.trays {
+      if not labels.add(tray.label) {
+        return :absent(:unreadable("more than one tray is labelled {tray.label}"))
+      }
+    }
+  }
+
+  lookup
+}
+
+pub fn Services.batch(self, id: Str) -> Lookup<Batch> {
+  read_reply<Batch>(@supplier.send("/batches/{id}", web.Request {}), id, batch => batch.id)
+}
+
+pub fn Services.site(self, id: Str) -> Lookup<Site> {
+  read_reply<Site>(@register.send("/sites/{id}", web.Request {}), id, site => site.id)
+}
+
+// `code_of` gives a record's own code, so that one record can't stand in for another.
+fn read_reply<T: Json + Owned>(
+  reply: web.SendResult,
+  code: Str,
+  code_of: fn(T) -> Text,
+) -> Lookup<T> {
+  // Only the server's own word makes a record missing.
+  claim (result is :absent(:missing))
+    == (reply is :response(response) and response.status is 404 | 410)
+  claim if result is :found(_) { reply is :response(response) and response.status == 200 }
+
+  if reply is :invalid(_) {
+    return :absent(:unreadable("its code can't go in a web address"))
+  }
+
+  :response(response) = reply else return :absent(:unavailable(reply.describe()))
+  if response.status is 404 | 410 { return :absent(:missing) }
+  if response.status != 200 { return :absent(:unavailable("status {response.status}")) }
+
+  // A server may add fields of its own, but one that's sent twice could hide a source or a
+  // suspension.
+  record = json.decode_strict<T>(response.body, ignores_unknown_names: true) catch e {
+    return :absent(:unreadable("{e}"))
+  }
+
+  if code_of(record) != code {
+    return :absent(:unreadable("it's the record for {code_of(record)}"))
+  }
+
+  :found(record)
+}
