@@ -28,3 +28,8 @@ pub type Finding =
 
 // Whether a record shows that the shop's policy wasn't met. Every other finding is only a gap.
 pub fn Finding.is_breach(self) -> Bool { self is :suspended(_, _) | :method_refused(_, _) }
+
+// Whether we failed to get at a record, which is no fault in the supplier's books.
+pub fn Finding.is_failed_lookup(self) -> Bool {
+  self is :no_record(:unavailable(_)) | :no_entry(_, :unavailable(_) | :unreadable(_))
+}

@@ -1,0 +1,36 @@
+// Collects all the records behind some trays, and asks for each one only once.
+import tasks
+import ./records { Records, Tray }
+import ./services { Services }
+
+// These are small firms' servers, so we don't send them everything at once.
+pub const max_calls = 8
+
+pub fn records_behind(trays: [Tray], servers: Services) -> Records {
+  var known = Records {}, site_ids = Set<Text>(), wanted = Set<Text>()
+  for tray in trays {
+    if tray.batch is some(id) { wanted.add(id) }
+  }
+
+  // Each round goes one generation further back.
+  while not wanted.is_empty() {
+    ids = wanted.keys()
+    lookups = tasks.map(ids, max_tasks: max_calls, id => servers.batch(id))
+    for at, id in ids { known.batches[id] = lookups[at] }
+
+    wanted = Set()
+    for lookup in lookups {
+      :found(batch) = lookup else continue
+      if batch.site is some(site) { site_ids.add(site) }
+      for source in batch.sources {
+        if not known.batches.has(source) { wanted.add(source) }
+      }
+    }
+  }
+
+  sites = site_ids.keys()
+  entries = tasks.map(sites, max_tasks: max_calls, id => servers.site(id))
+  for at, id in sites { known.sites[id] = entries[at] }
+
+  known
+}
