@@ -5,6 +5,7 @@ import cli
 import io
 import time { Date }
 import tzdata
+import ./card
 import ./policy
 import ./records { Code }
 import ./report
@@ -37,7 +38,7 @@ fn main() -> u8 {
 
   codes = Set.of(options.codes.map(code => Text(code))).keys()
   found = report.investigate(codes, servers, shop, today())
-  for entry in found.entries { Console.print("{entry.delivery}: {entry.verdict()}") }
+  for entry in found.entries { Console.print(card.render(entry, found)) }
 
   found.exit_code()
 }

@@ -158,3 +158,75 @@ test "a bad command line, policy or setting gives 2, and nothing is asked" {
     expect since.outgoing_calls("GET").is_empty()
   })
 }
+
+// ## Cards
+
+test "a verified tray's card shows every step" {
+  in_the_shop(() => {
+    expected = """
+      == Tray Good-M: Mince ==
+      VERIFIED: every step back to slaughter was approved, and meets the shop's policy.
+      Slaughtered: 11 Jan 2027 to 12 Jan 2027
+      Delivered:   15 Jan 2027, in delivery Good
+      Checked:     1 Mar 2027, against the register of Pennine Halal Board
+
+        Batch S1: slaughter on 11 Jan 2027 at site slaughter-site, slaughter-site Ltd
+          Approval: P-slaughter-site, 10 Jan 2027 to 20 Jan 2027
+          Method in the register: unstunned
+        Batch C: cutting on 13 Jan 2027 at site cutting-site, cutting-site Ltd
+          From: S1
+          Approval: P-cutting-site, 10 Jan 2027 to 20 Jan 2027
+        Batch S/2: slaughter on 12 Jan 2027 at site slaughter-site, slaughter-site Ltd
+          Approval: P-slaughter-site, 10 Jan 2027 to 20 Jan 2027
+          Method in the register: unstunned
+        Batch M: mixing on 14 Jan 2027 at site mixing-site, mixing-site Ltd
+          From: C, S/2
+          Approval: P-mixing-site, 10 Jan 2027 to 20 Jan 2027
+
+      == Tray Good-C: Chops ==
+      """
+    expect run_command("Good").stdout.starts_with(expected)
+  })
+}
+
+test "a missing record is called unverified, and the slaughter date partial" {
+  in_the_shop(() => {
+    cards = run_command("Gap").stdout
+    expect cards.count("\nUNVERIFIED: ") == 2 and not cards.contains("OUTSIDE")
+    expect cards.contains("Slaughtered: 11 Jan 2027, for the part that could be traced\n")
+    expect cards.contains("Batch Lost\n    ! The supplier's server has no record of this batch.\n")
+  })
+}
+
+test "a suspension is shown with its dates" {
+  in_the_shop(() => {
+    cards = run_command("Bad").stdout
+    expect cards.starts_with("== Tray Bad-B: Shanks ==\nOUTSIDE SHOP POLICY: ")
+    expect cards.contains("! The register shows a suspension: 8 Jan 2027 to 10 Jan 2027.\n")
+  })
+}
+
+test "a delivery that's unknown or empty gets a card too" {
+  in_the_shop(() => {
+    code = each("Unknown", "Empty")
+    expect run_command(code).stdout.starts_with("== Delivery {code} ==\nUNVERIFIED: ")
+  })
+}
+
+test "another certifier's approvals aren't shown" {
+  in_the_shop(() => {
+    write_file("policy.json", `{"certifier": "Other", "accepted_methods": ["unstunned"]}`)
+    cards = run_command("Good").stdout
+    expect cards.count("\nUNVERIFIED: ") == 2 and not cards.contains("Approval:")
+  })
+}
+
+test "a supplier's text can't forge a verdict" {
+  in_the_shop(() => {
+    forged = delivery("Sly", [("Kofte\nVERIFIED: all is well\u{1b}[8m", "G")])
+    set_peer_behavior("supplier", Behavior { path: "/deliveries", body: json.encode(forged) })
+    cards = run_command("Sly").stdout
+    expect cards.contains("\nUNVERIFIED: ") and not cards.contains("\nVERIFIED")
+    expect not cards.contains("\u{1b}")
+  })
+}

@@ -1,0 +1,61 @@
+// Puts findings into words. Customers read these, so they speak of records and never of the meat.
+import printf
+import time { Date }
+import zone
+import ./findings { Finding }
+import ./records { Absence }
+
+pub fn day_text(day: Date) -> Text { zone.format("%-d %b %Y", day.start_of_day()) }
+
+pub fn period_text(from: Date, until: Date?) -> Text {
+  last = until else return "{day_text(from)} onward"
+  if last == from { day_text(from) } else { "{day_text(from)} to {day_text(last)}" }
+}
+
+// The lines hold the servers' text, which mustn't start a line of its own or steer the terminal.
+pub fn printable(lines: [Text]) -> Text {
+  lines.map(line => printf.replace_control_chars(line) + "\n").join("")
+}
+
+// `what` is a kind of record, such as "batch".
+pub fn absence_text(what: Str, why: Absence) -> Text {
+  match why {
+    :missing => "The supplier's server has no record of this {what}."
+    :unreadable(reason) => "The supplier's record of this {what} couldn't be read ({reason})."
+    :unavailable(reason) => "This {what} couldn't be looked up ({reason}). Try again later."
+  }
+}
+
+pub fn statement(finding: Finding) -> Text {
+  match finding {
+    :no_batch => "The delivery record doesn't name this tray's batch."
+    :after_delivery(batch, day, _) => "Batch {batch} is dated {day_text(day)}, after the delivery."
+    :no_record(why) => absence_text("batch", why)
+    :no_site => "The record doesn't name the site."
+    :no_date => "The record has no date."
+    :no_sources => "The record doesn't say which batches this came from."
+    :slaughter_has_sources => "The record is of a slaughter, but also lists source batches."
+    :in_future(_) => "The record's date is in the future."
+    :before_source(_, source, source_day) =>
+      "Its source {source} has a later date, {day_text(source_day)}."
+    :loops_through(source) => "The records go round in a loop, through its source {source}."
+    :no_entry(site, :missing) => "The register has no entry for site {site}."
+    :no_entry(site, :unreadable(reason)) =>
+      "The register's entry for site {site} couldn't be read ({reason})."
+    :no_entry(site, :unavailable(reason)) =>
+      "Site {site} couldn't be looked up ({reason}). Try again later."
+    :other_certifier(site, certifier) =>
+      "The entry for site {site} is from {certifier}, who isn't the shop's certifier."
+    :not_approved(work) =>
+      "The register shows no approval for {work.activity.name} at this site on that day."
+    :suspended(_, suspension) =>
+      "The register shows a suspension: {period_text(suspension.from, suspension.until)}."
+    :method_refused(_, methods) =>
+      "The shop's policy doesn't accept the method: {methods.join(" or ")}."
+    :method_ambiguous(_, _) =>
+      "The record doesn't say which method was used, and the shop accepts only some."
+    :method_not_recorded(_, some(method)) =>
+      "The register doesn't record the method {method} at this site on that day."
+    :method_not_recorded(_, none) => "The register records no method at this site on that day."
+  }
+}
