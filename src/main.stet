@@ -7,6 +7,7 @@ import time { Date }
 import tzdata
 import ./card
 import ./policy
+import ./questions
 import ./records { Code }
 import ./report
 import ./services
@@ -39,6 +40,8 @@ fn main() -> u8 {
   codes = Set.of(options.codes.map(code => Text(code))).keys()
   found = report.investigate(codes, servers, shop, today())
   for entry in found.entries { Console.print(card.render(entry, found)) }
+  for_supplier = questions.render(found)
+  if not for_supplier.is_empty() { Console.print(for_supplier) }
 
   found.exit_code()
 }

@@ -111,7 +111,7 @@ test "each record is asked for once" {
   })
 }
 
-test "a server that fails, hangs or turns us away gives 3" {
+test "a server that fails, hangs or turns us away gives 3, and no questions" {
   in_the_shop(() => {
     (peer, path) = each(("supplier", "/deliveries"), ("supplier", "/batches/S1"), ("register", "/"))
     set_peer_behavior(
@@ -122,14 +122,18 @@ test "a server that fails, hangs or turns us away gives 3" {
         Behavior { path, delay: 1m },
       ),
     )
-    expect run_command("Good").exit_code == 3
+    run = run_command("Good")
+    expect run.exit_code == 3
+    expect not run.stdout.contains("\nVERIFIED") and not run.stdout.contains("Questions")
   })
 }
 
-test "a register that sends something else gives 3" {
+test "a register that sends something else gives 3, and no questions" {
   in_the_shop(() => {
     set_peer_behavior("register", Behavior { body: "<html>" })
-    expect run_command("Good").exit_code == 3
+    run = run_command("Good")
+    expect run.exit_code == 3
+    expect not run.stdout.contains("\nVERIFIED") and not run.stdout.contains("Questions")
   })
 }
 
@@ -228,5 +232,23 @@ test "a supplier's text can't forge a verdict" {
     cards = run_command("Sly").stdout
     expect cards.contains("\nUNVERIFIED: ") and not cards.contains("\nVERIFIED")
     expect not cards.contains("\u{1b}")
+  })
+}
+
+// ## Questions
+
+test "each gap is asked about once, with the trays that it affects" {
+  in_the_shop(() => {
+    expected = """
+      == Questions for the supplier ==
+      1. Can you send the record for batch Lost? Your server doesn't have it.
+         Affects tray Gap-G of delivery Gap, tray Gap-H of delivery Gap.
+      2. Did batch L really go into batch L? That would make it its own source.
+         Affects tray Loop-L of delivery Loop.
+      3. Which trays were in delivery Empty? Its record lists none.
+      4. Can you send the record for delivery Unknown? Your server doesn't have it.
+      """
+    expect run_command("Good Gap Loop Empty Unknown").stdout.trim_end().ends_with(expected)
+    expect not run_command("Good").stdout.contains("Questions")
   })
 }
