@@ -1,0 +1,4 @@
+{
+  "certifier": "Pennine Halal Board",
+  "accepted_methods": ["hand-cut unstunned"]
+}
