@@ -1,0 +1,97 @@
+#!/usr/bin/env python3
+# Runs the built program on records far larger than a shop's: a long chain, a wide mixture, batches
+# that are split and mixed again and again, and a delivery of many trays.
+import collections
+import http.server
+import json
+import os
+import subprocess
+import threading
+import time
+
+size = int(os.environ.get("SIZE", "5000"))
+day = "2026-12-14"
+records = {}
+requests = collections.Counter()
+
+
+def add_batch(id, sources=()):
+    activity = "mixing" if sources else "slaughter"
+    records[f"/batches/{id}"] = dict(id=id, activity=activity, site="A", date=day, sources=sources)
+    return id
+
+
+def add_delivery(code, batches):
+    trays = [dict(label=f"T{n}", product="Mince", batch=id) for n, id in enumerate(batches)]
+    records[f"/deliveries/{code}"] = dict(code=code, date=day, trays=trays)
+
+
+approvals = [
+    {"reference": "1", "activity": activity, "from": day, "until": day}
+    for activity in ["slaughter", "mixing"]
+]
+methods = [{"method": "unstunned", "from": day}]
+records["/sites/A"] = dict(
+    id="A", name="A", certifier="P", approvals=approvals, suspensions=[], methods=methods
+)
+
+chain = add_batch("start")
+for n in range(size):
+    chain = add_batch(f"chain{n}", [chain])
+add_delivery("chain", [chain])
+
+carcasses = [add_batch(f"carcass{n}") for n in range(size)]
+add_delivery("wide", [add_batch("wide", carcasses)])
+add_delivery("trays", carcasses)
+add_delivery("gap", [add_batch("gap", carcasses + ["lost"])])
+
+# There are 2 ** 200 ways back from the last pair to the slaughter.
+pair = ["start"]
+for n in range(200):
+    pair = [add_batch(f"{side}{n}", pair) for side in ["left", "right"]]
+add_delivery("remixed", pair[:1])
+
+
+class Handler(http.server.BaseHTTPRequestHandler):
+    protocol_version = "HTTP/1.1"
+    disable_nagle_algorithm = True
+
+    def do_GET(self):
+        requests[self.path] += 1
+        body = json.dumps(records.get(self.path)).encode()
+        self.send_response(200 if self.path in records else 404)
+        self.send_header("Content-Length", str(len(body)))
+        self.end_headers()
+        self.wfile.write(body)
+
+    def log_message(self, *_):
+        pass
+
+
+class Server(http.server.ThreadingHTTPServer):
+    request_queue_size = 64
+
+
+server = Server(("127.0.0.1", int(os.environ["PORT"])), Handler)
+threading.Thread(target=server.serve_forever, daemon=True).start()
+url = f"http://127.0.0.1:{server.server_port}"
+settings = {**os.environ, "SUPPLIER_URL": url, "REGISTER_URL": url}
+with open("policy.json", "w") as policy:
+    json.dump(dict(certifier="P", accepted_methods=["unstunned"]), policy)
+
+for code, exit_code, verified, steps in [
+    ("chain", 0, 1, size + 1),
+    ("wide", 0, 1, size + 1),
+    ("trays", 0, size, size),
+    ("gap", 1, 0, size + 2),
+    ("remixed", 0, 1, 400),
+]:
+    requests.clear()
+    start = time.monotonic()
+    done = subprocess.run(
+        [os.environ["PROGRAM"], code], env=settings, capture_output=True, text=True, timeout=120
+    )
+    print(f"{code}: {time.monotonic() - start:.1f} s")
+    found = (done.returncode, done.stdout.count("\nVERIFIED: "), done.stdout.count("\n  Batch "))
+    assert found == (exit_code, verified, steps), (code, found, done.stderr)
+    assert set(requests.values()) == {1}, code
