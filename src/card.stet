@@ -8,7 +8,7 @@ import ./wording { absence_text, day_text, period_text, printable, statement }
 
 table headline(verdict: Verdict) -> Str {
   :verified       => "VERIFIED: every step back to slaughter was approved, and meets the shop's policy."
-  :unverified     => "UNVERIFIED: the records leave a gap. That is not a finding about the meat itself."
+  :unverified     => "UNVERIFIED: some steps couldn't be confirmed. That is not a finding about the meat."
   :outside_policy => "OUTSIDE SHOP POLICY: the records show a step that the shop doesn't accept."
 }
 

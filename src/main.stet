@@ -24,9 +24,9 @@ type Codes = List<Code> where it.size > 0
 Options is cli.Cli { codes as "CODE", policy as "--policy FILE" }
 
 // The records' dates are British, whatever this machine is set to.
-fn today() -> Date {
+fn day_in_britain(now: Moment) -> Date {
   britain = tzdata.load("Europe/London") else panic("tzdata has Europe/London")
-  britain.to_local(Clock.now()).date
+  britain.to_local(now).date
 }
 
 fn main() -> u8 {
@@ -38,7 +38,7 @@ fn main() -> u8 {
   servers = services.from_env() catch e { return io.report(2, "provenance: {e}") }
 
   codes = Set.of(options.codes.map(code => Text(code))).keys()
-  found = report.investigate(codes, servers, shop, today())
+  found = report.investigate(codes, servers, shop, day_in_britain(Clock.now()))
   for entry in found.entries { Console.print(card.render(entry, found)) }
   for_supplier = questions.render(found)
   if not for_supplier.is_empty() { Console.print(for_supplier) }

@@ -163,6 +163,24 @@ test "a bad command line, policy or setting gives 2, and nothing is asked" {
   })
 }
 
+test "whatever fails, no tray gets a better verdict and no false gap is reported" {
+  in_the_shop(() => {
+    set_peer("supplier", :flaky(20))
+    set_peer("register", :flaky(20))
+    good = simulate(() => run_command("Good"))
+    expect not good.stdout.contains("Questions") and not good.stdout.contains("OUTSIDE")
+    expect good.exit_code != 1
+
+    others = simulate(() => run_command("Gap Bad Loop"))
+    expect others.exit_code != 0 and not others.stdout.contains("\nVERIFIED")
+  })
+}
+
+test "today is the day in Britain, where summer time is ahead of UTC" {
+  expect day_in_britain(time.parse("2027-06-01T23:30:00Z") else panic("that's a time")).day == 2
+  expect day_in_britain(time.parse("2027-01-01T23:30:00Z") else panic("that's a time")).day == 1
+}
+
 // ## Cards
 
 test "a verified tray's card shows every step" {

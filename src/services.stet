@@ -71,6 +71,11 @@ fn read_reply<T: Json + Owned>(
   // A server may add fields of its own, but one that's sent twice could hide a source or a
   // suspension.
   record = json.decode_strict<T>(response.body, ignores_unknown_names: true) catch e {
+    // With no length to go by, a dropped connection looks just like JSON that stops early.
+    if response.maybe_truncated and e.cause is :not_json {
+      return :absent(:unavailable("the reply may have been cut off"))
+    }
+
     return :absent(:unreadable("{e}"))
   }
 

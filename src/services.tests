@@ -38,6 +38,11 @@ test "a reply that isn't the record is unreadable" {
   expect batch_from([web.reply(200, body)]) is :absent(:unreadable(_))
 }
 
+test "a reply that may have been cut off isn't blamed on the record" {
+  cut = web.Response { status: 200, body: copy carcass.bytes[..20], maybe_truncated: true }
+  expect batch_from([:response(cut)]) == :absent(:unavailable("the reply may have been cut off"))
+}
+
 test "a code can't lead to another address" {
   expect batch_from([], each("..", "../admin"))
     == :absent(:unreadable("its code can't go in a web address"))

@@ -11,7 +11,7 @@ Delivered:   18 Dec 2026, in delivery D-101
     Approval: PHB-204, 1 Jul 2026 to 30 Jun 2027
 
 == Tray T2: Lamb mince ==
-UNVERIFIED: the records leave a gap. That is not a finding about the meat itself.
+UNVERIFIED: some steps couldn't be confirmed. That is not a finding about the meat.
 Slaughtered: 14 Dec 2026, for the part that could be traced
 Delivered:   18 Dec 2026, in delivery D-102
 
