@@ -74,10 +74,14 @@ pub data Records {
 const not_looked_up = "it wasn't looked up"
 
 pub fn Records.batch(self, id: Str) -> Lookup<Batch> {
+  claim if @batches.get(id) is some(lookup) { result == lookup } else { result is :absent(_) }
+
   @batches.get(id) else :absent(:unavailable(not_looked_up))
 }
 
 pub fn Records.site(self, id: Str) -> Lookup<Site> {
+  claim if @sites.get(id) is some(lookup) { result == lookup } else { result is :absent(_) }
+
   @sites.get(id) else :absent(:unavailable(not_looked_up))
 }
 

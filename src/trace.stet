@@ -27,7 +27,7 @@ pub fn Trail.verdict(self) -> Verdict {
 // `line` starts at the batch `first`, and goes from each batch to one of its sources.
 spec fn is_lineage(line: [Text], first: Text, known: Records) -> Bool {
   line.size > 0 and line[0] == first and every i in 1..line.size {
-    any source in known.sources(line[i - 1]) { source == line[i] }
+    known.batch(line[i - 1]) is :found(batch) and any source in batch.sources { source == line[i] }
   }
 }
 
