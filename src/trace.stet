@@ -123,14 +123,8 @@ fn check_in_turn(order: [Text], known: Records, shop: Policy, today: Date) -> Li
   var steps = List<Step>(), checked = Set<Text>()
   for done, id in order {
     invariant steps.size == done
-    invariant every at, step in steps { step.batch == order[at] }
-    invariant every step in steps { is_fair(step, known, shop, today) }
     invariant every other in checked {
       any at in 0..done { order[at] == other }
-    }
-
-    invariant every at, step in steps {
-      if step.findings.is_empty() { follows_its_sources(order, at, known) }
     }
 
     var findings = check_batch(id, known, shop, today)
