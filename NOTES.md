@@ -22,3 +22,21 @@
    supplier's records.
 6. Every gap that the supplier could fill gets a question that names the batch, site or delivery.
 7. A tray whose records are all in order is verified.
+
+## Other rules
+- A tray with both a gap and a breach of the policy is outside the policy, and its card shows both.
+- A lapsed approval is a gap and not a breach, since the register may only lack the renewal.
+- A method is judged only once the batch has a date and its site has an entry from our certifier.
+  Until then the batch is unverified, and the card shows any method that the supplier states.
+- A batch can't be dated before a source, after its delivery or after today in Britain. The same day
+  is allowed.
+- A slaughter can't have sources, and any other batch needs at least one. A loop is unverified.
+- A record is unreadable as a whole if it has another's code, an unknown activity, a repeated field
+  or a period that ends before it starts, or if it's a delivery with one label on two trays.
+- Unknown fields are ignored in a server's record, and refused in the policy.
+- A register entry that can't be read counts as a failed lookup, and the supplier isn't asked.
+- A delivery that's unknown or has no trays gets one unverified card.
+- A code that's given twice is traced once, and each question is listed once.
+- A lookup is tried up to three times, for 10 seconds each. Redirects aren't followed, and nothing is
+  kept between runs.
+- Control characters in a server's text are printed as U+FFFD.
