@@ -2,8 +2,9 @@
 import time { Date }
 import ./checks { check_batch, is_in_order, shows_breach }
 import ./findings { Finding }
+import ./lineage { batches_in, follows_its_sources, has_no_repeats, is_lineage, went_into }
 import ./policy { Policy }
-import ./records { Code, Records, Tray }
+import ./records { Records, Tray }
 
 pub type Verdict = verified | unverified | outside_policy
 
@@ -23,19 +24,6 @@ pub fn Trail.verdict(self) -> Verdict {
 }
 
 // ## The terms that the claims use
-
-// `line` starts at the batch `first`, and goes from each batch to one of its sources.
-spec fn is_lineage(line: [Text], first: Text, known: Records) -> Bool {
-  line.size > 0 and line[0] == first and every i in 1..line.size {
-    known.batch(line[i - 1]) is :found(batch) and any source in batch.sources { source == line[i] }
-  }
-}
-
-spec fn follows_its_sources(order: [Text], at: Int, known: Records) -> Bool {
-  0 <= at < order.size and every source in known.sources(order[at]) {
-    any earlier in 0..at { order[earlier] == source }
-  }
-}
 
 // The step's findings neither hide a fault nor make up a breach.
 spec fn is_fair(step: Step, known: Records, shop: Policy, today: Date) -> Bool {
@@ -64,6 +52,14 @@ pub fn trace(tray: Tray, delivered: Date, known: Records, shop: Policy, today: D
     }
   }
 
+  // The trail has every batch that went into the tray, once, and no other.
+  claim every id: Text {
+    (any step in result.steps { step.batch == id })
+      == (tray.batch is some(first) and went_into(id, first, known))
+  }
+
+  claim has_no_repeats(result.steps.map(step => step.batch))
+
   // A tray is held against the policy only on the evidence of records that are there.
   claim (result.verdict() is :outside_policy)
     == any step in result.steps { shows_breach(step.batch, known, shop) }
@@ -74,7 +70,7 @@ pub fn trace(tray: Tray, delivered: Date, known: Records, shop: Policy, today: D
     findings.push(:after_delivery(first, day, delivered))
   }
 
-  order = ancestors(first, known) + [first]
+  order = batches_in(first, known)
   steps = check_in_turn(order, known, shop, today)
   prove every line: [Text] {
     if steps.all(step => step.findings.is_empty()) and is_lineage(line, first, known) {
@@ -87,30 +83,7 @@ pub fn trace(tray: Tray, delivered: Date, known: Records, shop: Policy, today: D
   Trail { findings, steps }
 }
 
-// A batch whose sources are being visited. `unvisited` is in reverse, so that the next is last.
-type Visit { batch: Text, unvisited: List<Code> }
-
-// Returns each batch that went into `first` once, after its sources, except where the records go
-// round in a loop. It keeps its own stack, since the supplier decides how long a chain is.
-fn ancestors(first: Text, known: Records) -> List<Text> {
-  var order = List<Text>(), seen = Set.of([first])
-  var path: List<Visit> = [Visit { batch: first, unvisited: known.sources(first).reversed() }]
-  while path.pop() is some(last) {
-    var visit = last
-    if visit.unvisited.pop() is some(source) {
-      path.push(visit)
-      if seen.add(source) {
-        path.push(Visit { batch: source, unvisited: known.sources(source).reversed() })
-      }
-    } else if not path.is_empty() {
-      order.push(visit.batch)
-    }
-  }
-
-  order
-}
-
-// Checks batches that are in the order of `ancestors`, where a source that hasn't had its turn yet
+// Checks batches that are in the order of `batches_in`, where a source that hasn't had its turn yet
 // can only be part of a loop.
 fn check_in_turn(order: [Text], known: Records, shop: Policy, today: Date) -> List<Step> {
   claim result.size == order.size

@@ -1,4 +1,4 @@
-import ./records { Batch, Suspension }
+import ./records { Batch, Code, Suspension }
 import ./samples { batch, change_site, jan, records_of, shop_policy }
 
 // Traces a tray that was delivered on the 15th.
