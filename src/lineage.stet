@@ -138,3 +138,37 @@ proof fn lineage_stays_in(ids: [Text], line: [Text], first: Text, known: Records
 
   if line.size > 1 { lineage_stays_in(ids, line[..line.size - 1], first, known) }
 }
+
+// Batches that go round in a loop can't each come after their sources.
+pub proof fn order_rules_out_loops(order: [Text], first: Text, known: Records) {
+  require order.has(first) and has_no_repeats(order)
+
+  claim if every at in 0..order.size { follows_its_sources(order, at, known) } {
+    not has_loop(first, known)
+  }
+
+  if every at in 0..order.size { follows_its_sources(order, at, known) } {
+    prove every line: [Text] {
+      if is_lineage(line, first, known) {
+        every passed in line { not is_source(passed, line[line.size - 1], known) }
+      }
+    } by {
+      lineage_goes_earlier(order, line, first, known)
+    }
+  }
+}
+
+spec fn position(id: Text, order: [Text]) -> Int { order.find(id) else -1 }
+
+proof fn lineage_goes_earlier(order: [Text], line: [Text], first: Text, known: Records) {
+  require order.has(first) and has_no_repeats(order) and is_lineage(line, first, known)
+  require every at in 0..order.size { follows_its_sources(order, at, known) }
+
+  claim every passed in line {
+    0 <= position(line[line.size - 1], order) <= position(passed, order)
+  }
+
+  if line.size > 1 {
+    lineage_goes_earlier(order, line[..line.size - 1], first, known)
+  }
+}

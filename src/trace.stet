@@ -2,7 +2,10 @@
 import time { Date }
 import ./checks { check_batch, is_in_order, shows_breach }
 import ./findings { Finding }
-import ./lineage { batches_in, follows_its_sources, has_no_repeats, is_lineage, went_into }
+import ./lineage {
+  batches_in, follows_its_sources, has_loop, has_no_repeats, is_lineage, order_rules_out_loops,
+  went_into,
+}
 import ./policy { Policy }
 import ./records { Records, Tray }
 
@@ -24,6 +27,31 @@ pub fn Trail.verdict(self) -> Verdict {
 }
 
 // ## The terms that the claims use
+
+// The tray's batch was made by the day of its delivery, and it and every batch that went into it
+// are in order.
+pub spec fn is_all_in_order(
+  tray: Tray,
+  delivered: Date,
+  known: Records,
+  shop: Policy,
+  today: Date,
+) -> Bool {
+  tray.batch is some(first)
+    and known.batch(first) is :found(batch)
+    and batch.date is some(day)
+    and day <= delivered
+    and not has_loop(first, known)
+    and every id: Text {
+      if went_into(id, first, known) { is_in_order(id, known, shop, today) }
+    }
+}
+
+pub spec fn has_breach(tray: Tray, known: Records, shop: Policy) -> Bool {
+  tray.batch is some(first) and any id: Text {
+    went_into(id, first, known) and shows_breach(id, known, shop)
+  }
+}
 
 // The step's findings neither hide a fault nor make up a breach.
 spec fn is_fair(step: Step, known: Records, shop: Policy, today: Date) -> Bool {
@@ -60,9 +88,11 @@ pub fn trace(tray: Tray, delivered: Date, known: Records, shop: Policy, today: D
 
   claim has_no_repeats(result.steps.map(step => step.batch))
 
+  // A tray whose records are all in order is verified, and no other is.
+  claim (result.verdict() is :verified) == is_all_in_order(tray, delivered, known, shop, today)
+
   // A tray is held against the policy only on the evidence of records that are there.
-  claim (result.verdict() is :outside_policy)
-    == any step in result.steps { shows_breach(step.batch, known, shop) }
+  claim (result.verdict() is :outside_policy) == has_breach(tray, known, shop)
 
   first = tray.batch else return Trail { findings: [:no_batch], steps: [] }
   var findings = List<Finding>()
@@ -80,6 +110,7 @@ pub fn trace(tray: Tray, delivered: Date, known: Records, shop: Policy, today: D
     lineage_is_among(order, line, first, known)
   }
 
+  proof order_rules_out_loops(order, first, known)
   Trail { findings, steps }
 }
 
@@ -91,6 +122,12 @@ fn check_in_turn(order: [Text], known: Records, shop: Policy, today: Date) -> Li
   claim every step in result { is_fair(step, known, shop, today) }
   claim every at, step in result {
     if step.findings.is_empty() { follows_its_sources(order, at, known) }
+  }
+
+  claim every at, step in result {
+    if is_in_order(step.batch, known, shop, today) and follows_its_sources(order, at, known) {
+      step.findings.is_empty()
+    }
   }
 
   var steps = List<Step>(), checked = Set<Text>()
