@@ -35,6 +35,7 @@
   or a period that ends before it starts, or if it's a delivery with one label on two trays.
 - Unknown fields are ignored in a server's record, and refused in the policy.
 - A register entry that can't be read counts as a failed lookup, and the supplier isn't asked.
+- A code that can't go in a web address, such as `..`, is a gap, and the supplier is asked for another.
 - A delivery that's unknown or has no trays gets one unverified card.
 - A code that's given twice is traced once, and each question is listed once.
 - A lookup is tried up to three times, for 10 seconds each. Redirects aren't followed, and nothing is

@@ -4,7 +4,7 @@ import server/scenarios {
   Behavior, FakeResponse, PeerRequest, Peers, checkpoint, peer_address, run_command, set_peer,
   set_peer_behavior, write_file,
 }
-import ./records { Delivery, Records, Suspension, Tray }
+import ./records { Batch, Delivery, Records, Suspension, Tray }
 import ./samples { batch, change_site, jan, records_of, shop_policy }
 
 with scenarios
@@ -268,5 +268,16 @@ test "each gap is asked about once, with the trays that it affects" {
       """
     expect run_command("Good Gap Loop Empty Unknown").stdout.trim_end().ends_with(expected)
     expect not run_command("Good").stdout.contains("Questions")
+  })
+}
+
+test "a site code that can't be looked up is the supplier's to correct" {
+  in_the_shop(() => {
+    code = each(".", "..", "a/../b")
+    made = Batch { ..batch("S1", :slaughter, 11), site: Code(code) }
+    set_peer_behavior("supplier", Behavior { path: "/batches/S1", body: json.encode(made) })
+    run = run_command("Good")
+    expect run.exit_code == 1
+    expect run.stdout.contains("\n1. Is there another code for site {code}? ")
   })
 }

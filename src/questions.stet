@@ -44,6 +44,7 @@ fn ask_for_record(subject: Str, why: Absence) -> Text? {
 
   match why {
     :missing => "Can you send the record for {subject}? Your server doesn't have it."
+    :unusable_code => "Is there another code for {subject}? That one can't go in a web address."
     :unreadable(reason) =>
       "Can you correct the record for {subject}? We couldn't read it ({reason})."
     :unavailable(_) => none
@@ -73,6 +74,8 @@ fn question(subject: Str, finding: Finding) -> Text? {
       "Did batch {source} really go into {subject}? That would make it its own source."
     :no_entry(site, :missing) =>
       "Is site {site} in our certifier's register under another code? We found no entry for it."
+    :no_entry(site, :unusable_code) =>
+      "Is there another code for site {site}? That one can't go in a web address."
     :no_entry(_, :unreadable(_) | :unavailable(_)) => none
     :other_certifier(site, certifier) =>
       "Is site {site} approved by our certifier too? The entry that we found is from {certifier}."

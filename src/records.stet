@@ -63,6 +63,7 @@ pub type Lookup<T> = found(T) | absent(Absence)
 
 pub type Absence =
   | missing            // The server says that there's no such record.
+  | unusable_code      // It wasn't asked, since the code can't go in a web address.
   | unreadable(Text)   // It sent something that isn't the record.
   | unavailable(Text)  // It gave no answer, so the record may well exist.
 

@@ -60,9 +60,7 @@ fn read_reply<T: Json + Owned>(
     == (reply is :response(response) and response.status is 404 | 410)
   claim if result is :found(_) { reply is :response(response) and response.status == 200 }
 
-  if reply is :invalid(_) {
-    return :absent(:unreadable("its code can't go in a web address"))
-  }
+  if reply is :invalid(_) { return :absent(:unusable_code) }
 
   :response(response) = reply else return :absent(:unavailable(reply.describe()))
   if response.status is 404 | 410 { return :absent(:missing) }

@@ -44,8 +44,7 @@ test "a reply that may have been cut off isn't blamed on the record" {
 }
 
 test "a code can't lead to another address" {
-  expect batch_from([], each("..", "../admin"))
-    == :absent(:unreadable("its code can't go in a web address"))
+  expect batch_from([], each(".", "..", "../admin")) == :absent(:unusable_code)
 }
 
 test "a delivery that has one label on two trays is unreadable" {

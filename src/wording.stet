@@ -21,6 +21,7 @@ pub fn printable(lines: [Text]) -> Text {
 pub fn absence_text(what: Str, why: Absence) -> Text {
   match why {
     :missing => "The supplier's server has no record of this {what}."
+    :unusable_code => "This {what}'s code isn't one that can be looked up."
     :unreadable(reason) => "The supplier's record of this {what} couldn't be read ({reason})."
     :unavailable(reason) => "This {what} couldn't be looked up ({reason}). Try again later."
   }
@@ -40,6 +41,7 @@ pub fn statement(finding: Finding) -> Text {
       "Its source {source} has a later date, {day_text(source_day)}."
     :loops_through(source) => "The records go round in a loop, through its source {source}."
     :no_entry(site, :missing) => "The register has no entry for site {site}."
+    :no_entry(site, :unusable_code) => "The site's code, {site}, isn't one that can be looked up."
     :no_entry(site, :unreadable(reason)) =>
       "The register's entry for site {site} couldn't be read ({reason})."
     :no_entry(site, :unavailable(reason)) =>
