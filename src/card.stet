@@ -28,7 +28,7 @@ fn tray_lines(delivery: Str, traced: TracedTray, found: Report) -> List<Text> {
     headline(traced.trail.verdict()),
     "Slaughtered: {slaughter_dates(traced.trail, found.known)}",
     "Delivered:   {day_text(traced.delivered)}, in delivery {delivery}",
-    "Checked:     {day_text(found.today)}, against the register of {found.certifier}",
+    "Checked:     {day_text(found.today)}, against the register of {found.shop.certifier}",
     "",
   ]
   for step in traced.trail.steps { lines.append(step_lines(step, found)) }
@@ -67,7 +67,7 @@ fn step_lines(step: Step, found: Report) -> List<Text> {
 // Another certifier's entry isn't quoted, as the card would pass it off as ours.
 fn trusted_entry(batch: Batch, found: Report) -> Site? {
   :found(site) = found.known.site(try batch.site) else return none
-  if site.certifier == found.certifier { site } else { none }
+  if site.certifier == found.shop.certifier { site } else { none }
 }
 
 fn batch_lines(batch: Batch, found: Report) -> List<Text> {

@@ -1,15 +1,20 @@
-// Collects all the records behind some trays, and asks for each one only once.
+// Collects all the records behind some deliveries, and asks for each one only once.
 import tasks
-import ./records { Records, Tray }
+import ./records { Records }
 import ./services { Services }
 
 // These are small firms' servers, so we don't send them everything at once.
 pub const max_calls = 8
 
-pub fn records_behind(trays: [Tray], servers: Services) -> Records {
+pub fn records_behind(codes: [Text], servers: Services) -> Records {
   var known = Records {}, site_ids = Set<Text>(), wanted = Set<Text>()
-  for tray in trays {
-    if tray.batch is some(id) { wanted.add(id) }
+  deliveries = tasks.map(codes, max_tasks: max_calls, code => servers.delivery(code))
+  for at, code in codes { known.deliveries[code] = deliveries[at] }
+  for lookup in deliveries {
+    :found(delivery) = lookup else continue
+    for tray in delivery.trays {
+      if tray.batch is some(id) { wanted.add(id) }
+    }
   }
 
   // Each round goes one generation further back.

@@ -6,10 +6,11 @@ import io
 import time { Date }
 import tzdata
 import ./card
+import ./gather
 import ./policy
 import ./questions
 import ./records { Code }
-import ./report
+import ./report { Report, is_delivery_in_order }
 import ./services
 
 // Traces each tray of these deliveries back to slaughter, and checks every step against the
@@ -30,6 +31,29 @@ fn day_in_britain(now: Moment) -> Date {
 }
 
 fn main() -> u8 {
+  // The report is on the codes that were given, the records that were fetched for them, the shop's
+  // policy and today's date.
+  claim before Report.new(codes, known, shop, today) {
+    (any cli.read<Options>(_, _, _, _, _) returned options {
+      every code: Text {
+        codes.has(code) == any given in options.codes { given == code }
+      }
+    })
+      and (any gather.records_behind(asked, _) returned fetched {
+        asked == codes and identical(fetched, known)
+      })
+      and (any policy.parse(_) returned parsed { parsed == shop })
+      and (any Clock.now() returned now { day_in_britain(now) == today })
+  }
+
+  // Apart from --help, it exits with 0 exactly when all of those deliveries are in order.
+  claim if cli.read<Options> returned _ {
+    (result == 0)
+      == any Report.new(codes, known, shop, today) returned _ {
+        every code in codes { is_delivery_in_order(code, known, shop, today) }
+      }
+  }
+
   options = cli.read<Options>("provenance") catch e { return cli.report(e) }
   shop = policy.parse(io.read(options.policy?.path() else "policy.json")) catch e {
     return io.report(2, "provenance: can't use the policy: {e}")
@@ -38,7 +62,8 @@ fn main() -> u8 {
   servers = services.from_env() catch e { return io.report(2, "provenance: {e}") }
 
   codes = Set.of(options.codes.map(code => Text(code))).keys()
-  found = report.investigate(codes, servers, shop, day_in_britain(Clock.now()))
+  today = day_in_britain(Clock.now())
+  found = Report(codes, gather.records_behind(codes, servers), shop, today)
   for entry in found.entries { Console.print(card.render(entry, found)) }
   for_supplier = questions.render(found)
   if not for_supplier.is_empty() { Console.print(for_supplier) }

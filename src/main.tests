@@ -48,6 +48,7 @@ fn delivery(code: Str, trays: [(Str, Str)]) -> Delivery {
 }
 
 // "Good" is in order. "Gap" has a source with no record, and "Bad" one from a suspended abattoir.
+// "Early" came the day before its batch was packed, and "Later" has the same batch on that day.
 fn servers() -> Servers {
   var known = records_of([
     batch("M", :mixing, 14, ["C", "S/2"]),
@@ -59,6 +60,7 @@ fn servers() -> Servers {
     batch("B", :cutting, 13, ["S3"]),
     batch("S3", :slaughter, 10),
     batch("L", :mixing, 14, ["C", "L"]),
+    batch("P", :packing, 16, ["C"]),
   ])
   change_site(edit known, "slaughter-site", site => {
     site.suspensions.push(Suspension { activity: none, from: jan(8), until: jan(10) })
@@ -70,6 +72,12 @@ fn servers() -> Servers {
     delivery("Bad", [("Shanks", "B")]),
     delivery("Loop", [("Mince", "L")]),
     delivery("Empty", []),
+    delivery("Early", [("Chops", "P")]),
+    Delivery { ..delivery("Later", [("Chops", "P")]), date: jan(16) },
+    Delivery {
+      ..delivery("Unnamed", []),
+      trays: [Tray { label: "U", product: "Liver", batch: none }],
+    },
   ]
   Servers { known, deliveries }
 }
@@ -95,9 +103,17 @@ fn in_the_shop(scene: fn()) {
 test "the exit code is 0 only if every delivery is verified" {
   in_the_shop(() => {
     expect run_command("Good").exit_code == 0
-    for other in ["Gap", "Bad", "Loop", "Empty", "Unknown"] {
+    for other in ["Gap", "Bad", "Loop", "Empty", "Unknown", "Early", "Unnamed"] {
       expect run_command("Good {other}").exit_code == 1
     }
+  })
+}
+
+test "a batch is held to the date of each delivery that it came in" {
+  in_the_shop(() => {
+    cards = run_command(each("Early Later", "Later Early")).stdout
+    expect cards.contains("== Tray Early-P: Chops ==\nUNVERIFIED: ")
+    expect cards.contains("== Tray Later-P: Chops ==\nVERIFIED: ")
   })
 }
 

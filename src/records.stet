@@ -68,11 +68,18 @@ pub type Absence =
   | unavailable(Text)  // It gave no answer, so the record may well exist.
 
 pub data Records {
+  deliveries: Map<Text, Lookup<Delivery>> = Map(),
   batches: Map<Text, Lookup<Batch>> = Map(),
   sites: Map<Text, Lookup<Site>> = Map(),
 }
 
 const not_looked_up = "it wasn't looked up"
+
+pub fn Records.delivery(self, code: Str) -> Lookup<Delivery> {
+  claim if @deliveries.get(code) is some(lookup) { result == lookup } else { result is :absent(_) }
+
+  @deliveries.get(code) else :absent(:unavailable(not_looked_up))
+}
 
 pub fn Records.batch(self, id: Str) -> Lookup<Batch> {
   claim if @batches.get(id) is some(lookup) { result == lookup } else { result is :absent(_) }

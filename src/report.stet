@@ -1,11 +1,8 @@
 // What one run found out, before it's put into words.
-import tasks
 import time { Date }
-import ./gather
 import ./policy { Policy }
 import ./records { Absence, Records, Tray }
-import ./services { Services }
-import ./trace { Trail, trace }
+import ./trace { Trail, has_breach, is_all_in_order, trace }
 
 pub data TracedTray { tray: Tray, delivered: Date, trail: Trail }
 
@@ -13,34 +10,90 @@ pub data TracedTray { tray: Tray, delivered: Date, trail: Trail }
 pub data Entry { delivery: Text, subject: Subject }
 pub type Subject = tray(TracedTray) | no_trays | no_delivery(Absence)
 
-pub data Report { entries: List<Entry>, known: Records, certifier: Text, today: Date }
-
-pub fn investigate(codes: [Text], servers: Services, shop: Policy, today: Date) -> Report {
-  deliveries = tasks.map(codes, max_tasks: gather.max_calls, code => servers.delivery(code))
-  var trays = List<Tray>()
-  for lookup in deliveries {
-    if lookup is :found(delivery) { trays.extend(delivery.trays) }
+// Each entry is true to the records, and no tray of the deliveries in `codes` is left out.
+pub type Report {
+  pub readonly codes: List<Text>,
+  pub readonly entries: List<Entry>,
+  pub readonly known: Records,
+  pub readonly shop: Policy,
+  pub readonly today: Date,
+}
+  claim every entry in @entries {
+    @codes.has(entry.delivery) and is_true_to(entry, @known, @shop, @today)
   }
+  claim every code in @codes { covers(@entries, code, @known) }
 
-  known = gather.records_behind(trays, servers)
+// ## The terms that the claims use
+
+// The entry is about a tray of its delivery, as traced from that delivery's date, or else it gives
+// the real reason why there are no trays.
+pub spec fn is_true_to(entry: Entry, known: Records, shop: Policy, today: Date) -> Bool {
+  match entry.subject {
+    :no_delivery(why) => known.delivery(entry.delivery) is :absent(real) and why == real
+    :no_trays => known.delivery(entry.delivery) is :found(delivery) and delivery.trays.size == 0
+    :tray(traced) => known.delivery(entry.delivery) is :found(delivery)
+      and delivery.trays.has(traced.tray)
+      and traced.delivered == delivery.date
+      and (traced.trail.verdict() is :verified)
+        == is_all_in_order(traced.tray, delivery.date, known, shop, today)
+      and (traced.trail.verdict() is :outside_policy) == has_breach(traced.tray, known, shop)
+  }
+}
+
+// The delivery has an entry, and so does each of its trays.
+spec fn covers(entries: [Entry], code: Text, known: Records) -> Bool {
+  (any entry in entries { entry.delivery == code })
+    and (known.delivery(code) is not :found(delivery) or every tray in delivery.trays {
+      any entry in entries {
+        entry.delivery == code and entry.subject is :tray(traced) and traced.tray == tray
+      }
+    })
+}
+
+// The delivery has trays, and the records of every one are all in order.
+pub spec fn is_delivery_in_order(code: Text, known: Records, shop: Policy, today: Date) -> Bool {
+  known.delivery(code) is :found(delivery)
+    and delivery.trays.size > 0
+    and every tray in delivery.trays { is_all_in_order(tray, delivery.date, known, shop, today) }
+}
+
+// ## Making a report
+
+pub fn Report.new(codes: [Text], take known: Records, shop: Policy, today: Date) -> Report {
+  claim result.codes == codes and identical(result.known, old known)
+  claim result.shop == shop and result.today == today
 
   var entries = List<Entry>()
-  for at, code in codes {
-    match deliveries[at] {
-      :absent(why) => entries.push(Entry { delivery: code, subject: :no_delivery(why) })
-      :found(delivery) => {
-        if delivery.trays.is_empty() { entries.push(Entry { delivery: code, subject: :no_trays }) }
-        for tray in delivery.trays {
-          trail = trace(tray, delivery.date, known, shop, today)
-          traced = TracedTray { tray, delivered: delivery.date, trail }
-          entries.push(Entry { delivery: code, subject: :tray(traced) })
-        }
-      }
-    }
+  for code in codes { entries.append(entries_for(code, known, shop, today)) }
+
+  Report { codes, entries, known, shop, today }
+}
+
+fn entries_for(code: Text, known: Records, shop: Policy, today: Date) -> List<Entry> {
+  claim every entry in result {
+    entry.delivery == code and is_true_to(entry, known, shop, today)
   }
 
-  Report { entries, known, certifier: shop.certifier, today }
+  claim covers(result, code, known)
+
+  delivery = match known.delivery(code) {
+    :found(record) => record
+    :absent(why) => return [Entry { delivery: code, subject: :no_delivery(why) }]
+  }
+
+  if delivery.trays.is_empty() { return [Entry { delivery: code, subject: :no_trays }] }
+
+  var entries = List<Entry>()
+  for tray in delivery.trays {
+    trail = trace(tray, delivery.date, known, shop, today)
+    traced = TracedTray { tray, delivered: delivery.date, trail }
+    entries.push(Entry { delivery: code, subject: :tray(traced) })
+  }
+
+  entries
 }
+
+// ## Reading a report
 
 pub fn Entry.verdict(self) -> trace.Verdict {
   if @subject is :tray(traced) { traced.trail.verdict() } else { :unverified }
@@ -57,6 +110,8 @@ fn Entry.is_incomplete(self) -> Bool {
 }
 
 pub fn Report.exit_code(self) -> u8 {
+  claim (result == 0) == every code in @codes { is_delivery_in_order(code, @known, @shop, @today) }
+
   if @entries.all(entry => entry.verdict() is :verified) { return 0 }
   if @entries.any(entry => entry.is_incomplete()) { 3 } else { 1 }
 }
