@@ -49,11 +49,35 @@ pub spec fn is_breach(batch: Batch, known: Records, shop: Policy) -> Bool {
       or (batch.activity is :slaughter and is_ruled_out(shop, batch.method, methods_on(site, day))))
 }
 
+// We failed to get at the batch's record, or at the register's entry for its site.
+pub spec fn lookup_failed(id: Text, known: Records) -> Bool {
+  match known.batch(id) {
+    :found(batch) => site_lookup_failed(batch, known)
+    :absent(why) => why is :unavailable(_)
+  }
+}
+
+pub spec fn site_lookup_failed(batch: Batch, known: Records) -> Bool {
+  batch.site is some(id) and known.site(id) is :absent(:unavailable(_) | :unreadable(_))
+}
+
+// What the servers did answer is enough to show that the batch isn't in order.
+pub spec fn shows_fault(id: Text, known: Records, shop: Policy, today: Date) -> Bool {
+  match known.batch(id) {
+    :found(batch) => not is_consistent(batch, known, today)
+      or not (is_certified(batch, known, shop) or site_lookup_failed(batch, known))
+    :absent(why) => why is not :unavailable(_)
+  }
+}
+
 // ## The checks
 
 pub fn check_batch(id: Text, known: Records, shop: Policy, today: Date) -> List<Finding> {
   claim result.is_empty() == is_in_order(id, known, shop, today)
   claim result.any(finding => finding.is_breach()) == shows_breach(id, known, shop)
+  claim result.any(finding => finding.is_failed_lookup()) == lookup_failed(id, known)
+  claim result.any(finding => not finding.is_failed_lookup()) == shows_fault(id, known, shop, today)
+  claim every finding in result { finding is not :loops_through(_) }
 
   match known.batch(id) {
     :found(batch) => check_record(batch, known, today) + check_site(batch, known, shop)
@@ -63,7 +87,9 @@ pub fn check_batch(id: Text, known: Records, shop: Policy, today: Date) -> List<
 
 fn check_record(batch: Batch, known: Records, today: Date) -> List<Finding> {
   claim result.is_empty() == is_consistent(batch, known, today)
-  claim every finding in result { not finding.is_breach() }
+  claim every finding in result {
+    not (finding.is_breach() or finding.is_failed_lookup() or finding is :loops_through(_))
+  }
 
   var found = List<Finding>()
   if batch.activity is :slaughter {
@@ -86,6 +112,12 @@ fn check_record(batch: Batch, known: Records, today: Date) -> List<Finding> {
 fn check_site(batch: Batch, known: Records, shop: Policy) -> List<Finding> {
   claim if batch.date is not none { result.is_empty() == is_certified(batch, known, shop) }
   claim result.any(finding => finding.is_breach()) == is_breach(batch, known, shop)
+  claim every finding in result {
+    finding.is_failed_lookup() == site_lookup_failed(batch, known)
+  }
+
+  claim if site_lookup_failed(batch, known) { not result.is_empty() }
+  claim every finding in result { finding is not :loops_through(_) }
 
   id = batch.site else return [:no_site]
   site = match known.site(id) {

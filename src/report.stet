@@ -2,7 +2,7 @@
 import time { Date }
 import ./policy { Policy }
 import ./records { Absence, Records, Tray }
-import ./trace { Trail, has_breach, is_all_in_order, trace }
+import ./trace { Trail, has_failed_lookup, is_all_in_order, is_true_trail, trace }
 
 pub data TracedTray { tray: Tray, delivered: Date, trail: Trail }
 
@@ -34,9 +34,7 @@ pub spec fn is_true_to(entry: Entry, known: Records, shop: Policy, today: Date) 
     :tray(traced) => known.delivery(entry.delivery) is :found(delivery)
       and delivery.trays.has(traced.tray)
       and traced.delivered == delivery.date
-      and (traced.trail.verdict() is :verified)
-        == is_all_in_order(traced.tray, delivery.date, known, shop, today)
-      and (traced.trail.verdict() is :outside_policy) == has_breach(traced.tray, known, shop)
+      and is_true_trail(traced.trail, traced.tray, delivery.date, known, shop, today)
   }
 }
 
@@ -55,6 +53,14 @@ pub spec fn is_delivery_in_order(code: Text, known: Records, shop: Policy, today
   known.delivery(code) is :found(delivery)
     and delivery.trays.size > 0
     and every tray in delivery.trays { is_all_in_order(tray, delivery.date, known, shop, today) }
+}
+
+// We failed to get at the delivery's record, or at one that's behind a tray of it.
+pub spec fn is_delivery_incomplete(code: Text, known: Records) -> Bool {
+  match known.delivery(code) {
+    :found(delivery) => any tray in delivery.trays { has_failed_lookup(tray, known) }
+    :absent(why) => why is :unavailable(_)
+  }
 }
 
 // ## Making a report
@@ -102,8 +108,7 @@ pub fn Entry.verdict(self) -> trace.Verdict {
 // Whether a lookup failed, so that another run might give a different answer.
 fn Entry.is_incomplete(self) -> Bool {
   match @subject {
-    :tray(traced) =>
-      traced.trail.steps.any(step => step.findings.any(finding => finding.is_failed_lookup()))
+    :tray(traced) => traced.trail.is_incomplete()
     :no_trays => false
     :no_delivery(why) => why is :unavailable(_)
   }
@@ -111,6 +116,8 @@ fn Entry.is_incomplete(self) -> Bool {
 
 pub fn Report.exit_code(self) -> u8 {
   claim (result == 0) == every code in @codes { is_delivery_in_order(code, @known, @shop, @today) }
+  claim (result == 3) == any code in @codes { is_delivery_incomplete(code, @known) }
+  claim result is 0 | 1 | 3
 
   if @entries.all(entry => entry.verdict() is :verified) { return 0 }
   if @entries.any(entry => entry.is_incomplete()) { 3 } else { 1 }

@@ -1,6 +1,6 @@
 // Follows a tray back through its batches to slaughter, and gives the verdict on it.
 import time { Date }
-import ./checks { check_batch, is_in_order, shows_breach }
+import ./checks { check_batch, is_in_order, lookup_failed, shows_breach, shows_fault }
 import ./findings { Finding }
 import ./lineage {
   batches_in, follows_its_sources, has_loop, has_no_repeats, is_lineage, order_rules_out_loops,
@@ -24,6 +24,11 @@ pub fn Trail.verdict(self) -> Verdict {
 
   is_clear = @findings.is_empty() and @steps.all(step => step.findings.is_empty())
   if is_clear { :verified } else { :unverified }
+}
+
+// Whether a lookup failed, so that another run might give a different answer.
+pub fn Trail.is_incomplete(self) -> Bool {
+  @steps.any(step => step.findings.any(finding => finding.is_failed_lookup()))
 }
 
 // ## The terms that the claims use
@@ -53,10 +58,73 @@ pub spec fn has_breach(tray: Tray, known: Records, shop: Policy) -> Bool {
   }
 }
 
-// The step's findings neither hide a fault nor make up a breach.
+pub spec fn has_failed_lookup(tray: Tray, known: Records) -> Bool {
+  tray.batch is some(first)
+    and any id: Text { went_into(id, first, known) and lookup_failed(id, known) }
+}
+
+// The tray names no batch, or one that's dated after its delivery.
+pub spec fn is_misrecorded(tray: Tray, delivered: Date, known: Records) -> Bool {
+  tray.batch is not some(first)
+    or (known.batch(first) is :found(batch) and batch.date is some(day) and delivered < day)
+}
+
+// What the servers did answer is enough to show that the tray can't be verified.
+pub spec fn has_fault(
+  tray: Tray,
+  delivered: Date,
+  known: Records,
+  shop: Policy,
+  today: Date,
+) -> Bool {
+  is_misrecorded(tray, delivered, known)
+    or (tray.batch is some(first)
+      and (has_loop(first, known) or any id: Text {
+        went_into(id, first, known) and shows_fault(id, known, shop, today)
+      }))
+}
+
+// The step's findings neither hide a fault nor make one up. A loop is judged for the whole trail.
 spec fn is_fair(step: Step, known: Records, shop: Policy, today: Date) -> Bool {
   (not step.findings.is_empty() or is_in_order(step.batch, known, shop, today))
     and step.findings.any(finding => finding.is_breach()) == shows_breach(step.batch, known, shop)
+    and step.findings.any(finding => finding.is_failed_lookup()) == lookup_failed(step.batch, known)
+    and shows_fault(step.batch, known, shop, today) == any finding in step.findings {
+      not finding.is_failed_lookup() and finding is not :loops_through(_)
+    }
+}
+
+// Some finding is about the records, and not about our failure to get at them.
+pub spec fn finds_fault(trail: Trail) -> Bool {
+  trail.findings.size > 0 or any step in trail.steps {
+    any finding in step.findings { not finding.is_failed_lookup() }
+  }
+}
+
+// All that the cards, the questions and the exit code rely on.
+pub spec fn is_true_trail(
+  trail: Trail,
+  tray: Tray,
+  delivered: Date,
+  known: Records,
+  shop: Policy,
+  today: Date,
+) -> Bool {
+  // A tray whose records are all in order is verified, and no other is.
+  (trail.verdict() is :verified) == is_all_in_order(tray, delivered, known, shop, today)
+    // A tray is held against the policy only on the evidence of records that are there.
+    and (trail.verdict() is :outside_policy) == has_breach(tray, known, shop)
+    // A failed lookup and a fault in the records are never taken for each other.
+    and trail.is_incomplete() == has_failed_lookup(tray, known)
+    and finds_fault(trail) == has_fault(tray, delivered, known, shop, today)
+    // The steps are the batches that went into the tray, and each fault is found where it is.
+    and (every id: Text {
+      (any step in trail.steps { step.batch == id })
+        == (tray.batch is some(first) and went_into(id, first, known))
+    })
+    and (every step in trail.steps { is_fair(step, known, shop, today) })
+    and (trail.findings.size > 0) == is_misrecorded(tray, delivered, known)
+    and every finding in trail.findings { not finding.is_failed_lookup() }
 }
 
 // ## Tracing
@@ -80,19 +148,8 @@ pub fn trace(tray: Tray, delivered: Date, known: Records, shop: Policy, today: D
     }
   }
 
-  // The trail has every batch that went into the tray, once, and no other.
-  claim every id: Text {
-    (any step in result.steps { step.batch == id })
-      == (tray.batch is some(first) and went_into(id, first, known))
-  }
-
+  claim is_true_trail(result, tray, delivered, known, shop, today)
   claim has_no_repeats(result.steps.map(step => step.batch))
-
-  // A tray whose records are all in order is verified, and no other is.
-  claim (result.verdict() is :verified) == is_all_in_order(tray, delivered, known, shop, today)
-
-  // A tray is held against the policy only on the evidence of records that are there.
-  claim (result.verdict() is :outside_policy) == has_breach(tray, known, shop)
 
   first = tray.batch else return Trail { findings: [:no_batch], steps: [] }
   var findings = List<Finding>()
@@ -128,6 +185,11 @@ fn check_in_turn(order: [Text], known: Records, shop: Policy, today: Date) -> Li
     if is_in_order(step.batch, known, shop, today) and follows_its_sources(order, at, known) {
       step.findings.is_empty()
     }
+  }
+
+  claim every at, step in result {
+    follows_its_sources(order, at, known)
+      == every finding in step.findings { finding is not :loops_through(_) }
   }
 
   var steps = List<Step>(), checked = Set<Text>()
