@@ -37,6 +37,8 @@
 - A register entry that can't be read counts as a failed lookup, and the supplier isn't asked.
 - A code that can't go in a web address, such as `..`, is a gap, and the supplier is asked for another.
 - A delivery that's unknown or has no trays gets one unverified card.
+- A card's slaughter dates run from the earliest to the latest that were traced. It says so if some of
+  the meat has no such date, and says "not known" if none of it has.
 - A code that's given twice is traced once, and each question is listed once.
 - A lookup is tried up to three times, for 10 seconds each. Redirects aren't followed, and nothing is
   kept between runs.

@@ -1,9 +1,9 @@
 // The provenance card for a tray, which the shop can show to a customer.
-import time { Date }
-import ./records { Batch, Records, Site }
+import ./records { Batch, Site }
 import ./register { approval_on, methods_on }
 import ./report { Entry, Report, TracedTray }
-import ./trace { Step, Trail, Verdict }
+import ./slaughter_dates
+import ./trace { Step, Verdict }
 import ./wording { absence_text, day_text, period_text, printable, statement }
 
 table headline(verdict: Verdict) -> Str {
@@ -26,7 +26,7 @@ fn tray_lines(delivery: Str, traced: TracedTray, found: Report) -> List<Text> {
   var lines: List<Text> = [
     "== Tray {traced.tray.label}: {traced.tray.product} ==",
     headline(traced.trail.verdict()),
-    "Slaughtered: {slaughter_dates(traced.trail, found.known)}",
+    "Slaughtered: {slaughter_dates.text(traced.trail, found.known)}",
     "Delivered:   {day_text(traced.delivered)}, in delivery {delivery}",
     "Checked:     {day_text(found.today)}, against the register of {found.shop.certifier}",
     "",
@@ -35,22 +35,6 @@ fn tray_lines(delivery: Str, traced: TracedTray, found: Report) -> List<Text> {
   for finding in traced.trail.findings { lines.push("  ! {statement(finding)}") }
 
   lines
-}
-
-// Says when the range is only partial, since the rest of the meat could be older.
-fn slaughter_dates(trail: Trail, known: Records) -> Text {
-  var days = List<Date>(), is_partial = false
-  for step in trail.steps {
-    if step.findings.any(finding => finding is :loops_through(_)) { is_partial = true }
-    if known.batch(step.batch) is :found(Batch { activity: :slaughter, date: some(day), .. }) {
-      days.push(day)
-    } else if known.sources(step.batch).is_empty() {
-      is_partial = true
-    }
-  }
-
-  range = period_text(days.min() else return "not known", days.max())
-  if is_partial { "{range}, for the part that could be traced" } else { range }
 }
 
 fn step_lines(step: Step, found: Report) -> List<Text> {
