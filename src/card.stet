@@ -1,9 +1,10 @@
 // The provenance card for a tray, which the shop can show to a customer.
+import ./findings { Finding }
 import ./records { Batch, Site }
 import ./register { approval_on, methods_on }
-import ./report { Entry, Report, TracedTray }
+import ./report { Entry, Report, TracedTray, is_true_to }
 import ./slaughter_dates
-import ./trace { Step, Verdict }
+import ./trace { Step, Trail, Verdict, is_all_in_order }
 import ./wording { absence_text, day_text, period_text, printable, statement }
 
 table headline(verdict: Verdict) -> Str {
@@ -12,18 +13,77 @@ table headline(verdict: Verdict) -> Str {
   :outside_policy => "OUTSIDE SHOP POLICY: the records show a step that the shop doesn't accept."
 }
 
-pub fn render(entry: Entry, found: Report) -> Text {
+// ## The terms that the claims use
+
+spec fn reads_as_verified(line: Text) -> Bool {
+  opaque
+  line.starts_with("VERIFIED")
+}
+
+// The line is marked as a reason why the tray isn't verified.
+spec fn is_reason(line: Text) -> Bool {
+  opaque
+  line.starts_with("  ! ") or line.starts_with("    ! ")
+}
+
+spec fn states(line: Text, finding: Finding) -> Bool {
+  opaque
+  line == "  ! {statement(finding)}" or line == "    ! {statement(finding)}"
+}
+
+spec fn gives(lines: [Text], finding: Finding) -> Bool {
+  any line in lines { is_reason(line) and states(line, finding) }
+}
+
+spec fn gives_every_finding(lines: [Text], trail: Trail) -> Bool {
+  (every finding in trail.findings { gives(lines, finding) }) and every step in trail.steps {
+    every finding in step.findings { gives(lines, finding) }
+  }
+}
+
+// ## The card
+
+pub fn render(entry: Entry, found: Report) -> Text { printable(lines_for(entry, found)) }
+
+fn lines_for(entry: Entry, found: Report) -> List<Text> {
+  claim result.size > 2 and result[1] == headline(entry.verdict())
+
+  // Only the headline of a tray whose records are all in order can be read as verifying it.
+  claim if is_true_to(entry, found.known, found.shop, found.today) {
+    every at, line in result {
+      reads_as_verified(line)
+        == (at == 1
+          and entry.subject is :tray(traced)
+          and is_all_in_order(traced.tray, traced.delivered, found.known, found.shop, found.today))
+    }
+  }
+
+  claim if entry.subject is :tray(traced) {
+    result[0] == "== Tray {traced.tray.label}: {traced.tray.product} =="
+      and result[2] == "Slaughtered: {slaughter_dates.text(traced.trail, found.known)}"
+      and gives_every_finding(result, traced.trail)
+  }
+
+  // A card that isn't verified gives a reason.
+  claim entry.verdict() is :verified or any line in result { is_reason(line) }
+
   title = "== Delivery {entry.delivery} =="
   verdict: Text = headline(entry.verdict())
-  printable(match entry.subject {
+  match entry.subject {
     :tray(traced) => tray_lines(entry.delivery, traced, found)
     :no_trays => [title, verdict, "  ! The supplier's record of this delivery lists no trays."]
     :no_delivery(why) => [title, verdict, "  ! {absence_text("delivery", why)}"]
-  })
+  }
 }
 
 fn tray_lines(delivery: Str, traced: TracedTray, found: Report) -> List<Text> {
-  var lines: List<Text> = [
+  claim result.size > 2 and result[1] == headline(traced.trail.verdict())
+  claim result[0] == "== Tray {traced.tray.label}: {traced.tray.product} =="
+  claim result[2] == "Slaughtered: {slaughter_dates.text(traced.trail, found.known)}"
+  claim every at, line in result { at == 1 or not reads_as_verified(line) }
+  claim gives_every_finding(result, traced.trail)
+
+  summary: List<Text> = [
     "== Tray {traced.tray.label}: {traced.tray.product} ==",
     headline(traced.trail.verdict()),
     "Slaughtered: {slaughter_dates.text(traced.trail, found.known)}",
@@ -31,13 +91,24 @@ fn tray_lines(delivery: Str, traced: TracedTray, found: Report) -> List<Text> {
     "Checked:     {day_text(found.today)}, against the register of {found.shop.certifier}",
     "",
   ]
-  for step in traced.trail.steps { lines.append(step_lines(step, found)) }
-  for finding in traced.trail.findings { lines.push("  ! {statement(finding)}") }
+  summary + trail_lines(traced.trail, found)
+}
+
+fn trail_lines(trail: Trail, found: Report) -> List<Text> {
+  claim every line in result { not reads_as_verified(line) }
+  claim gives_every_finding(result, trail)
+
+  var lines = List<Text>()
+  for step in trail.steps { lines.append(step_lines(step, found)) }
+  for finding in trail.findings { lines.push("  ! {statement(finding)}") }
 
   lines
 }
 
 fn step_lines(step: Step, found: Report) -> List<Text> {
+  claim every finding in step.findings { gives(result, finding) }
+  claim every line in result { not reads_as_verified(line) }
+
   var lines = match found.known.batch(step.batch) {
     :found(batch) => batch_lines(batch, found)
     :absent(_) => ["  Batch {step.batch}"]
@@ -55,6 +126,8 @@ fn trusted_entry(batch: Batch, found: Report) -> Site? {
 }
 
 fn batch_lines(batch: Batch, found: Report) -> List<Text> {
+  claim every line in result { not reads_as_verified(line) }
+
   entry = trusted_entry(batch, found)
   var heading = "  Batch {batch.id}: {batch.activity.name}"
   if batch.date is some(day) { heading += " on {day_text(day)}" }

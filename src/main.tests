@@ -236,6 +236,37 @@ test "a missing record is called unverified, and the slaughter date partial" {
   })
 }
 
+test "a card gives the reason when the fault is in the tray's own record" {
+  in_the_shop(() => {
+    expected = """
+      == Tray U: Liver ==
+      UNVERIFIED: some steps couldn't be confirmed. That is not a finding about the meat.
+      Slaughtered: not known
+      Delivered:   15 Jan 2027, in delivery Unnamed
+      Checked:     1 Mar 2027, against the register of Pennine Halal Board
+
+        ! The delivery record doesn't name this tray's batch.
+      """
+    expect run_command("Unnamed").stdout.starts_with(expected)
+    expect run_command("Early").stdout
+      .contains("\n  ! Batch P is dated 16 Jan 2027, after the delivery.\n")
+  })
+}
+
+test "the supplier's method is shown apart from the register's" {
+  in_the_shop(() => {
+    made = Batch { ..batch("S1", :slaughter, 11), method: "stunned" }
+    set_peer_behavior("supplier", Behavior { path: "/batches/S1", body: json.encode(made) })
+    expected = """
+          Method in the register: unstunned
+          Method stated by the supplier: stunned
+          ! The shop's policy doesn't accept the method: stunned.
+        Batch C
+      """
+    expect run_command("Good").stdout.contains(expected)
+  })
+}
+
 test "a suspension is shown with its dates" {
   in_the_shop(() => {
     cards = run_command("Bad").stdout
