@@ -318,6 +318,19 @@ test "each gap is asked about once, with the trays that it affects" {
   })
 }
 
+test "a gap in the tray's own record is asked about" {
+  in_the_shop(() => {
+    expected = """
+      == Questions for the supplier ==
+      1. Which batch did tray U of delivery Unnamed come from?
+         Affects tray U of delivery Unnamed.
+      2. Batch P is dated 16 Jan 2027, but tray Early-P of delivery Early came on 15 Jan 2027. Which date is right?
+         Affects tray Early-P of delivery Early.
+      """
+    expect run_command("Unnamed Early Later").stdout.trim_end().ends_with(expected)
+  })
+}
+
 test "a site code that can't be looked up is the supplier's to correct" {
   in_the_shop(() => {
     code = each(".", "..", "a/../b")

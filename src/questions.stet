@@ -1,43 +1,139 @@
 // The questions for the supplier, each worded so that it can be sent without the cards.
 import ./findings { Finding, Work }
-import ./records { Absence }
-import ./report { Report }
+import ./records { Absence, Tray }
+import ./report { Entry, Report }
+import ./trace { finds_fault, has_fault }
 import ./wording { day_text, period_text, printable }
 
-// Lists each question once, with the trays that depend on it. It's empty if there are none.
-pub fn render(found: Report) -> Text {
-  var trays_by_question = Map<Text, Set<Text>>()
-  for entry in found.entries {
-    delivery = "delivery {entry.delivery}"
-    match entry.subject {
-      :no_trays =>
-        trays_by_question["Which trays were in {delivery}? Its record lists none."] = Set()
-      :no_delivery(why) => if ask_for_record(delivery, why) is some(text) {
-        trays_by_question[text] = Set()
-      }
-      :tray(traced) => {
-        tray = "tray {traced.tray.label} of {delivery}"
-        var asked = traced.trail.findings.filter_map(finding => question(tray, finding))
-        for step in traced.trail.steps {
-          asked.append(step.findings.filter_map(finding => question("batch {step.batch}", finding)))
-        }
+// ## The terms that the claims use
 
-        for text in asked { trays_by_question.get_or_insert(text, Set()).add(tray) }
-      }
-    }
+// `asked` has the question for each of these findings that the supplier could answer.
+spec fn asks_about(asked: [Text], subject: Text, findings: [Finding]) -> Bool {
+  every finding in findings {
+    finding.is_failed_lookup() or (question(subject, finding) is some(text) and asked.has(text))
+  }
+}
+
+// What the servers did answer is enough to show that the entry can't be verified.
+spec fn has_gap(entry: Entry, found: Report) -> Bool {
+  match entry.subject {
+    :tray(traced) => has_fault(traced.tray, traced.delivered, found.known, found.shop, found.today)
+    :no_trays => true
+    :no_delivery(why) => why is not :unavailable(_)
+  }
+}
+
+spec fn asks(line: Text, text: Text) -> Bool {
+  opaque
+  line.ends_with(text)
+}
+
+spec fn lists(lines: [Text], text: Text) -> Bool {
+  any line in lines { asks(line, text) }
+}
+
+// ## The list
+
+// Lists each question once, with the trays that depend on it. It's empty if there are none.
+pub fn render(found: Report) -> Text { printable(lines_for(found)) }
+
+fn lines_for(found: Report) -> List<Text> {
+  claim result.is_empty() == every entry in found.entries { not has_gap(entry, found) }
+  claim every entry in found.entries {
+    every text in questions_for(entry) { lists(result, text) }
   }
 
-  if trays_by_question.is_empty() { return "" }
+  trays_by_question = collect(found.entries)
+  prove every entry in found.entries { has_gap(entry, found) == (questions_for(entry).size > 0) }
+  prove every entry in found.entries {
+    if questions_for(entry).size > 0 { trays_by_question.has(questions_for(entry)[0]) }
+  }
+
+  if trays_by_question.is_empty() { return [] }
 
   var lines: List<Text> = ["== Questions for the supplier =="], number = 0
   for text, trays in trays_by_question {
+    invariant lines.size > 0
+    invariant every other, _ in trays_by_question { _rest.has(other) or lists(lines, other) }
+
     number += 1
-    lines.push("{number}. {text}")
+    lines.push(numbered(number, text))
     if not trays.is_empty() { lines.push("   Affects {trays.keys().join(", ")}.") }
   }
 
-  printable(lines)
+  prove every text: Text {
+    if trays_by_question.has(text) { lists(lines, text) }
+  }
+
+  prove every entry in found.entries {
+    every text in questions_for(entry) { trays_by_question.has(text) }
+  }
+
+  lines
 }
+
+fn numbered(number: Int, text: Text) -> Text {
+  claim asks(result, text)
+
+  "{number}. {text}"
+}
+
+// Gives each question the names of the trays that depend on it.
+fn collect(entries: [Entry]) -> Map<Text, Set<Text>> {
+  claim every text: Text {
+    result.has(text) == any entry in entries { questions_for(entry).has(text) }
+  }
+
+  var trays_by_question = Map<Text, Set<Text>>()
+  for entry in entries {
+    for text in questions_for(entry) {
+      edit trays = trays_by_question.get_or_insert(text, Set())
+      if entry.subject is :tray(traced) { trays.add(tray_name(traced.tray, entry.delivery)) }
+    }
+  }
+
+  trays_by_question
+}
+
+fn tray_name(tray: Tray, delivery: Str) -> Text { "tray {tray.label} of delivery {delivery}" }
+
+fn questions_for(entry: Entry) -> List<Text> {
+  claim if entry.subject is :tray(traced) {
+    asks_about(result, tray_name(traced.tray, entry.delivery), traced.trail.findings)
+      and every step in traced.trail.steps {
+        asks_about(result, "batch {step.batch}", step.findings)
+      }
+  }
+
+  claim result.is_empty() == match entry.subject {
+    :tray(traced) => not finds_fault(traced.trail)
+    :no_trays => false
+    :no_delivery(why) => why is :unavailable(_)
+  }
+
+  delivery = "delivery {entry.delivery}"
+  match entry.subject {
+    :no_trays => ["Which trays were in {delivery}? Its record lists none."]
+    :no_delivery(why) => if ask_for_record(delivery, why) is some(text) { [text] } else { [] }
+    :tray(traced) => {
+      var asked = questions_about(tray_name(traced.tray, entry.delivery), traced.trail.findings)
+      for step in traced.trail.steps {
+        asked.append(questions_about("batch {step.batch}", step.findings))
+      }
+
+      asked
+    }
+  }
+}
+
+fn questions_about(subject: Text, findings: [Finding]) -> List<Text> {
+  claim asks_about(result, subject, findings)
+  claim result.is_empty() == every finding in findings { finding.is_failed_lookup() }
+
+  findings.filter_map(finding => question(subject, finding))
+}
+
+// ## The wording
 
 fn ask_for_record(subject: Str, why: Absence) -> Text? {
   claim (result is none) == (why is :unavailable(_))

@@ -96,7 +96,7 @@ spec fn is_fair(step: Step, known: Records, shop: Policy, today: Date) -> Bool {
 
 // Some finding is about the records, and not about our failure to get at them.
 pub spec fn finds_fault(trail: Trail) -> Bool {
-  trail.findings.size > 0 or any step in trail.steps {
+  (any finding in trail.findings { not finding.is_failed_lookup() }) or any step in trail.steps {
     any finding in step.findings { not finding.is_failed_lookup() }
   }
 }
