@@ -10,7 +10,7 @@ import ./gather
 import ./policy
 import ./questions
 import ./records { Code }
-import ./report { Report, is_delivery_in_order }
+import ./report { Report, is_delivery_in_order, is_delivery_incomplete }
 import ./services
 
 // Traces each tray of these deliveries back to slaughter, and checks every step against the
@@ -30,6 +30,23 @@ fn day_in_britain(now: Moment) -> Date {
   britain.to_local(now).date
 }
 
+// Prints each entry's card in turn, and then the questions, if there are any.
+fn print_report(found: Report) {
+  claim Console.print.calls.size
+    == found.entries.size + if questions.render(found).is_empty() { 0 } else { 1 }
+  claim before Console.print(text) {
+    if Console.print.calls.size < found.entries.size {
+      text == card.render(found.entries[Console.print.calls.size], found)
+    } else {
+      text == questions.render(found)
+    }
+  }
+
+  for entry in found.entries { Console.print(card.render(entry, found)) }
+  for_supplier = questions.render(found)
+  if not for_supplier.is_empty() { Console.print(for_supplier) }
+}
+
 fn main() -> u8 {
   // The report is on the codes that were given, the records that were fetched for them, the shop's
   // policy and today's date.
@@ -46,11 +63,29 @@ fn main() -> u8 {
       and (any Clock.now() returned now { day_in_britain(now) == today })
   }
 
+  // It prints that report, and nothing else but its help.
+  claim never uses Console except [print_report, cli.read, cli.report]
+  claim before print_report(printed) {
+    any Report.new returned found { identical(printed, found) }
+  }
+
+  claim after Report.new returned found {
+    any print_report(printed) returned _ { identical(printed, found) }
+  }
+
   // Apart from --help, it exits with 0 exactly when all of those deliveries are in order.
   claim if cli.read<Options> returned _ {
     (result == 0)
       == any Report.new(codes, known, shop, today) returned _ {
         every code in codes { is_delivery_in_order(code, known, shop, today) }
+      }
+  }
+
+  // It exits with 3 exactly when a lookup behind one of them failed.
+  claim if cli.read<Options> returned _ {
+    (result == 3)
+      == any Report.new(codes, known, _, _) returned _ {
+        any code in codes { is_delivery_incomplete(code, known) }
       }
   }
 
@@ -64,9 +99,6 @@ fn main() -> u8 {
   codes = Set.of(options.codes.map(code => Text(code))).keys()
   today = day_in_britain(Clock.now())
   found = Report(codes, gather.records_behind(codes, servers), shop, today)
-  for entry in found.entries { Console.print(card.render(entry, found)) }
-  for_supplier = questions.render(found)
-  if not for_supplier.is_empty() { Console.print(for_supplier) }
-
+  print_report(found)
   found.exit_code()
 }
