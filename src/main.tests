@@ -144,6 +144,21 @@ test "a server that fails, hangs or turns us away gives 3, and no questions" {
   })
 }
 
+test "a redirect isn't followed" {
+  in_the_shop(() => {
+    moved = Behavior {
+      path: "/batches/S1",
+      response: :status(302),
+      headers: [("location", "/batches/S%2F2")],
+    }
+
+    set_peer_behavior("supplier", moved)
+    run = run_command("Good")
+    expect run.exit_code == 3
+    expect run.stdout.contains("Batch S1\n    ! This batch couldn't be looked up (status 302).")
+  })
+}
+
 test "a register that sends something else gives 3, and no questions" {
   in_the_shop(() => {
     set_peer_behavior("register", Behavior { body: "<html>" })
@@ -170,6 +185,8 @@ test "a bad command line, policy or setting gives 2, and nothing is asked" {
       "--policy none.json Good",
       "--policy empty.json Good",
       "REGISTER_URL=x Good",
+      "REGISTER_URL= Good",
+      "SUPPLIER_URL= Good",
     ] {
       run = run_command(line)
       expect run.exit_code == 2 and run.stdout == "" and run.stderr != ""

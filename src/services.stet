@@ -25,6 +25,12 @@ fn client_for(url: Url) -> web.Client {
 }
 
 pub fn Services.delivery(self, code: Str) -> Lookup<Delivery> {
+  claim if result is :found(delivery) {
+    delivery.code == code and every later, tray in delivery.trays {
+      every earlier in 0..later { delivery.trays[earlier].label != tray.label }
+    }
+  }
+
   lookup =
     read_reply<Delivery>(@supplier.send("/deliveries/{code}", web.Request {}), code, it => it.code)
 
@@ -42,10 +48,14 @@ pub fn Services.delivery(self, code: Str) -> Lookup<Delivery> {
 }
 
 pub fn Services.batch(self, id: Str) -> Lookup<Batch> {
+  claim if result is :found(batch) { batch.id == id }
+
   read_reply<Batch>(@supplier.send("/batches/{id}", web.Request {}), id, batch => batch.id)
 }
 
 pub fn Services.site(self, id: Str) -> Lookup<Site> {
+  claim if result is :found(site) { site.id == id }
+
   read_reply<Site>(@register.send("/sites/{id}", web.Request {}), id, site => site.id)
 }
 
@@ -59,6 +69,13 @@ fn read_reply<T: Json + Owned>(
   claim (result is :absent(:missing))
     == (reply is :response(response) and response.status is 404 | 410)
   claim if result is :found(_) { reply is :response(response) and response.status == 200 }
+  claim if result is :found(record) { code_of(record) == code }
+
+  // A server that gave no answer, or an error, is never blamed for a gap in its records.
+  claim if not (reply is :invalid(_)
+      or (reply is :response(response) and response.status is 200 | 404 | 410)) {
+    result is :absent(:unavailable(_))
+  }
 
   if reply is :invalid(_) { return :absent(:unusable_code) }
 
