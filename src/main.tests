@@ -294,8 +294,18 @@ test "a suspension is shown with its dates" {
 
 test "a delivery that's unknown or empty gets a card too" {
   in_the_shop(() => {
-    code = each("Unknown", "Empty")
-    expect run_command(code).stdout.starts_with("== Delivery {code} ==\nUNVERIFIED: ")
+    (code, reason) = each(
+      ("Unknown", "The supplier's server has no record of this delivery."),
+      ("Empty", "The supplier's record of this delivery lists no trays."),
+    )
+    expected = """
+      == Delivery {code} ==
+      UNVERIFIED: some steps couldn't be confirmed. That is not a finding about the meat.
+        ! {reason}
+
+      == Questions
+      """
+    expect run_command(code).stdout.starts_with(expected)
   })
 }
 

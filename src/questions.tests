@@ -1,3 +1,5 @@
+import ./samples { every_finding, passes_judgement }
+
 test "a question names its batch, or else the site that it's about" (finding: Finding) {
   text = question("batch B-17", finding) else return
   match finding {
@@ -6,4 +8,44 @@ test "a question names its batch, or else the site that it's about" (finding: Fi
   }
 
   expect text.contains("?")
+}
+
+test "a question never passes judgement on the meat" (finding: Finding) {
+  text = question("batch B", finding) else return
+  expect not passes_judgement(text, "{finding}")
+}
+
+// As with the statements, a change to these has to be read against rule 4.
+test "each finding is asked about in these words" {
+  expected = """
+    Which batch did tray T come from?
+    Batch B is dated 16 Jan 2027, but tray T came on 15 Jan 2027. Which date is right?
+    Can you send the record for batch B? Your server doesn't have it.
+    Is there another code for batch B? That one can't go in a web address.
+    Can you correct the record for batch B? We couldn't read it (not JSON).
+    At which site was batch B produced?
+    On what day was batch B produced?
+    Which batches went into batch B?
+    Is batch B a slaughter, or made from other batches? Its record says both.
+    On what day was batch B produced? Its date, 30 Jan 2027, is in the future.
+    Batch S is dated 12 Jan 2027, but went into batch B on 11 Jan 2027. Which date is right?
+    Did batch S really go into batch B? That would make it its own source.
+    Is site A in our certifier's register under another code? We found no entry for it.
+    Is there another code for site A? That one can't go in a web address.
+    Is site A approved by our certifier too? The entry that we found is from Other.
+    Which approval covered the slaughter of batch B at site A on 12 Jan 2027? The register shows none.
+    Was batch B really produced at site A on 12 Jan 2027? The register shows a suspension: 10 Jan 2027 onward.
+    Can you confirm the method for batch B, slaughtered at site A on 12 Jan 2027? We don't accept gas or bolt.
+    Which method was used for batch B, slaughtered at site A on 12 Jan 2027: unstunned or bolt?
+    Can the certifier confirm the method unstunned for batch B, slaughtered at site A on 12 Jan 2027? The register doesn't record it.
+    Which method was used for batch B, slaughtered at site A on 12 Jan 2027, and can the certifier confirm it?
+    """
+  asked = every_finding().filter_map(finding => {
+    question(
+      if finding is :no_batch | :after_delivery(_, _, _) { "tray T" } else { "batch B" },
+      finding,
+    )
+  })
+
+  expect asked.join("\n") == expected
 }

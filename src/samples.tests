@@ -1,7 +1,8 @@
 // Records for tests to start from. All their dates are in January 2027.
 import time { Date }
+import ./findings { Finding, Work }
 import ./policy { Policy }
-import ./records { Activity, Approval, Batch, Code, RecordedMethod, Records, Site }
+import ./records { Activity, Approval, Batch, Code, RecordedMethod, Records, Site, Suspension }
 
 pub fn jan(day: Int) -> Date { Date.of(2027, 1, day) else panic("January has no such day") }
 
@@ -42,4 +43,43 @@ pub fn change_site(edit known: Records, id: Str, change: fn(edit Site)) {
   edit entry = known.sites.get(id) else panic("the sample has no such site")
   :found(site) = edit entry else panic("the sample has no such site")
   change(edit site)
+}
+
+// One finding for each way that a finding is worded.
+pub fn every_finding() -> List<Finding> {
+  work = Work { activity: :slaughter, site: "A", day: jan(12) }
+  [
+    :no_batch,
+    :after_delivery("B", jan(16), jan(15)),
+    :no_record(:missing),
+    :no_record(:unusable_code),
+    :no_record(:unreadable("not JSON")),
+    :no_record(:unavailable("status 503")),
+    :no_site,
+    :no_date,
+    :no_sources,
+    :slaughter_has_sources,
+    :in_future(jan(30)),
+    :before_source(jan(11), "S", jan(12)),
+    :loops_through("S"),
+    :no_entry("A", :missing),
+    :no_entry("A", :unusable_code),
+    :no_entry("A", :unreadable("not JSON")),
+    :no_entry("A", :unavailable("status 503")),
+    :other_certifier("A", "Other"),
+    :not_approved(work),
+    :suspended(work, Suspension { activity: none, from: jan(10), until: none }),
+    :method_refused(work, ["gas", "bolt"]),
+    :method_ambiguous(work, ["unstunned", "bolt"]),
+    :method_not_recorded(work, "unstunned"),
+    :method_not_recorded(work, none),
+  ]
+}
+
+// Whether `words` speak of the meat's standing more often than the `records` that they may quote.
+// Most certifiers have such a word in their names.
+pub fn passes_judgement(words: Str, records: Str) -> Bool {
+  ["halal", "haram"].any(
+    word => words.lower_ascii().count(word) > records.lower_ascii().count(word)
+  )
 }

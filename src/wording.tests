@@ -1,4 +1,4 @@
-import ./samples { jan }
+import ./samples { every_finding, jan, passes_judgement }
 
 test "a period is a day, a range or open" {
   expect period_text(jan(5), jan(5)) == "5 Jan 2027"
@@ -12,9 +12,38 @@ test "a line is printed as one line, whatever is in it" (lines: List<Text>) {
   expect printed.chars.all(c => c == '\n' or not c.is_unsafe_to_print())
 }
 
-// A name that's quoted from a record may have these words in it, as most certifiers' names do.
 test "our own words never pass judgement on the meat" (finding: Finding) {
-  words = statement(finding).lower_ascii()
-  quoted = "{finding}".lower_ascii()
-  for word in ["halal", "haram"] { expect words.count(word) <= quoted.count(word) }
+  expect not passes_judgement(statement(finding), "{finding}")
+}
+
+// No list of words could rule out every way of passing judgement, so a change to these has to be
+// read by a person, against rule 4.
+test "each finding is stated in these words" {
+  expected = """
+    The delivery record doesn't name this tray's batch.
+    Batch B is dated 16 Jan 2027, after the delivery.
+    The supplier's server has no record of this batch.
+    This batch's code isn't one that can be looked up.
+    The supplier's record of this batch couldn't be read (not JSON).
+    This batch couldn't be looked up (status 503). Try again later.
+    The record doesn't name the site.
+    The record has no date.
+    The record doesn't say which batches this came from.
+    The record is of a slaughter, but also lists source batches.
+    The record's date is in the future.
+    Its source S has a later date, 12 Jan 2027.
+    The records go round in a loop, through its source S.
+    The register has no entry for site A.
+    The site's code, A, isn't one that can be looked up.
+    The register's entry for site A couldn't be read (not JSON).
+    Site A couldn't be looked up (status 503). Try again later.
+    The entry for site A is from Other, who isn't the shop's certifier.
+    The register shows no approval for slaughter at this site on that day.
+    The register shows a suspension: 10 Jan 2027 onward.
+    The shop's policy doesn't accept the method: gas or bolt.
+    The record doesn't say which method was used, and the shop accepts only some.
+    The register doesn't record the method unstunned at this site on that day.
+    The register records no method at this site on that day.
+    """
+  expect every_finding().map(finding => statement(finding)).join("\n") == expected
 }
