@@ -1,11 +1,12 @@
 // These tests run the real main against a fake supplier and a fake register.
-import json
+import json { Json }
 import server/scenarios {
   Behavior, FakeResponse, PeerRequest, Peers, checkpoint, peer_address, run_command, set_peer,
   set_peer_behavior, write_file,
 }
-import ./records { Batch, Delivery, Records, Suspension, Tray }
-import ./samples { batch, change_site, jan, records_of, shop_policy }
+import ./flaws { Flaw, Flaws, Part, exit_code_for, flaws_behind, records_with, verdict_for }
+import ./records { Batch, Delivery, Lookup, Records, Suspension, Tray }
+import ./samples { batch, change_site, jan, passes_judgement, records_of, shop_policy }
 
 with scenarios
 
@@ -26,16 +27,23 @@ Servers is Peers {
           return FakeResponse { body: json.encode(delivery) }
         }
       }
-      ["GET", "batches", id] if request.peer == "supplier" => {
-        if @known.batch(id) is :found(made) { return FakeResponse { body: json.encode(made) } }
-      }
-      ["GET", "sites", id] if request.peer == "register" => {
-        if @known.site(id) is :found(site) { return FakeResponse { body: json.encode(site) } }
-      }
+      ["GET", "batches", id] if request.peer == "supplier" =>
+        return response_for(@known.batches.get(id))
+      ["GET", "sites", id] if request.peer == "register" =>
+        return response_for(@known.sites.get(id))
       else => {}
     }
 
     FakeResponse { status: 404 }
+  }
+}
+
+fn response_for<T: Json + Owned>(lookup: read Lookup<T>?) -> FakeResponse {
+  match lookup {
+    some(:found(record)) => FakeResponse { body: json.encode(record) }
+    some(:absent(:unreadable(_))) => FakeResponse { body: "<html>" }
+    some(:absent(:unavailable(_))) => FakeResponse { status: 503 }
+    else => FakeResponse { status: 404 }
   }
 }
 
@@ -367,4 +375,45 @@ test "a site code that can't be looked up is the supplier's to correct" {
     expect run.exit_code == 1
     expect run.stdout.contains("\n1. Is there another code for site {code}? ")
   })
+}
+
+// ## The whole command against a model
+
+// Runs the command on a delivery that has a tray of each of these parts.
+fn expect_model(trays: Set<Part>, flawed: Flaws) {
+  Peers.known = records_with(flawed)
+  Peers.deliveries = [delivery("D", trays.keys().map(part => ("Lamb", part.name)))]
+  in_the_shop(() => {
+    run = run_command("D")
+    (cards, asked) = run.stdout.cut_text("== Questions for the supplier ==")
+    var seen = Map<Part, Flaw>()
+    for part in trays {
+      behind = flaws_behind(part, flawed)
+      expect cards.contains("== Tray D-{part.name}: Lamb ==\n{verdict_for(behind)}: ")
+      expect (asked else "").contains("tray D-{part.name} ")
+        == behind.any((_, flaw) => flaw.outcome is not :outage)
+      for other, flaw in behind { seen[other] = flaw }
+    }
+
+    for part in Part.all {
+      is_named = ["batch ", "site of-"].any(kind => (asked else "").contains("{kind}{part.name}"))
+      expect is_named == (seen.get(part) is some(flaw) and flaw.outcome is not :outage)
+    }
+
+    expect cards.count("== Tray ") == trays.size
+    expect run.exit_code == exit_code_for(seen)
+    expect not passes_judgement(run.stdout.replace(shop_policy().certifier, ""), "")
+  })
+}
+
+test "any one flaw has the effect that the model says" {
+  expect_model(Set.of(Part.all), Map.of_pairs([(each(Part.all), each(Flaw.all))]))
+}
+
+test "several flaws have the effect that the model says" (
+  first: Part,
+  others: List<Part>,
+  flawed: Flaws,
+) {
+  expect_model(Set.of([first] + others), flawed)
 }
