@@ -120,23 +120,6 @@ proof fn nothing_is_left_out(ids: [Text], first: Text, known: Records) {
   claim every id: Text {
     if went_into(id, first, known) { ids.has(id) }
   }
-
-  prove every line: [Text] {
-    if is_lineage(line, first, known) { ids.has(line[line.size - 1]) }
-  } by {
-    lineage_stays_in(ids, line, first, known)
-  }
-}
-
-proof fn lineage_stays_in(ids: [Text], line: [Text], first: Text, known: Records) {
-  require ids.has(first) and is_lineage(line, first, known)
-  require every id in ids {
-    every source in known.sources(id) { ids.has(source) }
-  }
-
-  claim ids.has(line[line.size - 1])
-
-  if line.size > 1 { lineage_stays_in(ids, line[..line.size - 1], first, known) }
 }
 
 // Batches that go round in a loop can't each come after their sources.

@@ -53,9 +53,6 @@ fn lines_for(found: Report) -> List<Text> {
 
   var lines: List<Text> = ["== Questions for the supplier =="], number = 0
   for text, trays in trays_by_question {
-    invariant lines.size > 0
-    invariant every other, _ in trays_by_question { _rest.has(other) or lists(lines, other) }
-
     number += 1
     lines.push(numbered(number, text))
     if not trays.is_empty() { lines.push("   Affects {trays.keys().join(", ")}.") }

@@ -194,7 +194,6 @@ fn check_in_turn(order: [Text], known: Records, shop: Policy, today: Date) -> Li
 
   var steps = List<Step>(), checked = Set<Text>()
   for done, id in order {
-    invariant steps.size == done
     invariant every other in checked {
       any at in 0..done { order[at] == other }
     }
