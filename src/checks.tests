@@ -30,6 +30,26 @@ test "each detail that's left out is a finding" {
   expect findings_for(Batch { ..cut, date: none, site: none }) == [:no_date, :no_site]
 }
 
+test "one gap doesn't hide another in the same batch" {
+  var known = records_of([
+    batch("X", :slaughter, 21, ["S", "T"]),
+    batch("S", :slaughter, 22),
+    batch("T", :slaughter, 23),
+  ])
+  work = Work { activity: :slaughter, site: "slaughter-site", day: jan(21) }
+  change_site(edit known, "slaughter-site", site => site.methods.clear())
+  expect check_batch("X", known, shop_policy(), jan(18)) == [
+    :slaughter_has_sources,
+    :in_future(jan(21)),
+    :before_source(jan(21), "S", jan(22)),
+    :before_source(jan(21), "T", jan(23)),
+    :not_approved(work),
+    :method_not_recorded(work, none),
+  ]
+  expect findings_for(Batch { ..batch("C", :cutting, 13), date: none, site: none })
+    == [:no_sources, :no_date, :no_site]
+}
+
 test "an approval for slaughter doesn't cover cutting" {
   cut = Batch { ..batch("C", :cutting, 13, ["S"]), site: "slaughter-site" }
   expect findings_for(cut)
