@@ -10,6 +10,8 @@
   Here it may, as long as the register records that method for that site on that day.
 - **Does a later suspension cast doubt on earlier work?** Here it doesn't. Only the day of the work
   counts.
+- **Can a delivery be dated after today?** Here it can, as an advance notice might be, so long as its
+  batches aren't.
 
 ## Rules that must always hold
 1. A tray is verified only if every batch that went into it is, all the way back to slaughter.

@@ -61,21 +61,66 @@ includes both its ends. A suspension with no activity covers the whole site.
 
 ## What's proved, and what's tested
 
-These are proved, for any records that were fetched:
-- Whichever sources you follow from a verified tray, you end at a slaughter, and every batch on the
-  way has a record, with its dates in order.
-- For each of those batches, the shop's certifier had approved that site for that activity on that
-  day, and hadn't suspended it.
-- Each of those slaughters was by a method that the register records and the shop accepts. If the
-  supplier doesn't name it, the shop accepts every method that's recorded for that site and day.
-- A tray is outside the policy exactly when a batch on its trail has a record and an entry from the
-  shop's certifier that show a suspension or a refused method. A missing record is never enough.
-- A record counts as missing only if its server answered 404 or 410.
+The proofs start from the records as they were read, and end at the lines of each card and of the
+questions. They hold for any records, in a run that finishes.
 
-These are only tested:
-- That a tray whose records are all in order is verified, and that its trail has no stray batches.
-  Both are compared with a model for every way of linking four batches.
-- Fetching and reading the records, including from servers that fail or hang.
-- The cards, the questions and the exit codes.
+### Proved
+
+Verdicts:
+- A tray is verified exactly when its batch was made by the day of its delivery, the sources don't go
+  round in a loop, and every batch that went into it is in order. So whichever sources you follow
+  from a verified tray, you end at a slaughter.
+- A batch is in order exactly when all of these hold:
+  - It has a record, dated no later than today and no earlier than its sources. A slaughter lists
+    no sources, and any other batch lists some.
+  - The shop's certifier had approved that site for that activity on that day, and hadn't
+    suspended it.
+  - A slaughter was by a method that the register records and the shop accepts. If the supplier
+    doesn't name it, the shop accepts every method that's recorded for that site and day.
+- A tray is outside the policy exactly when a batch that went into it has a record and an entry from
+  the shop's certifier that show a suspension or a refused method. A missing record is never enough.
+- A tray's trail has each batch that went into it once, and no other.
+
+Cards:
+- Every tray of every delivery that you name gets a card, and so does a delivery that's unknown or
+  empty. The command prints the cards and then the questions, by the policy that it read.
+- A card has the headline for its verdict. A line starts with VERIFIED only if it's the headline of a
+  tray whose records are all in order.
+- A card has a line for each problem that was found, and at least one if it isn't verified.
+- The slaughter dates run from the earliest that was traced to the latest. They're marked as partial
+  if some of the meat has none, and are "not known" if none of it has.
+
+Questions and failed lookups:
+- Each batch whose records fall short has a problem found with it. Each problem that was found gets
+  its question, unless it's a failed lookup.
+- If nothing is wrong but failed lookups, there are no questions.
+- Every record that a tray depends on is looked up.
+- A reply is read as a missing record only if it's a 404 or a 410. No reply to a request, or any other
+  status but 200, is read as a failed lookup.
+- A record is accepted only if it has the code that was asked for.
+- Apart from `--help`, the exit code is 0 exactly when every delivery has trays and they're all
+  verified, and 3 exactly when a lookup behind one of them failed.
+
+### Only tested
+
+- That we never say that meat isn't halal. The words for each problem and each question are compared
+  with a fixed text, and they and whole runs are searched for "halal" and "haram".
+- That a question names its batch, site or delivery, is listed once, and lists the right trays.
+- That all of a batch's problems are found when it has several, and that each is described truly.
+- That a failed lookup adds no question when there's a real gap as well.
+- The rest of a card: its batches' details, the order of cards, and how a date is written.
+- Joining the lines into the text that's printed, where a server's text can't start a line of its own.
+- Calling the servers, including ones that fail or hang, reading their JSON and the policy, and
+  passing each answer on, unchanged, under the code that it was for.
+- Working out today's date in Britain, and exit code 2.
+- That a run finishes, on chains and mixtures of 5,000 batches.
+
+The whole command is also compared with a model, with missing records, outages and suspensions placed
+anywhere behind a tray.
+
+### Checked at run time
+
+A record or a policy is refused as it's read if a code or a method is blank, or a period ends before
+it starts. So is a policy with no certifier or no methods.
 
 Nothing here can show that the supplier's or the certifier's records are true.
