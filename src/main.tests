@@ -176,6 +176,16 @@ test "a register that sends something else gives 3, and no questions" {
   })
 }
 
+test "a sign-in page in place of the supplier's reply gives 3, and no questions" {
+  in_the_shop(() => {
+    path = each("/deliveries", "/batches/S1")
+    set_peer_behavior("supplier", Behavior { path, body: "<html>Sign in to use this Wi-Fi</html>" })
+    run = run_command("Good")
+    expect run.exit_code == 3
+    expect not run.stdout.contains("\nVERIFIED") and not run.stdout.contains("Questions")
+  })
+}
+
 test "the shop's policy decides" {
   in_the_shop(() => {
     write_file("other.json", `{"certifier": "Pennine Halal Board", "accepted_methods": ["x"]}`)
