@@ -25,6 +25,7 @@ pub table Flaw    | outcome: Outcome | hides_sources: Bool {
   record_missing  | :gap             | true
   record_garbled  | :gap             | true
   supplier_down   | :outage          | true
+  sign_in_page    | :outage          | true
   no_site         | :gap             | false
   unusable_site   | :gap             | false
   no_date         | :gap             | false
@@ -52,14 +53,15 @@ pub fn records_with(flaws: Flaws) -> Records {
     flaw = flaws.get(part) else continue
     match flaw {
       :record_missing => known.batches[part.name] = :absent(:missing)
-      :record_garbled => known.batches[part.name] = :absent(:unreadable(""))
+      :record_garbled => known.batches[part.name] = :absent(:unreadable(`{"id": ,}`))
+      :sign_in_page => known.batches[part.name] = :absent(:unreadable("<html>"))
       :supplier_down => known.batches[part.name] = :absent(:unavailable(""))
       :no_site => known.batches[part.name] = :found(Batch { ..made, site: none })
       :unusable_site =>
         known.batches[part.name] = :found(Batch { ..made, site: Code("{site_id}/..") })
       :no_date => known.batches[part.name] = :found(Batch { ..made, date: none })
       :entry_missing => known.sites[site_id] = :absent(:missing)
-      :entry_garbled => known.sites[site_id] = :absent(:unreadable(""))
+      :entry_garbled => known.sites[site_id] = :absent(:unreadable(`{"id": ,}`))
       :register_down => known.sites[site_id] = :absent(:unavailable(""))
       :other_certifier => change_site(edit known, site_id, site => site.certifier = "Other")
       :lapsed =>

@@ -38,10 +38,11 @@ Servers is Peers {
   }
 }
 
+// A record that's unreadable holds the body that's sent in its place.
 fn response_for<T: Json + Owned>(lookup: read Lookup<T>?) -> FakeResponse {
   match lookup {
     some(:found(record)) => FakeResponse { body: json.encode(record) }
-    some(:absent(:unreadable(_))) => FakeResponse { body: "<html>" }
+    some(:absent(:unreadable(body))) => FakeResponse { body }
     some(:absent(:unavailable(_))) => FakeResponse { status: 503 }
     else => FakeResponse { status: 404 }
   }

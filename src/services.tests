@@ -1,3 +1,5 @@
+import ./records { Absence }
+
 fn samples() -> Services {
   Services {
     supplier: client_for("https://supplier.example"),
@@ -28,14 +30,45 @@ test "a record is missing only if the server says so" {
 
 test "a reply that isn't the record is unreadable" {
   body = each(
-    "<html>",
-    "",
+    "null",
+    `{"id": "S", "activity": "slaughter",}`,
     `{"id": "Other", "activity": "slaughter"}`,
     `{"id": "S", "activity": "smoking"}`,
     `{"id": "S", "activity": "mixing", "sources": ["A", ""]}`,
     `{"id": "S", "activity": "mixing", "sources": ["A", "B"], "sources": ["A"]}`,
   )
   expect batch_from([web.reply(200, body)]) is :absent(:unreadable(_))
+}
+
+// Why each kind of record is absent, if at all, when a server gives this response.
+fn absences_after(response: web.Response) -> List<Absence?> {
+  with Http = web.FakeHttp { replies: List.filled(3, :response(response)) } {
+    [
+      if samples().delivery("S") is :absent(why) { why } else { none },
+      if samples().batch("S") is :absent(why) { why } else { none },
+      if samples().site("S") is :absent(why) { why } else { none },
+    ]
+  }
+}
+
+// What may come from something that stands between the shop and a server.
+type Page = html(Text) | xml(Text) | notice(Text) | status_line(Text) | gzip(List<u8>) | blank(u8)
+
+fn Page.body(self) -> List<u8> {
+  match self {
+    :html(rest) => concat(["\n<!DOCTYPE html>", rest])
+    :xml(rest) => concat(["\u{feff}<?xml ", rest])
+    :notice(rest) => concat(["no healthy upstream", rest])
+    :status_line(rest) => concat(["503 Service Unavailable", rest])
+    :gzip(rest) => concat([[u8(0x1f), 0x8b], rest])
+    :blank(lines) => concat(["\r\n".repeat(lines)])
+  }
+}
+
+test "any page in place of any record is a failed lookup" (page: Page, maybe_truncated: Bool) {
+  for why in absences_after(web.Response { status: 200, body: page.body(), maybe_truncated }) {
+    expect why is some(:unavailable(_))
+  }
 }
 
 test "a reply that may have been cut off isn't blamed on the record" {
