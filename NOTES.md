@@ -36,6 +36,8 @@
 - A record is unreadable as a whole if it has another's code, an unknown activity, a repeated field
   or a period that ends before it starts, or if it's a delivery with one label on two trays.
 - Unknown fields are ignored in a server's record, and refused in the policy.
+- A 200 that isn't JSON and doesn't start with `{`, such as a sign-in page or an empty reply, is a
+  failed lookup.
 - A register entry that can't be read counts as a failed lookup, and the supplier isn't asked.
 - A code that can't go in a web address, such as `..`, is a gap, and the supplier is asked for another.
 - A delivery that's unknown or has no trays gets one unverified card.

@@ -64,8 +64,8 @@ pub type Lookup<T> = found(T) | absent(Absence)
 pub type Absence =
   | missing            // The server says that there's no such record.
   | unusable_code      // It wasn't asked, since the code can't go in a web address.
-  | unreadable(Text)   // It sent something that isn't the record.
-  | unavailable(Text)  // It gave no answer, so the record may well exist.
+  | unreadable(Text)   // It sent a record that's faulty, or the wrong one.
+  | unavailable(Text)  // Its answer didn't reach us, so the record may well exist.
 
 pub data Records {
   deliveries: Map<Text, Lookup<Delivery>> = Map(),

@@ -4,7 +4,7 @@ import error
 import json { Json }
 import settings
 import web
-import ./records { Batch, Delivery, Lookup, Site }
+import ./records { Absence, Batch, Delivery, Lookup, Site }
 
 pub type Services { supplier: web.Client, register: web.Client }
 
@@ -86,12 +86,7 @@ fn read_reply<T: Json + Owned>(
   // A server may add fields of its own, but one that's sent twice could hide a source or a
   // suspension.
   record = json.decode_strict<T>(response.body, ignores_unknown_names: true) catch e {
-    // With no length to go by, a dropped connection looks just like JSON that stops early.
-    if response.maybe_truncated and e.cause is :not_json {
-      return :absent(:unavailable("the reply may have been cut off"))
-    }
-
-    return :absent(:unreadable("{e}"))
+    return :absent(why_unread(response, e))
   }
 
   if code_of(record) != code {
@@ -99,4 +94,23 @@ fn read_reply<T: Json + Owned>(
   }
 
   :found(record)
+}
+
+// Tells a fault in a record from a record that didn't reach us.
+fn why_unread(response: web.Response, problem: json.Error) -> Absence {
+  claim result is :unreadable(_) | :unavailable(_)
+
+  if problem.cause is :not_json {
+    // A proxy or a network's sign-in page may answer with a 200 in the server's place.
+    if not starts_as_record(response.body) { return :unavailable("the reply wasn't a record") }
+
+    // With no length to go by, a dropped connection looks just like JSON that stops early.
+    if response.maybe_truncated { return :unavailable("the reply may have been cut off") }
+  }
+
+  :unreadable("{problem}")
+}
+
+fn starts_as_record(body: [u8]) -> Bool {
+  (body.strip_prefix("\u{feff}") else body).trim_start().starts_with("\{")
 }
