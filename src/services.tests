@@ -76,6 +76,13 @@ test "a reply that may have been cut off isn't blamed on the record" {
   expect batch_from([:response(cut)]) == :absent(:unavailable("the reply may have been cut off"))
 }
 
+test "a faulty record is unreadable, even from a server that gives no length" {
+  latin_1 = concat([`{"id": "S", "activity": "slaughter", "price": "`, [u8(0xa3)], `4"}`])
+  body = each(concat([`{"id": "S", "activity": "slaughter",}`]), concat([carcass, "<br>"]), latin_1)
+  whole = web.Response { status: 200, body, maybe_truncated: true }
+  expect batch_from([:response(whole)]) is :absent(:unreadable(_))
+}
+
 test "a code can't lead to another address" {
   expect batch_from([], each(".", "..", "../admin")) == :absent(:unusable_code)
 }
