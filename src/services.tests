@@ -83,6 +83,31 @@ test "a faulty record is unreadable, even from a server that gives no length" {
   expect batch_from([:response(whole)]) is :absent(:unreadable(_))
 }
 
+// A record that has each kind of token in JSON, and characters of several bytes.
+fn record_with(note: Text) -> List<u8> {
+  details = `"extras": [true, false, null, -1.5E+3, {"mark": "£ 🐑 \ud83d\udc11"}]`
+  concat(["\u{feff} \{\"id\": \"S\", \"note\": {json.quote(note)},\n{details}\}"])
+}
+
+test "a reply that's cut off anywhere is a failed lookup" (note: Text) {
+  record = record_with(note)
+  for size in 0..record.size {
+    cut = web.Response { status: 200, body: copy record[..size], maybe_truncated: true }
+    for why in absences_after(cut) { expect why is some(:unavailable(_)) }
+  }
+}
+
+test "a record with a stray byte anywhere is unreadable" (note: Text, maybe_truncated: Bool) {
+  record = record_with(note)
+  stray: u8 = each(0x01, 0xa3, 0xff)  // Each makes it stop being JSON, even in a string.
+  for at in "\u{feff} \{".size..record.size {
+    body = concat([record[..at], [stray], record[at..]])
+    for why in absences_after(web.Response { status: 200, body, maybe_truncated }) {
+      expect why is some(:unreadable(_))
+    }
+  }
+}
+
 test "a code can't lead to another address" {
   expect batch_from([], each(".", "..", "../admin")) == :absent(:unusable_code)
 }
