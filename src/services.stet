@@ -105,7 +105,9 @@ fn why_unread(response: web.Response, problem: json.Error) -> Absence {
     if not starts_as_record(response.body) { return :unavailable("the reply wasn't a record") }
 
     // With no length to go by, a dropped connection looks just like JSON that stops early.
-    if response.maybe_truncated { return :unavailable("the reply may have been cut off") }
+    if response.maybe_truncated and stops_early(response.body, problem) {
+      return :unavailable("the reply may have been cut off")
+    }
   }
 
   :unreadable("{problem}")
@@ -113,4 +115,11 @@ fn why_unread(response: web.Response, problem: json.Error) -> Absence {
 
 fn starts_as_record(body: [u8]) -> Bool {
   (body.strip_prefix("\u{feff}") else body).trim_start().starts_with("\{")
+}
+
+// Whether the JSON goes wrong only at its end, or in a last word, number or character.
+fn stops_early(body: [u8], problem: json.Error) -> Bool {
+  // An error in the UTF-8 has no offset.
+  at = problem.offset else return body.trim_partial_char().size < body.size
+  body[at..].all(byte => byte.is_letter() or byte.is_digit() or byte is '+' | '-' | '.')
 }
