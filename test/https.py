@@ -24,6 +24,10 @@ def with_length(body):
     return b"Content-Length: %d\r\n\r\n%s" % (len(body), body)
 
 
+def in_chunks(body):
+    return b"Transfer-Encoding: chunked\r\n\r\n%x\r\n%s\r\n0\r\n\r\n" % (len(body), body)
+
+
 # Python closes the connection without TLS's close_notify, as many small servers do.
 def until_closed(body):
     return b"\r\n" + body
@@ -32,7 +36,10 @@ def until_closed(body):
 class Handler(http.server.BaseHTTPRequestHandler):
     def do_GET(self):
         body = (demo / self.path[1:]).read_bytes()
-        self.wfile.write(b"HTTP/1.1 200 OK\r\nConnection: close\r\n" + self.server.frame(body))
+        reply = b"HTTP/1.1 200 OK\r\nConnection: close\r\n" + self.server.frame(body)
+        if self.path.split("/")[2] == self.server.cut_off:
+            reply = reply[: reply.rindex(b"}")]
+        self.wfile.write(reply)
 
     def log_message(self, *_):
         pass
@@ -49,14 +56,18 @@ untrusting = {**os.environ, "SUPPLIER_URL": f"{url}/supplier", "REGISTER_URL": f
 trusting = {**untrusting, "SSL_CERT_FILE": os.path.abspath("root.pem")}
 
 
-def expect_exit(code, frame, settings=trusting):
-    server.frame = frame
+def expect_exit(code, frame, cut_off=None, settings=trusting):
+    server.frame, server.cut_off = frame, cut_off
     command = [os.environ["PROGRAM"], "--policy", demo / "policy.json", "D-101"]
     done = subprocess.run(command, env=settings, capture_output=True, text=True, timeout=60)
     found = (done.returncode, "\nVERIFIED: " in done.stdout, "Questions" in done.stdout)
-    assert found == (code, code == 0, False), (frame.__name__, done.stdout, done.stderr)
+    assert found == (code, code == 0, False), (frame.__name__, cut_off, done.stdout, done.stderr)
 
 
-expect_exit(0, with_length)
-expect_exit(3, with_length, untrusting)
-expect_exit(0, until_closed)
+expect_exit(3, with_length, settings=untrusting)
+
+# In each of the ways that HTTP/1.1 can end a body, a whole record counts and part of one doesn't.
+for frame in [with_length, in_chunks, until_closed]:
+    for kind in ["deliveries", "batches", "sites"]:
+        expect_exit(3, frame, cut_off=kind)
+    expect_exit(0, frame)
