@@ -24,6 +24,9 @@ fn client_for(url: Url) -> web.Client {
   web.Client { site: web.site(url), retry: web.Retry { max_attempts: 3 } }
 }
 
+// A reply may end by just closing the connection, since a part of a record is never valid JSON.
+const record_request = web.Request { allow_close_delimited: true }
+
 pub fn Services.delivery(self, code: Str) -> Lookup<Delivery> {
   claim if result is :found(delivery) {
     delivery.code == code and every later, tray in delivery.trays {
@@ -32,7 +35,7 @@ pub fn Services.delivery(self, code: Str) -> Lookup<Delivery> {
   }
 
   lookup =
-    read_reply<Delivery>(@supplier.send("/deliveries/{code}", web.Request {}), code, it => it.code)
+    read_reply<Delivery>(@supplier.send("/deliveries/{code}", record_request), code, it => it.code)
 
   // Two cards with one label could put a verified card beside the wrong meat.
   if lookup is :found(delivery) {
@@ -50,13 +53,13 @@ pub fn Services.delivery(self, code: Str) -> Lookup<Delivery> {
 pub fn Services.batch(self, id: Str) -> Lookup<Batch> {
   claim if result is :found(batch) { batch.id == id }
 
-  read_reply<Batch>(@supplier.send("/batches/{id}", web.Request {}), id, batch => batch.id)
+  read_reply<Batch>(@supplier.send("/batches/{id}", record_request), id, batch => batch.id)
 }
 
 pub fn Services.site(self, id: Str) -> Lookup<Site> {
   claim if result is :found(site) { site.id == id }
 
-  read_reply<Site>(@register.send("/sites/{id}", web.Request {}), id, site => site.id)
+  read_reply<Site>(@register.send("/sites/{id}", record_request), id, site => site.id)
 }
 
 // `code_of` gives a record's own code, so that one record can't stand in for another.
