@@ -18,6 +18,11 @@ test "a record is read, though it lacks details and has others that we don't kno
     == :found(Batch { id: "S", activity: :slaughter, site: none, date: none, method: none })
 }
 
+test "a slaughter may have null for its sources" {
+  with_null = `{"id": "S", "activity": "slaughter", "sources": null}`
+  expect batch_from([web.reply(200, with_null)]) == batch_from([web.reply(200, carcass)])
+}
+
 test "a busy server is asked again" {
   expect batch_from([web.reply(503), web.reply(200, carcass)]) is :found(_)
   expect batch_from(List.filled(3, web.reply(503))) == :absent(:unavailable("status 503"))
