@@ -18,9 +18,68 @@ test "a record is read, though it lacks details and has others that we don't kno
     == :found(Batch { id: "S", activity: :slaughter, site: none, date: none, method: none })
 }
 
+test "a field that we don't know may be repeated" {
+  twice = `{"id": "S", "activity": "slaughter", "weight_kg": 20, "weight_kg": 21}`
+  expect batch_from([web.reply(200, twice)]) is :found(_)
+}
+
 test "a slaughter may have null for its sources" {
   with_null = `{"id": "S", "activity": "slaughter", "sources": null}`
   expect batch_from([web.reply(200, with_null)]) == batch_from([web.reply(200, carcass)])
+}
+
+// Both ways of saying nothing in a record's optional fields, which stand where its `@` is.
+fn left_out_and_null(record: Str, fields: [Str]) -> List<web.SendResult> {
+  nulls = fields.map(field => ", \"{field}\": null").join("")
+  [web.reply(200, record.replace("@", "")), web.reply(200, record.replace("@", nulls))]
+}
+
+test "each field of a delivery or a batch that may be left out may be null" {
+  delivery = `{"code": "D", "date": "2027-01-15", "trays": [{"label": "1", "product": "Mince"@}]}`
+  with Http = web.FakeHttp { replies: left_out_and_null(delivery, ["batch"]) } {
+    left_out = samples().delivery("D")
+    expect left_out is :found(_) and samples().delivery("D") == left_out
+  }
+
+  made = `{"id": "S", "activity": "slaughter"@}`
+  replies = left_out_and_null(made, ["site", "date", "sources", "method"])
+  with Http = web.FakeHttp { replies } {
+    left_out = samples().batch("S")
+    expect left_out is :found(_) and samples().batch("S") == left_out
+  }
+}
+
+fn entry_with(details: Str) -> Text {
+  `{"id": "A", "name": "A Ltd", "certifier": "P", "approvals": [], ` + details + "}"
+}
+
+test "each field of a register entry that may be left out may be null" {
+  replies = each(
+    left_out_and_null(entry_with(`"suspensions": []@`), ["methods"]),
+    left_out_and_null(entry_with(`"suspensions": [{"from": "2027-01-01"@}]`), [
+      "activity", "until",
+    ]),
+    left_out_and_null(
+      entry_with(`"suspensions": [], "methods": [{"method": "M", "from": "2027-01-01"@}]`),
+      ["until"],
+    ),
+  )
+  with Http = web.FakeHttp { replies } {
+    left_out = samples().site("A")
+    expect left_out is :found(_) and samples().site("A") == left_out
+  }
+}
+
+test "an entry that doesn't say whether there are suspensions is unreadable" {
+  details = each(
+    `"methods": []`,
+    `"suspensions": null`,
+    `"suspensions": [null]`,
+    `"suspensions": [{"from": "2027-01-01"}], "suspensions": []`,
+  )
+  with Http = web.FakeHttp { replies: [web.reply(200, entry_with(details))] } {
+    expect samples().site("A") is :absent(:unreadable(_))
+  }
 }
 
 test "a busy server is asked again" {
@@ -40,6 +99,9 @@ test "a reply that isn't the record is unreadable" {
     `{"id": "Other", "activity": "slaughter"}`,
     `{"id": "S", "activity": "smoking"}`,
     `{"id": "S", "activity": "mixing", "sources": ["A", ""]}`,
+    `{"id": "S", "activity": "mixing", "sources": ["A", null]}`,
+    `{"id": "S", "activity": "mixing", "sources": ["A\ud800"]}`,
+    `{"id": "S", "activity": "mixing", "sources": ["A"], "sources": null}`,
     `{"id": "S", "activity": "mixing", "sources": ["A", "B"], "sources": ["A"]}`,
   )
   expect batch_from([web.reply(200, body)]) is :absent(:unreadable(_))
