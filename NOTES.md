@@ -33,8 +33,8 @@
 - A batch can't be dated before a source, after its delivery or after today in Britain. The same day
   is allowed.
 - A slaughter can't have sources, and any other batch needs at least one. A loop is unverified.
-- A record is unreadable as a whole if it has another's code, an unknown activity, a repeated field
-  or a period that ends before it starts, or if it's a delivery with one label on two trays.
+- A record is unreadable as a whole if it has another's code, an unknown activity, one of our fields
+  twice or a period that ends before it starts, or if it's a delivery with one label on two trays.
 - Unknown fields are ignored in a server's record, and refused in the policy.
 - A 200 that isn't JSON and doesn't start with `{`, such as a sign-in page or an empty reply, is a
   failed lookup.

@@ -50,7 +50,7 @@ methods that the shop accepts, spelled exactly as in the register.
 SUPPLIER_URL and REGISTER_URL say where the two servers are. If SUPPLIER_TOKEN is set, it's sent to
 the supplier as a bearer token. The servers answer a GET with JSON, or with 404 if there's no record.
 
-| Server | Path | Fields (`?` may be left out) |
+| Server | Path | Fields (`?` may be left out, or null) |
 |-|-|-|
 | Supplier | /deliveries/CODE | `code`, `date`, `trays`: [`label`, `product`, `batch`?] |
 | Supplier | /batches/ID | `id`, `activity`, `site`?, `date`?, `sources`?: [ids], `method`? |

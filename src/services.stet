@@ -86,17 +86,23 @@ fn read_reply<T: Json + Owned>(
   if response.status is 404 | 410 { return :absent(:missing) }
   if response.status != 200 { return :absent(:unavailable("status {response.status}")) }
 
-  // A server may add fields of its own, but one that's sent twice could hide a source or a
-  // suspension.
-  record = json.decode_strict<T>(response.body, ignores_unknown_names: true) catch e {
-    return :absent(why_unread(response, e))
-  }
-
+  record = decode_record<T>(response.body) catch e { return :absent(why_unread(response, e)) }
   if code_of(record) != code {
     return :absent(:unreadable("it's the record for {code_of(record)}"))
   }
 
   :found(record)
+}
+
+// A server may add fields of its own, and send null for one that it could leave out. It may not
+// send one of ours twice, which could hide a source or a suspension.
+fn decode_record<T: Json + Owned>(body: [u8]) -> T {
+  // `decode` would read half a surrogate pair as U+FFFD, so two codes could read alike.
+  if json.has_lone_surrogate(body) {
+    return json.decode_strict<T>(body, ignores_unknown_names: true)
+  }
+
+  json.decode<T>(body)
 }
 
 // Tells a fault in a record from a record that didn't reach us.

@@ -18,9 +18,12 @@ test "a record is read, though it lacks details and has others that we don't kno
     == :found(Batch { id: "S", activity: :slaughter, site: none, date: none, method: none })
 }
 
-test "a field that we don't know may be repeated" {
-  twice = `{"id": "S", "activity": "slaughter", "weight_kg": 20, "weight_kg": 21}`
-  expect batch_from([web.reply(200, twice)]) is :found(_)
+test "a field that we don't know may be repeated, or cut inside an emoji" {
+  body = each(
+    `{"id": "S", "activity": "slaughter", "weight_kg": 20, "weight_kg": 21}`,
+    `{"id": "S", "activity": "slaughter", "note": "\ud83d"}`,
+  )
+  expect batch_from([web.reply(200, body)]) is :found(_)
 }
 
 test "a slaughter may have null for its sources" {
