@@ -1,6 +1,6 @@
 #!/usr/bin/env python3
 # Runs the built program on records far larger than a shop's: a long chain, a wide mixture, batches
-# that are split and mixed again and again, and a delivery of many trays.
+# that are split and mixed again and again, a delivery of many trays, and some very long records.
 import collections
 import http.server
 import json
@@ -51,6 +51,10 @@ for n in range(200):
     pair = [add_batch(f"{side}{n}", pair) for side in ["left", "right"]]
 add_delivery("remixed", pair[:1])
 
+# A long record is fetched once, and mustn't cost its whole length each time that it's referred to.
+long_list = add_batch("long-list", ["start"] * (40 * size))
+add_delivery("repeats", [add_batch("repeats", [long_list] * (40 * size))])
+
 
 class Handler(http.server.BaseHTTPRequestHandler):
     protocol_version = "HTTP/1.1"
@@ -85,6 +89,7 @@ for code, exit_code, verified, steps in [
     ("trays", 0, size, size),
     ("gap", 1, 0, size + 2),
     ("remixed", 0, 1, 400),
+    ("repeats", 0, 1, 3),
 ]:
     requests.clear()
     start = time.monotonic()
