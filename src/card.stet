@@ -120,7 +120,7 @@ fn step_lines(step: Step, found: Report) -> List<Text> {
 }
 
 // Another certifier's entry isn't quoted, as the card would pass it off as ours.
-fn trusted_entry(batch: Batch, found: Report) -> Site? {
+fn trusted_entry(batch: Batch, found: Report) -> read Site? {
   :found(site) = found.known.site(try batch.site) else return none
   if site.certifier == found.shop.certifier { site } else { none }
 }

@@ -73,24 +73,32 @@ pub data Records {
   sites: Map<Text, Lookup<Site>> = Map(),
 }
 
-const not_looked_up = "it wasn't looked up"
+const not_looked_up = Absence.unavailable("it wasn't looked up")
+const no_delivery: Lookup<Delivery> = :absent(not_looked_up)
+const no_batch: Lookup<Batch> = :absent(not_looked_up)
+const no_site: Lookup<Site> = :absent(not_looked_up)
 
-pub fn Records.delivery(self, code: Str) -> Lookup<Delivery> {
+// These lend a record without copying it, since a long one may be referred to many times.
+
+pub fn Records.delivery(self, code: Str) -> read Lookup<Delivery> {
+  from self
   claim if @deliveries.get(code) is some(lookup) { result == lookup } else { result is :absent(_) }
 
-  @deliveries.get(code) else :absent(:unavailable(not_looked_up))
+  @deliveries.get(code) else no_delivery
 }
 
-pub fn Records.batch(self, id: Str) -> Lookup<Batch> {
+pub fn Records.batch(self, id: Str) -> read Lookup<Batch> {
+  from self
   claim if @batches.get(id) is some(lookup) { result == lookup } else { result is :absent(_) }
 
-  @batches.get(id) else :absent(:unavailable(not_looked_up))
+  @batches.get(id) else no_batch
 }
 
-pub fn Records.site(self, id: Str) -> Lookup<Site> {
+pub fn Records.site(self, id: Str) -> read Lookup<Site> {
+  from self
   claim if @sites.get(id) is some(lookup) { result == lookup } else { result is :absent(_) }
 
-  @sites.get(id) else :absent(:unavailable(not_looked_up))
+  @sites.get(id) else no_site
 }
 
 pub fn Records.sources(self, id: Str) -> List<Code> {
