@@ -5,7 +5,7 @@ import server/scenarios {
   set_peer_behavior, write_file,
 }
 import ./flaws { Flaw, Flaws, Part, exit_code_for, flaws_behind, records_with, verdict_for }
-import ./records { Batch, Delivery, Lookup, Records, Suspension, Tray }
+import ./records { Approval, Batch, Delivery, Lookup, Records, Suspension, Tray }
 import ./samples { batch, change_site, jan, passes_judgement, records_of, shop_policy }
 
 with scenarios
@@ -308,6 +308,24 @@ test "a suspension is shown with its dates" {
     cards = run_command("Bad").stdout
     expect cards.starts_with("== Tray Bad-B: Shanks ==\nOUTSIDE SHOP POLICY: ")
     expect cards.contains("! The register shows a suspension: 8 Jan 2027 to 10 Jan 2027.\n")
+  })
+}
+
+test "a card quotes the approval and the suspension that cover the work, among others" {
+  change_site(edit Peers.known, "slaughter-site", site => {
+    cutting = Approval { reference: "Cutting", activity: :cutting, from: jan(1), until: jan(31) }
+    site.approvals.insert(0, cutting)
+    site.suspensions.insert(0, Suspension { activity: none, from: jan(1), until: jan(2) })
+  })
+
+  in_the_shop(() => {
+    expected = """
+      slaughter-site Ltd
+          Approval: P-slaughter-site, 10 Jan 2027 to 20 Jan 2027
+          Method in the register: unstunned
+          ! The register shows a suspension: 8 Jan 2027 to 10 Jan 2027.
+      """
+    expect run_command("Bad").stdout.contains(expected)
   })
 }
 
