@@ -74,6 +74,9 @@ fn read_reply<T: Json + Owned>(
   claim if result is :found(_) { reply is :response(response) and response.status == 200 }
   claim if result is :found(record) { code_of(record) == code }
 
+  // A code that can't be sent is the supplier's to correct, and no other is blamed.
+  claim (result is :absent(:unusable_code)) == (reply is :invalid(_))
+
   // A server that gave no answer, or an error, is never blamed for a gap in its records.
   claim if not (reply is :invalid(_)
       or (reply is :response(response) and response.status is 200 | 404 | 410)) {
