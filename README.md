@@ -38,7 +38,8 @@ The first card is below, and test/demo.out has the others and the questions.
 | OUTSIDE SHOP POLICY | The records show work during a suspension, or a slaughter method that the shop doesn't accept. |
 
 It exits with 0 if every tray is verified, 1 if some aren't, 2 for a bad argument, policy or setting,
-and 3 if a lookup failed, so that it's worth running again.
+and 3 if a lookup failed, so that it's worth running again. If the cards can't be written, as on a
+full disk, it exits with 101.
 
 ## Setting it up
 
@@ -77,8 +78,12 @@ Verdicts:
     suspended it.
   - A slaughter was by a method that the register records and the shop accepts. If the supplier
     doesn't name it, the shop accepts every method that's recorded for that site and day.
-- A tray is outside the policy exactly when a batch that went into it has a record and an entry from
-  the shop's certifier that show a suspension or a refused method. A missing record is never enough.
+- A tray is outside the policy exactly when a batch that went into it has a dated record and an entry
+  from the shop's certifier, and was made during a suspension or slaughtered by a refused method. That
+  is the method that the supplier names, or if it names none, every one that's recorded for that site
+  and day. A missing record is never enough.
+- The approval or suspension that's found for a batch is one of its site's, and covers that activity
+  on that day.
 - A tray's trail has each batch that went into it once, and no other.
 
 Cards:
@@ -94,9 +99,10 @@ Questions and failed lookups:
 - Each batch whose records fall short has a problem found with it. Each problem that was found gets
   its question, unless it's a failed lookup.
 - If nothing is wrong but failed lookups, there are no questions.
-- Every record that a tray depends on is looked up.
-- A reply is read as a missing record only if it's a 404 or a 410. No reply to a request, or any other
-  status but 200, is read as a failed lookup.
+- No record that a tray depends on is passed over: each has a lookup's result. That the result came
+  from asking the right server is only tested.
+- A reply is read as a missing record only if it's a 404 or a 410. A request that gets no reply, or any
+  other status but 200, is a failed lookup. A code is blamed exactly when its request can't be sent.
 - A record is accepted only if it has the code that was asked for.
 - Apart from `--help`, the exit code is 0 exactly when every delivery has trays and they're all
   verified, and 3 exactly when a lookup behind one of them failed.
@@ -108,12 +114,15 @@ Questions and failed lookups:
 - That a question names its batch, site or delivery, is listed once, and lists the right trays.
 - That all of a batch's problems are found when it has several, and that each is described truly.
 - That a failed lookup adds no question when there's a real gap as well.
-- The rest of a card: its batches' details, the order of cards, and how a date is written.
+- The rest of a card: the headlines' words, its batches' details, the order of cards, and how a date
+  is written.
 - Joining the lines into the text that's printed, where a server's text can't start a line of its own.
-- Calling the servers, including ones that fail or hang, reading their JSON and the policy, and
-  passing each answer on, unchanged, under the code that it was for.
+- Calling the servers over HTTP and HTTPS, including ones that fail or hang, reading their JSON and the
+  policy, and passing each answer on, unchanged, under the code that it was for.
+- Telling a faulty record from a reply that was cut off, or from a page that came in its place.
 - Working out today's date in Britain, and exit code 2.
-- That a run finishes, on chains and mixtures of 5,000 batches.
+- That a run finishes, on chains and mixtures of 5,000 batches, and that a long record isn't copied
+  each time that it's referred to.
 
 The whole command is also compared with a model, with missing records, outages and suspensions placed
 anywhere behind a tray.
