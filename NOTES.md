@@ -8,10 +8,23 @@
 - **Do approvals depend on the species?** The spec says "site and activity", so here they don't.
 - **May the supplier say which method was used,** where the register records several for a site?
   Here it may, as long as the register records that method for that site on that day.
+- **What if the supplier names an accepted method, and the register records only refused ones?** Here
+  the tray is unverified, and the card shows both. Had the supplier named none, it would be outside
+  the policy. The register's word could decide instead.
+- **What if the supplier names a method that neither the register nor the policy has,** such as
+  "unknown" or a different spelling? Here it's outside the policy, even at a site with only accepted
+  methods. It could be a gap instead, but then so would an admission of a method that's refused.
+- **Does a method on a cutting, mixing or packing record mean anything?** Here it's ignored and isn't
+  shown, so a packed batch that says "stunned" is verified if its slaughter's record is in order. If
+  suppliers carry the slaughter method forward in that field, a mismatch should be a gap.
 - **Does a later suspension cast doubt on earlier work?** Here it doesn't. Only the day of the work
   counts.
 - **Can a delivery be dated after today?** Here it can, as an advance notice might be, so long as its
-  batches aren't.
+  batches aren't. So a mistyped year gives a verified card that says "Delivered: 18 Dec 2062", and hides
+  a batch that was made after the real delivery. It could be a gap, as a batch's future date is.
+- **How many batches, or how long, is too much for one run?** Here there's no limit, since any would
+  refuse some real trail. A server that makes up new sources for ever keeps the command running, with
+  nothing printed, until it's stopped. One that hangs costs 30 seconds for every eight lookups.
 
 ## Rules that must always hold
 1. A tray is verified only if every batch that went into it is, all the way back to slaughter.
@@ -38,6 +51,8 @@
 - Unknown fields are ignored in a server's record, and refused in the policy.
 - A 200 that isn't JSON and doesn't start with `{`, such as a sign-in page or an empty reply, is a
   failed lookup.
+- A 404, a 410 or a 200 with JSON is taken as the server's own word, though it may come from a gateway
+  or a wrong path in SUPPLIER_URL or REGISTER_URL.
 - A register entry that can't be read counts as a failed lookup, and the supplier isn't asked.
 - A code that can't go in a web address, such as `..`, is a gap, and the supplier is asked for another.
 - A delivery that's unknown or has no trays gets one unverified card.
