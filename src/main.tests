@@ -1,12 +1,15 @@
 // These tests run the real main against a fake supplier and a fake register.
 import json { Json }
 import server/scenarios {
-  Behavior, FakeResponse, PeerRequest, Peers, checkpoint, peer_address, run_command, set_peer,
-  set_peer_behavior, write_file,
+  Behavior, CommandResult, FakeResponse, PeerRequest, Peers, checkpoint, peer_address, run_command,
+  set_peer, set_peer_behavior, write_file,
 }
+import ./demo
 import ./flaws { Flaw, Flaws, Part, exit_code_for, flaws_behind, records_with, verdict_for }
-import ./records { Approval, Batch, Delivery, Lookup, Records, Suspension, Tray }
-import ./samples { batch, change_site, jan, passes_judgement, records_of, shop_policy }
+import ./records { Approval, Batch, Delivery, Lookup, RecordedMethod, Records, Suspension, Tray }
+import ./samples {
+  batch, change_site, jan, passes_judgement, records_of, shop_policy, state_method,
+}
 
 with scenarios
 
@@ -403,6 +406,81 @@ test "a site code that can't be looked up is the supplier's to correct" {
     run = run_command("Good")
     expect run.exit_code == 1
     expect run.stdout.contains("\n1. Is there another code for site {code}? ")
+  })
+}
+
+// ## Changes to the records in demo/
+
+fn serve_demo() {
+  Peers.known = demo.batches_and_sites()
+  Peers.deliveries = [demo.d_101()]
+}
+
+// Has the register record just these methods for the abattoir.
+fn record_methods(methods: [Str]) {
+  from = Date.of(2024, 4, 1) else panic("that's a date")
+  change_site(edit Peers.known, "GB-2041", site => {
+    site.methods = methods.map(method => RecordedMethod { method, from, until: none })
+  })
+}
+
+fn run_demo() -> CommandResult {
+  write_file("policy.json", demo.policy)
+  run_command("D-101")
+}
+
+// The lines below the heading of the questions.
+fn questions_in(run: CommandResult) -> List<Text> {
+  (_, asked) = run.stdout.cut_text("== Questions for the supplier ==\n")
+  (asked else "").trim_end().lines().map(line => Text(line))
+}
+
+const t1_verified = "== Tray T1: Lamb chops ==\nVERIFIED: "
+const t1_unverified = "== Tray T1: Lamb chops ==\nUNVERIFIED: "
+const affects_t1 = "   Affects tray T1 of delivery D-101."
+
+test "a cutting batch that states a method which the shop doesn't accept is a gap" {
+  serve_demo()
+  state_method(edit Peers.known, "C-20", "stunned")
+  in_the_shop(() => {
+    run = run_demo()
+    expect run.exit_code == 1 and run.stdout.starts_with(t1_unverified)
+    under_c_20 = """
+          Approval: PHB-204, 1 Jul 2026 to 30 Jun 2027
+          Method stated by the supplier: stunned
+          ! The record gives the slaughter method as stunned, which the shop doesn't accept.
+      """
+    expect run.stdout.contains(under_c_20)
+    expect questions_in(run) == [
+      "1. How were the animals in batch C-20 slaughtered? Its record says stunned, which we don't accept.",
+      affects_t1,
+    ]
+  })
+}
+
+test "an accepted method on a cutting batch is shown, and changes no verdict" {
+  serve_demo()
+  state_method(edit Peers.known, "C-20", "hand-cut unstunned")
+  in_the_shop(() => {
+    run = run_demo()
+    expect run.exit_code == 0 and run.stdout.starts_with(t1_verified)
+    expect run.stdout.contains(
+      "30 Jun 2027\n    Method stated by the supplier: hand-cut unstunned\n"
+    )
+  })
+}
+
+test "a cutting batch's method doesn't stand in for the slaughter's" {
+  serve_demo()
+  state_method(edit Peers.known, "C-20", "hand-cut unstunned")
+  record_methods(["hand-cut unstunned", "stunned"])
+  in_the_shop(() => {
+    run = run_demo()
+    expect run.exit_code == 1 and run.stdout.starts_with(t1_unverified)
+    expect questions_in(run) == [
+      "1. Which method was used for batch S-10, slaughtered at site GB-2041 on 14 Dec 2026: hand-cut unstunned or stunned?",
+      affects_t1,
+    ]
   })
 }
 

@@ -2,7 +2,9 @@
 import time { Date }
 import ./findings { Finding, Work }
 import ./policy { Policy }
-import ./records { Activity, Approval, Batch, Code, RecordedMethod, Records, Site, Suspension }
+import ./records {
+  Activity, Approval, Batch, Code, Method, RecordedMethod, Records, Site, Suspension,
+}
 
 pub fn jan(day: Int) -> Date { Date.of(2027, 1, day) else panic("January has no such day") }
 
@@ -43,6 +45,12 @@ pub fn change_site(edit known: Records, id: Str, change: fn(edit Site)) {
   edit entry = known.sites.get(id) else panic("the sample has no such site")
   :found(site) = edit entry else panic("the sample has no such site")
   change(edit site)
+}
+
+pub fn state_method(edit known: Records, id: Str, method: Method?) {
+  edit lookup = known.batches.get(id) else panic("the sample has no such batch")
+  :found(made) = edit lookup else panic("the sample has no such batch")
+  made.method = method
 }
 
 // One finding for each way that a finding is worded.
