@@ -1,6 +1,6 @@
 // The provenance card for a tray, which the shop can show to a customer.
 import ./findings { Finding }
-import ./records { Batch, Site }
+import ./records { Batch, Records, Site }
 import ./register { approval_on, methods_on }
 import ./report { Entry, Report, TracedTray, is_true_to }
 import ./slaughter_dates
@@ -41,6 +41,18 @@ spec fn gives_every_finding(lines: [Text], trail: Trail) -> Bool {
   }
 }
 
+spec fn quotes_method(line: Text, method: Text) -> Bool {
+  opaque
+  line == "    Method stated by the supplier: {method}"
+}
+
+// The lines show the method that the batch's record states, if it states one.
+spec fn shows_method(lines: [Text], id: Text, known: Records) -> Bool {
+  known.batch(id) is not :found(batch)
+    or batch.method is not some(method)
+    or any line in lines { quotes_method(line, method) }
+}
+
 // ## The card
 
 pub fn render(entry: Entry, found: Report) -> Text { printable(lines_for(entry, found)) }
@@ -62,6 +74,7 @@ fn lines_for(entry: Entry, found: Report) -> List<Text> {
     result[0] == "== Tray {traced.tray.label}: {traced.tray.product} =="
       and result[2] == "Slaughtered: {slaughter_dates.text(traced.trail, found.known)}"
       and gives_every_finding(result, traced.trail)
+      and every step in traced.trail.steps { shows_method(result, step.batch, found.known) }
   }
 
   // A card that isn't verified gives a reason.
@@ -82,6 +95,7 @@ fn tray_lines(delivery: Str, traced: TracedTray, found: Report) -> List<Text> {
   claim result[2] == "Slaughtered: {slaughter_dates.text(traced.trail, found.known)}"
   claim every at, line in result { at == 1 or not reads_as_verified(line) }
   claim gives_every_finding(result, traced.trail)
+  claim every step in traced.trail.steps { shows_method(result, step.batch, found.known) }
 
   summary: List<Text> = [
     "== Tray {traced.tray.label}: {traced.tray.product} ==",
@@ -97,6 +111,7 @@ fn tray_lines(delivery: Str, traced: TracedTray, found: Report) -> List<Text> {
 fn trail_lines(trail: Trail, found: Report) -> List<Text> {
   claim every line in result { not reads_as_verified(line) }
   claim gives_every_finding(result, trail)
+  claim every step in trail.steps { shows_method(result, step.batch, found.known) }
 
   var lines = List<Text>()
   for step in trail.steps { lines.append(step_lines(step, found)) }
@@ -107,6 +122,7 @@ fn trail_lines(trail: Trail, found: Report) -> List<Text> {
 
 fn step_lines(step: Step, found: Report) -> List<Text> {
   claim every finding in step.findings { gives(result, finding) }
+  claim shows_method(result, step.batch, found.known)
   claim every line in result { not reads_as_verified(line) }
 
   var lines = match found.known.batch(step.batch) {
@@ -127,6 +143,9 @@ fn trusted_entry(batch: Batch, found: Report) -> read Site? {
 
 fn batch_lines(batch: Batch, found: Report) -> List<Text> {
   claim every line in result { not reads_as_verified(line) }
+  claim if batch.method is some(method) {
+    any line in result { quotes_method(line, method) }
+  }
 
   entry = trusted_entry(batch, found)
   var heading = "  Batch {batch.id}: {batch.activity.name}"

@@ -6,7 +6,9 @@ import server/scenarios {
 }
 import ./demo
 import ./flaws { Flaw, Flaws, Part, exit_code_for, flaws_behind, records_with, verdict_for }
-import ./records { Approval, Batch, Delivery, Lookup, RecordedMethod, Records, Suspension, Tray }
+import ./records {
+  Activity, Approval, Batch, Delivery, Lookup, RecordedMethod, Records, Suspension, Tray,
+}
 import ./samples {
   batch, change_site, jan, passes_judgement, records_of, shop_policy, state_method,
 }
@@ -523,4 +525,22 @@ test "several flaws have the effect that the model says" (
   flawed: Flaws,
 ) {
   expect_model(Set.of([first] + others), flawed)
+}
+
+test "a refused method on a later batch is shown and asked about, whatever else is wrong with it" {
+  flaw = each(Flaw.all.filter(flaw => not flaw.hides_sources))
+  Peers.known = records_with(Map.of_pairs([(Part.mince, flaw)]))
+  :found(mince) = Peers.known.batch("mince") else panic("that flaw leaves the record")
+  activity: Activity = each(:cutting, :mixing, :packing)
+  Peers.known.batches["mince"] = :found(Batch { ..mince, activity, method: "gassed" })
+  Peers.deliveries = [delivery("D", [("Lamb", "mince")])]
+  in_the_shop(() => {
+    run = run_command("D")
+    verdict = if flaw.outcome is :breach { "OUTSIDE SHOP POLICY" } else { "UNVERIFIED" }
+    expect run.stdout.contains("\n{verdict}: ")
+    expect run.stdout.contains("\n    Method stated by the supplier: gassed\n")
+    expect questions_in(run).count(line => line.contains("batch mince") and line.contains("gassed"))
+      == 1
+    expect run.exit_code == if flaw.outcome is :outage { 3 } else { 1 }
+  })
 }

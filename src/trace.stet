@@ -148,6 +148,15 @@ pub fn trace(tray: Tray, delivered: Date, known: Records, shop: Policy, today: D
     }
   }
 
+  // No batch that went into a verified tray states a method that the shop doesn't accept.
+  claim if result.verdict() is :verified and tray.batch is some(first) {
+    every id: Text {
+      if went_into(id, first, known) and known.batch(id) is :found(batch) {
+        batch.method is not some(method) or shop.accepts(method)
+      }
+    }
+  }
+
   claim is_true_trail(result, tray, delivered, known, shop, today)
   claim has_no_repeats(result.steps.map(step => step.batch))
 
