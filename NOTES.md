@@ -14,9 +14,6 @@
 - **What if the supplier names a method that neither the register nor the policy has,** such as
   "unknown" or a different spelling? Here it's outside the policy, even at a site with only accepted
   methods. It could be a gap instead, but then so would an admission of a method that's refused.
-- **Does a method on a cutting, mixing or packing record mean anything?** Here it's ignored and isn't
-  shown, so a packed batch that says "stunned" is verified if its slaughter's record is in order. If
-  suppliers carry the slaughter method forward in that field, a mismatch should be a gap.
 - **Does a later suspension cast doubt on earlier work?** Here it doesn't. Only the day of the work
   counts.
 - **Can a delivery be dated after today?** Here it can, as an advance notice might be, so long as its
@@ -37,12 +34,17 @@
    supplier's records.
 6. Every gap that the supplier could fill gets a question that names the batch, site or delivery.
 7. A tray whose records are all in order is verified.
+8. A tray is never verified if any batch that went into it states a method that the shop doesn't
+   accept.
 
 ## Other rules
 - A tray with both a gap and a breach of the policy is outside the policy, and its card shows both.
 - A lapsed approval is a gap and not a breach, since the register may only lack the renewal.
-- A method is judged only once the batch has a date and its site has an entry from our certifier.
-  Until then the batch is unverified, and the card shows any method that the supplier states.
+- A slaughter's method is judged only once the batch has a date and its site has an entry from our
+  certifier. Until then the batch is unverified.
+- On a cutting, mixing or packing batch, a method that the shop doesn't accept is a gap, whatever else
+  is known of that batch, and its question names the method. An accepted one changes no verdict, and
+  never stands in for the slaughter's own record.
 - A batch can't be dated before a source, after its delivery or after today in Britain. The same day
   is allowed.
 - A slaughter can't have sources, and any other batch needs at least one. A loop is unverified.

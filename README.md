@@ -58,7 +58,8 @@ the supplier as a bearer token. The servers answer a GET with JSON, or with 404 
 | Register | /sites/ID | `id`, `name`, `certifier`, `approvals`: [`reference`, `activity`, `from`, `until`], `suspensions`: [`activity`?, `from`, `until`?], `methods`?: [`method`, `from`, `until`?] |
 
 An activity is slaughter, cutting, mixing or packing. Dates are written as 2026-12-14, and a period
-includes both its ends. A suspension with no activity covers the whole site.
+includes both its ends. A suspension with no activity covers the whole site. On any batch, `method`
+means how the animals were slaughtered, and the card shows it.
 
 ## What's proved, and what's tested
 
@@ -76,6 +77,7 @@ Verdicts:
     no sources, and any other batch lists some.
   - The shop's certifier had approved that site for that activity on that day, and hadn't
     suspended it.
+  - If it states a method, the shop accepts that method.
   - A slaughter was by a method that the register records and the shop accepts. If the supplier
     doesn't name it, the shop accepts every method that's recorded for that site and day.
 - A tray is outside the policy exactly when a batch that went into it has a dated record and an entry
@@ -92,6 +94,7 @@ Cards:
 - A card has the headline for its verdict. A line starts with VERIFIED only if it's the headline of a
   tray whose records are all in order.
 - A card has a line for each problem that was found, and at least one if it isn't verified.
+- A card has a line for each method that a batch in its trail states.
 - The slaughter dates run from the earliest that was traced to the latest. They're marked as partial
   if some of the meat has none, and are "not known" if none of it has.
 

@@ -166,9 +166,7 @@ fn batch_lines(batch: Batch, found: Report) -> List<Text> {
     }
   }
 
-  if batch.activity is :slaughter and batch.method is some(method) {
-    lines.push("    Method stated by the supplier: {method}")
-  }
+  if batch.method is some(method) { lines.push("    Method stated by the supplier: {method}") }
 
   lines
 }

@@ -10,14 +10,15 @@ import ./register { approval_on, methods_on, suspension_on, was_approved, was_su
 // Leaving aside the batches that it came from, this one is as the shop requires.
 pub spec fn is_in_order(id: Text, known: Records, shop: Policy, today: Date) -> Bool {
   known.batch(id) is :found(batch)
-    and is_consistent(batch, known, today)
+    and is_consistent(batch, known, shop, today)
     and is_certified(batch, known, shop)
 }
 
-pub spec fn is_consistent(batch: Batch, known: Records, today: Date) -> Bool {
+pub spec fn is_consistent(batch: Batch, known: Records, shop: Policy, today: Date) -> Bool {
   batch.date is some(day)
     and day <= today
     and (batch.sources.size == 0) == (batch.activity is :slaughter)
+    and (batch.activity is :slaughter or batch.method is not some(method) or shop.accepts(method))
     and every id in batch.sources {
       not (known.batch(id) is :found(source) and source.date is some(made) and day < made)
     }
@@ -64,7 +65,7 @@ pub spec fn site_lookup_failed(batch: Batch, known: Records) -> Bool {
 // What the servers did answer is enough to show that the batch isn't in order.
 pub spec fn shows_fault(id: Text, known: Records, shop: Policy, today: Date) -> Bool {
   match known.batch(id) {
-    :found(batch) => not is_consistent(batch, known, today)
+    :found(batch) => not is_consistent(batch, known, shop, today)
       or not (is_certified(batch, known, shop) or site_lookup_failed(batch, known))
     :absent(why) => why is not :unavailable(_)
   }
@@ -80,13 +81,13 @@ pub fn check_batch(id: Text, known: Records, shop: Policy, today: Date) -> List<
   claim every finding in result { finding is not :loops_through(_) }
 
   match known.batch(id) {
-    :found(batch) => check_record(batch, known, today) + check_site(batch, known, shop)
+    :found(batch) => check_record(batch, known, shop, today) + check_site(batch, known, shop)
     :absent(why) => [:no_record(why)]
   }
 }
 
-fn check_record(batch: Batch, known: Records, today: Date) -> List<Finding> {
-  claim result.is_empty() == is_consistent(batch, known, today)
+fn check_record(batch: Batch, known: Records, shop: Policy, today: Date) -> List<Finding> {
+  claim result.is_empty() == is_consistent(batch, known, shop, today)
   claim every finding in result {
     not (finding.is_breach() or finding.is_failed_lookup() or finding is :loops_through(_))
   }
@@ -94,8 +95,13 @@ fn check_record(batch: Batch, known: Records, today: Date) -> List<Finding> {
   var found = List<Finding>()
   if batch.activity is :slaughter {
     if not batch.sources.is_empty() { found.push(:slaughter_has_sources) }
-  } else if batch.sources.is_empty() {
-    found.push(:no_sources)
+  } else {
+    if batch.sources.is_empty() { found.push(:no_sources) }
+
+    // Only a slaughter's method is in the register, so this one is held to the policy alone.
+    if batch.method is some(method) and not shop.accepts(method) {
+      found.push(:states_refused_method(method))
+    }
   }
 
   day = batch.date else return found + [Finding.no_date]

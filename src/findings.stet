@@ -14,6 +14,7 @@ pub type Finding =
   | no_date
   | no_sources
   | slaughter_has_sources
+  | states_refused_method(Text)  // On a batch that isn't a slaughter
   | in_future(Date)
   | before_source(day: Date, source: Text, source_day: Date)
   | loops_through(source: Text)

@@ -160,6 +160,7 @@ fn question(subject: Str, finding: Finding) -> Text? {
     :no_sources => "Which batches went into {subject}?"
     :slaughter_has_sources =>
       "Is {subject} a slaughter, or made from other batches? Its record says both."
+    :states_refused_method(method) => "How were the animals in {subject} slaughtered? Its record says {method}, which we don't accept."
     :in_future(day) =>
       "On what day was {subject} produced? Its date, {day_text(day)}, is in the future."
     :before_source(day, source, source_day) => "Batch {source} is dated {day_text(source_day)}, but went into {subject} on {day_text(day)}. Which date is right?"

@@ -27,6 +27,7 @@ test "each finding is asked about in these words" {
     On what day was batch B produced?
     Which batches went into batch B?
     Is batch B a slaughter, or made from other batches? Its record says both.
+    How were the animals in batch B slaughtered? Its record says gas, which we don't accept.
     On what day was batch B produced? Its date, 30 Jan 2027, is in the future.
     Batch S is dated 12 Jan 2027, but went into batch B on 11 Jan 2027. Which date is right?
     Did batch S really go into batch B? That would make it its own source.

@@ -26,7 +26,7 @@ pub data Batch {
   site: Code?,
   date: Date?,
   sources: List<Code> = [],
-  method: Method?,
+  method: Method?,  // How the animals were slaughtered, whatever this batch's activity.
 }
 
 pub Batch is Json

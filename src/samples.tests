@@ -67,6 +67,7 @@ pub fn every_finding() -> List<Finding> {
     :no_date,
     :no_sources,
     :slaughter_has_sources,
+    :states_refused_method("gas"),
     :in_future(jan(30)),
     :before_source(jan(11), "S", jan(12)),
     :loops_through("S"),

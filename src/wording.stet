@@ -36,6 +36,8 @@ pub fn statement(finding: Finding) -> Text {
     :no_date => "The record has no date."
     :no_sources => "The record doesn't say which batches this came from."
     :slaughter_has_sources => "The record is of a slaughter, but also lists source batches."
+    :states_refused_method(method) =>
+      "The record gives the slaughter method as {method}, which the shop doesn't accept."
     :in_future(_) => "The record's date is in the future."
     :before_source(_, source, source_day) =>
       "Its source {source} has a later date, {day_text(source_day)}."

@@ -30,6 +30,7 @@ test "each finding is stated in these words" {
     The record has no date.
     The record doesn't say which batches this came from.
     The record is of a slaughter, but also lists source batches.
+    The record gives the slaughter method as gas, which the shop doesn't accept.
     The record's date is in the future.
     Its source S has a later date, 12 Jan 2027.
     The records go round in a loop, through its source S.
