@@ -1,8 +1,8 @@
 // These tests run the real main against a fake supplier and a fake register.
 import json { Json }
 import server/scenarios {
-  Behavior, CommandResult, FakeResponse, PeerRequest, Peers, checkpoint, peer_address, run_command,
-  set_peer, set_peer_behavior, write_file,
+  Behavior, CommandResult, FakeResponse, PeerRequest, Peers, checkpoint, move_clock, peer_address,
+  run_command, set_peer, set_peer_behavior, write_file,
 }
 import ./demo
 import ./flaws { Flaw, Flaws, Part, exit_code_for, flaws_behind, records_with, verdict_for }
@@ -413,6 +413,8 @@ test "a site code that can't be looked up is the supplier's to correct" {
 
 // ## Changes to the records in demo/
 
+fn date(text: Str) -> Date { Date.parse(text) else panic("that's a date") }
+
 fn serve_demo() {
   Peers.known = demo.batches_and_sites()
   Peers.deliveries = [demo.d_101()]
@@ -420,7 +422,7 @@ fn serve_demo() {
 
 // Has the register record just these methods for the abattoir.
 fn record_methods(methods: [Str]) {
-  from = Date.of(2024, 4, 1) else panic("that's a date")
+  from = date("2024-04-01")
   change_site(edit Peers.known, "GB-2041", site => {
     site.methods = methods.map(method => RecordedMethod { method, from, until: none })
   })
@@ -483,6 +485,48 @@ test "a cutting batch's method doesn't stand in for the slaughter's" {
       "1. Which method was used for batch S-10, slaughtered at site GB-2041 on 14 Dec 2026: hand-cut unstunned or stunned?",
       affects_t1,
     ]
+  })
+}
+
+test "a delivery dated in the future is a gap for each of its trays, with one question" {
+  serve_demo()
+  Peers.deliveries[0].date = date("2062-12-18")
+  Peers.deliveries[0].trays.push(Tray { label: "T8", product: "Lamb neck", batch: "C-20" })
+  Peers.deliveries[0].trays.push(Tray { label: "T9", product: "Mutton", batch: "C-22" })
+  in_the_shop(() => {
+    run = run_demo()
+    expect run.exit_code == 1 and run.stdout.starts_with(t1_unverified)
+    expect run.stdout.contains("== Tray T8: Lamb neck ==\nUNVERIFIED: ")
+    expect run.stdout.contains("== Tray T9: Mutton ==\nOUTSIDE SHOP POLICY: ")
+    expect run.stdout.count("\n  Batch ") == 6
+    expect run.stdout.count("\n  ! The delivery's date is in the future.\n") == 3
+    expect questions_in(run) == [
+      "1. On what day did delivery D-101 come? Its date, 18 Dec 2062, is in the future.",
+      "   Affects tray T1 of delivery D-101, tray T8 of delivery D-101, tray T9 of delivery D-101.",
+      "2. Was batch S-11 really produced at site GB-2041 on 10 Dec 2026? The register shows a suspension: 7 Dec 2026 to 11 Dec 2026.",
+      "   Affects tray T9 of delivery D-101.",
+    ]
+  })
+}
+
+test "a delivery may be dated today in Britain, but not tomorrow" {
+  (now, today, tomorrow) = each(
+    ("2027-03-01T23:30:00Z", "2027-03-01", "2027-03-02"),
+    ("2027-06-01T23:30:00Z", "2027-06-02", "2027-06-03"),
+  )
+  serve_demo()
+  in_the_shop(() => {
+    move_clock((time.parse(now) else panic("that's a time")) - Clock.now())
+    Peers.deliveries[0].date = date(today)
+    on_the_day = run_demo()
+    expect on_the_day.exit_code == 0 and on_the_day.stdout.starts_with(t1_verified)
+
+    Peers.deliveries[0].date = date(tomorrow)
+    too_soon = run_demo()
+    expect too_soon.exit_code == 1 and too_soon.stdout.starts_with(t1_unverified)
+    expect questions_in(too_soon) is [asked, affected]
+      and asked.starts_with("1. On what day did delivery D-101 come? ")
+      and affected == affects_t1
   })
 }
 
