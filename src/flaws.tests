@@ -98,12 +98,13 @@ pub fn flaws_behind(part: Part, flaws: Flaws) -> Flaws {
   seen
 }
 
-pub fn verdict_for(seen: Flaws) -> Str {
+// A delivery is postdated if its date is after today.
+pub fn verdict_for(seen: Flaws, is_postdated: Bool) -> Str {
   if seen.any((_, flaw) => flaw.outcome is :breach) { return "OUTSIDE SHOP POLICY" }
-  if seen.is_empty() { "VERIFIED" } else { "UNVERIFIED" }
+  if seen.is_empty() and not is_postdated { "VERIFIED" } else { "UNVERIFIED" }
 }
 
-pub fn exit_code_for(seen: Flaws) -> Int {
+pub fn exit_code_for(seen: Flaws, is_postdated: Bool) -> Int {
   if seen.any((_, flaw) => flaw.outcome is :outage) { return 3 }
-  if seen.is_empty() { 0 } else { 1 }
+  if seen.is_empty() and not is_postdated { 0 } else { 1 }
 }

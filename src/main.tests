@@ -533,18 +533,19 @@ test "a delivery may be dated today in Britain, but not tomorrow" {
 // ## The whole command against a model
 
 // Runs the command on a delivery that has a tray of each of these parts.
-fn expect_model(trays: Set<Part>, flawed: Flaws) {
+fn expect_model(trays: Set<Part>, flawed: Flaws, is_postdated: Bool = false) {
   Peers.known = records_with(flawed)
   Peers.deliveries = [delivery("D", trays.keys().map(part => ("Lamb", part.name)))]
+  if is_postdated { Peers.deliveries[0].date = date("2062-01-15") }
   in_the_shop(() => {
     run = run_command("D")
     (cards, asked) = run.stdout.cut_text("== Questions for the supplier ==")
     var seen = Map<Part, Flaw>()
     for part in trays {
       behind = flaws_behind(part, flawed)
-      expect cards.contains("== Tray D-{part.name}: Lamb ==\n{verdict_for(behind)}: ")
+      expect cards.contains("== Tray D-{part.name}: Lamb ==\n{verdict_for(behind, is_postdated)}: ")
       expect (asked else "").contains("tray D-{part.name} ")
-        == behind.any((_, flaw) => flaw.outcome is not :outage)
+        == (is_postdated or behind.any((_, flaw) => flaw.outcome is not :outage))
       for other, flaw in behind { seen[other] = flaw }
     }
 
@@ -554,7 +555,9 @@ fn expect_model(trays: Set<Part>, flawed: Flaws) {
     }
 
     expect cards.count("== Tray ") == trays.size
-    expect run.exit_code == exit_code_for(seen)
+    expect cards.count("date is in the future") == if is_postdated { trays.size } else { 0 }
+    expect (asked else "").count("is in the future") == if is_postdated { 1 } else { 0 }
+    expect run.exit_code == exit_code_for(seen, is_postdated)
     expect not passes_judgement(run.stdout.replace(shop_policy().certifier, ""), "")
   })
 }
@@ -568,7 +571,7 @@ test "several flaws have the effect that the model says" (
   others: List<Part>,
   flawed: Flaws,
 ) {
-  expect_model(Set.of([first] + others), flawed)
+  expect_model(Set.of([first] + others), flawed, is_postdated: each(false, true))
 }
 
 test "a refused method on a later batch is shown and asked about, whatever else is wrong with it" {

@@ -138,6 +138,9 @@ pub fn trace(tray: Tray, delivered: Date, known: Records, shop: Policy, today: D
       and day <= delivered
   }
 
+  // No tray is verified before the day of its delivery.
+  claim if result.verdict() is :verified { delivered <= today }
+
   // Whichever sources you follow from a verified tray, you reach only batches that are in order,
   // and you can't go on forever. So you end at a slaughter, as no other batch may lack sources.
   claim if result.verdict() is :verified and tray.batch is some(first) {
