@@ -16,9 +16,6 @@
   methods. It could be a gap instead, but then so would an admission of a method that's refused.
 - **Does a later suspension cast doubt on earlier work?** Here it doesn't. Only the day of the work
   counts.
-- **Can a delivery be dated after today?** Here it can, as an advance notice might be, so long as its
-  batches aren't. So a mistyped year gives a verified card that says "Delivered: 18 Dec 2062", and hides
-  a batch that was made after the real delivery. It could be a gap, as a batch's future date is.
 - **How many batches, or how long, is too much for one run?** Here there's no limit, since any would
   refuse some real trail. A server that makes up new sources for ever keeps the command running, with
   nothing printed, until it's stopped. One that hangs costs 30 seconds for every eight lookups.
@@ -36,6 +33,7 @@
 7. A tray whose records are all in order is verified.
 8. A tray is never verified if any batch that went into it states a method that the shop doesn't
    accept.
+9. A tray is never verified before the day of its delivery.
 
 ## Other rules
 - A tray with both a gap and a breach of the policy is outside the policy, and its card shows both.
@@ -47,6 +45,8 @@
   never stands in for the slaughter's own record.
 - A batch can't be dated before a source, after its delivery or after today in Britain. The same day
   is allowed.
+- A delivery dated after today in Britain is a gap for each of its trays. They're still traced in full,
+  each card says what's wrong, and one question names the delivery and lists them.
 - A slaughter can't have sources, and any other batch needs at least one. A loop is unverified.
 - A record is unreadable as a whole if it has another's code, an unknown activity, one of our fields
   twice or a period that ends before it starts, or if it's a delivery with one label on two trays.
@@ -57,7 +57,7 @@
   or a wrong path in SUPPLIER_URL or REGISTER_URL.
 - A register entry that can't be read counts as a failed lookup, and the supplier isn't asked.
 - A code that can't go in a web address, such as `..`, is a gap, and the supplier is asked for another.
-- A delivery that's unknown or has no trays gets one unverified card.
+- A delivery that's unknown or has no trays gets one unverified card, whatever its date.
 - A card's slaughter dates run from the earliest to the latest that were traced. It says so if some of
   the meat has no such date, and says "not known" if none of it has.
 - A code that's given twice is traced once, and each question is listed once.

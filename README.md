@@ -69,9 +69,9 @@ questions. They hold for any records, in a run that finishes.
 ### Proved
 
 Verdicts:
-- A tray is verified exactly when its batch was made by the day of its delivery, the sources don't go
-  round in a loop, and every batch that went into it is in order. So whichever sources you follow
-  from a verified tray, you end at a slaughter.
+- A tray is verified exactly when its delivery is dated no later than today, its batch was made by
+  the day of that delivery, the sources don't go round in a loop, and every batch that went into it is
+  in order. So whichever sources you follow from a verified tray, you end at a slaughter.
 - A batch is in order exactly when all of these hold:
   - It has a record, dated no later than today and no earlier than its sources. A slaughter lists
     no sources, and any other batch lists some.
@@ -115,7 +115,8 @@ Questions and failed lookups:
 - That we never say that meat isn't halal. The words for each problem and each question are compared
   with a fixed text, and they and whole runs are searched for "halal" and "haram".
 - That a question names its batch, site or delivery, is listed once, and lists the right trays.
-- That all of a batch's problems are found when it has several, and that each is described truly.
+- That all of a tray's or a batch's problems are found when it has several, and that each is described
+  truly.
 - That a failed lookup adds no question when there's a real gap as well.
 - The rest of a card: the headlines' words, its batches' details, the order of cards, and how a date
   is written.

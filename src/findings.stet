@@ -7,6 +7,7 @@ pub data Work { activity: Activity, site: Text, day: Date }
 
 pub type Finding =
   // In the supplier's records
+  | delivery_in_future(delivery: Text, Date)
   | no_batch
   | after_delivery(batch: Text, day: Date, delivered: Date)
   | no_record(Absence)

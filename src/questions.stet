@@ -152,6 +152,9 @@ fn question(subject: Str, finding: Finding) -> Text? {
   claim (result is none) == finding.is_failed_lookup()
 
   match finding {
+    // This doesn't name the tray, so that all of the delivery's trays share one question.
+    :delivery_in_future(delivery, day) =>
+      "On what day did delivery {delivery} come? Its date, {day_text(day)}, is in the future."
     :no_batch => "Which batch did {subject} come from?"
     :after_delivery(batch, day, delivered) => "Batch {batch} is dated {day_text(day)}, but {subject} came on {day_text(delivered)}. Which date is right?"
     :no_record(why) => ask_for_record(subject, why)

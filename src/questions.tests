@@ -1,9 +1,12 @@
 import ./samples { every_finding, passes_judgement }
 
-test "a question names its batch, or else the site that it's about" (finding: Finding) {
+test "a question names its batch, or else the site or the delivery that it's about" (
+  finding: Finding,
+) {
   text = question("batch B-17", finding) else return
   match finding {
     :no_entry(site, _) | :other_certifier(site, _) => expect text.contains("site {site}")
+    :delivery_in_future(code, _) => expect text.contains("delivery {code}")
     else => expect text.contains("batch B-17")
   }
 
@@ -18,6 +21,7 @@ test "a question never passes judgement on the meat" (finding: Finding) {
 // As with the statements, a change to these has to be read against rule 4.
 test "each finding is asked about in these words" {
   expected = """
+    On what day did delivery D come? Its date, 30 Jan 2027, is in the future.
     Which batch did tray T come from?
     Batch B is dated 16 Jan 2027, but tray T came on 15 Jan 2027. Which date is right?
     Can you send the record for batch B? Your server doesn't have it.

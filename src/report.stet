@@ -91,7 +91,7 @@ fn entries_for(code: Text, known: Records, shop: Policy, today: Date) -> List<En
 
   var entries = List<Entry>()
   for tray in delivery.trays {
-    trail = trace(tray, delivery.date, known, shop, today)
+    trail = trace(tray, delivery, known, shop, today)
     traced = TracedTray { tray, delivered: delivery.date, trail }
     entries.push(Entry { delivery: code, subject: :tray(traced) })
   }

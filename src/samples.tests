@@ -57,6 +57,7 @@ pub fn state_method(edit known: Records, id: Str, method: Method?) {
 pub fn every_finding() -> List<Finding> {
   work = Work { activity: :slaughter, site: "A", day: jan(12) }
   [
+    :delivery_in_future("D", jan(30)),
     :no_batch,
     :after_delivery("B", jan(16), jan(15)),
     :no_record(:missing),

@@ -1,4 +1,4 @@
-import ./records { Tray }
+import ./records { Delivery, Tray }
 import ./samples { batch, jan, records_of, shop_policy }
 import ./trace { trace }
 
@@ -6,7 +6,8 @@ import ./trace { trace }
 fn dates_of(batches: [Batch]) -> Text {
   known = records_of(batches)
   tray = Tray { label: "1", product: "Mince", batch: batches.first()?.id }
-  text(trace(tray, jan(15), known, shop_policy(), jan(25)), known)
+  delivery = Delivery { code: "D", date: jan(15), trays: [tray] }
+  text(trace(tray, delivery, known, shop_policy(), jan(25)), known)
 }
 
 test "the dates run from the earliest slaughter to the latest, in whatever order they're listed" {

@@ -7,7 +7,7 @@ import ./lineage {
   went_into,
 }
 import ./policy { Policy }
-import ./records { Records, Tray }
+import ./records { Delivery, Records, Tray }
 
 pub type Verdict = verified | unverified | outside_policy
 
@@ -33,8 +33,8 @@ pub fn Trail.is_incomplete(self) -> Bool {
 
 // ## The terms that the claims use
 
-// The tray's batch was made by the day of its delivery, and it and every batch that went into it
-// are in order.
+// The day of the tray's delivery has come, its batch was made by that day, and that batch and every
+// one that went into it are in order.
 pub spec fn is_all_in_order(
   tray: Tray,
   delivered: Date,
@@ -46,6 +46,7 @@ pub spec fn is_all_in_order(
     and known.batch(first) is :found(batch)
     and batch.date is some(day)
     and day <= delivered
+    and delivered <= today
     and not has_loop(first, known)
     and every id: Text {
       if went_into(id, first, known) { is_in_order(id, known, shop, today) }
@@ -63,9 +64,11 @@ pub spec fn has_failed_lookup(tray: Tray, known: Records) -> Bool {
     and any id: Text { went_into(id, first, known) and lookup_failed(id, known) }
 }
 
-// The tray names no batch, or one that's dated after its delivery.
-pub spec fn is_misrecorded(tray: Tray, delivered: Date, known: Records) -> Bool {
-  tray.batch is not some(first)
+// The tray's delivery is dated after today, or it names no batch, or one that's dated after its
+// delivery.
+pub spec fn is_misrecorded(tray: Tray, delivered: Date, known: Records, today: Date) -> Bool {
+  today < delivered
+    or tray.batch is not some(first)
     or (known.batch(first) is :found(batch) and batch.date is some(day) and delivered < day)
 }
 
@@ -77,7 +80,7 @@ pub spec fn has_fault(
   shop: Policy,
   today: Date,
 ) -> Bool {
-  is_misrecorded(tray, delivered, known)
+  is_misrecorded(tray, delivered, known, today)
     or (tray.batch is some(first)
       and (has_loop(first, known) or any id: Text {
         went_into(id, first, known) and shows_fault(id, known, shop, today)
@@ -123,23 +126,23 @@ pub spec fn is_true_trail(
         == (tray.batch is some(first) and went_into(id, first, known))
     })
     and (every step in trail.steps { is_fair(step, known, shop, today) })
-    and (trail.findings.size > 0) == is_misrecorded(tray, delivered, known)
+    and (trail.findings.size > 0) == is_misrecorded(tray, delivered, known, today)
     and every finding in trail.findings { not finding.is_failed_lookup() }
 }
 
 // ## Tracing
 
-pub fn trace(tray: Tray, delivered: Date, known: Records, shop: Policy, today: Date) -> Trail {
+pub fn trace(tray: Tray, delivery: Delivery, known: Records, shop: Policy, today: Date) -> Trail {
   // A verified tray names a batch, which wasn't made after it was delivered.
   claim if result.verdict() is :verified {
     tray.batch is some(id)
       and known.batch(id) is :found(batch)
       and batch.date is some(day)
-      and day <= delivered
+      and day <= delivery.date
   }
 
   // No tray is verified before the day of its delivery.
-  claim if result.verdict() is :verified { delivered <= today }
+  claim if result.verdict() is :verified { delivery.date <= today }
 
   // Whichever sources you follow from a verified tray, you reach only batches that are in order,
   // and you can't go on forever. So you end at a slaughter, as no other batch may lack sources.
@@ -160,11 +163,14 @@ pub fn trace(tray: Tray, delivered: Date, known: Records, shop: Policy, today: D
     }
   }
 
-  claim is_true_trail(result, tray, delivered, known, shop, today)
+  claim is_true_trail(result, tray, delivery.date, known, shop, today)
   claim has_no_repeats(result.steps.map(step => step.batch))
 
-  first = tray.batch else return Trail { findings: [:no_batch], steps: [] }
+  delivered = delivery.date
   var findings = List<Finding>()
+  if delivered > today { findings.push(:delivery_in_future(delivery.code, delivered)) }
+
+  first = tray.batch else return Trail { findings: findings + [Finding.no_batch], steps: [] }
   if known.batch(first) is :found(batch) and batch.date is some(day) and day > delivered {
     findings.push(:after_delivery(first, day, delivered))
   }

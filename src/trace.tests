@@ -1,9 +1,11 @@
 import ./records { Batch, Code, Suspension }
 import ./samples { batch, change_site, jan, records_of, shop_policy }
 
-// Traces a tray that was delivered on the 15th.
-fn trail_of(first: Code?, known: Records) -> Trail {
-  trace(Tray { label: "1", product: "Mince", batch: first }, jan(15), known, shop_policy(), jan(25))
+// Traces a tray on the 25th.
+fn trail_of(first: Code?, known: Records, delivered: Int = 15) -> Trail {
+  tray = Tray { label: "1", product: "Mince", batch: first }
+  delivery = Delivery { code: "D", date: jan(delivered), trays: [tray] }
+  trace(tray, delivery, known, shop_policy(), jan(25))
 }
 
 // One slaughter is split in two, and both halves are mixed with a second slaughter.
@@ -63,6 +65,14 @@ test "a tray needs a batch that was made by the day of its delivery" {
   expect trail_of("Same", known).verdict() == :verified
   expect trail_of("Late", known).findings == [:after_delivery("Late", jan(16), jan(15))]
   expect trail_of(each("Late", none), known).verdict() == :unverified
+}
+
+test "a delivery in the future neither hides a tray's other gaps nor is hidden by them" {
+  known = records_of([batch("Later", :slaughter, 27)])
+  postdated = Finding.delivery_in_future("D", jan(26))
+  expect trail_of(none, known, delivered: 26).findings == [postdated, :no_batch]
+  expect trail_of("Later", known, delivered: 26).findings
+    == [postdated, :after_delivery("Later", jan(27), jan(26))]
 }
 
 // ## A model, for every way that four batches can be linked

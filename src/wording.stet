@@ -29,6 +29,7 @@ pub fn absence_text(what: Str, why: Absence) -> Text {
 
 pub fn statement(finding: Finding) -> Text {
   match finding {
+    :delivery_in_future(_, _) => "The delivery's date is in the future."
     :no_batch => "The delivery record doesn't name this tray's batch."
     :after_delivery(batch, day, _) => "Batch {batch} is dated {day_text(day)}, after the delivery."
     :no_record(why) => absence_text("batch", why)

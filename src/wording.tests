@@ -20,6 +20,7 @@ test "our own words never pass judgement on the meat" (finding: Finding) {
 // read by a person, against rule 4.
 test "each finding is stated in these words" {
   expected = """
+    The delivery's date is in the future.
     The delivery record doesn't name this tray's batch.
     Batch B is dated 16 Jan 2027, after the delivery.
     The supplier's server has no record of this batch.
