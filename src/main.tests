@@ -7,7 +7,7 @@ import server/scenarios {
 import ./demo
 import ./flaws { Flaw, Flaws, Part, exit_code_for, flaws_behind, records_with, verdict_for }
 import ./records {
-  Activity, Approval, Batch, Delivery, Lookup, RecordedMethod, Records, Suspension, Tray,
+  Activity, Approval, Batch, Delivery, Lookup, Method, RecordedMethod, Records, Suspension, Tray,
 }
 import ./samples {
   batch, change_site, jan, passes_judgement, records_of, shop_policy, state_method,
@@ -441,6 +441,7 @@ fn questions_in(run: CommandResult) -> List<Text> {
 
 const t1_verified = "== Tray T1: Lamb chops ==\nVERIFIED: "
 const t1_unverified = "== Tray T1: Lamb chops ==\nUNVERIFIED: "
+const t1_outside = "== Tray T1: Lamb chops ==\nOUTSIDE SHOP POLICY: "
 const affects_t1 = "   Affects tray T1 of delivery D-101."
 
 test "a cutting batch that states a method which the shop doesn't accept is a gap" {
@@ -527,6 +528,56 @@ test "a delivery may be dated today in Britain, but not tomorrow" {
     expect questions_in(too_soon) is [asked, affected]
       and asked.starts_with("1. On what day did delivery D-101 come? ")
       and affected == affects_t1
+  })
+}
+
+test "a stated method that the register doesn't record is only a gap" {
+  (stated, is_any_recorded) =
+    each(("unknown", true), ("Hand-cut unstunned", true), ("stunned", true), ("stunned", false))
+  serve_demo()
+  state_method(edit Peers.known, "S-10", Method(stated))
+  if not is_any_recorded { record_methods([]) }
+  in_the_shop(() => {
+    run = run_demo()
+    expect run.exit_code == 1 and run.stdout.starts_with(t1_unverified)
+    expect run.stdout.contains("\n    Method stated by the supplier: {stated}\n")
+    expect questions_in(run) == [
+      "1. Can the certifier confirm the method {stated} for batch S-10, slaughtered at site GB-2041 on 14 Dec 2026? The register doesn't record it.",
+      affects_t1,
+    ]
+  })
+}
+
+test "stating the shop's method doesn't soften a register that has only refused ones" {
+  serve_demo()
+  record_methods(["stunned"])
+  state_method(edit Peers.known, "S-10", "hand-cut unstunned")
+  in_the_shop(() => {
+    run = run_demo()
+    expect run.exit_code == 1 and run.stdout.starts_with(t1_outside)
+    under_s_10 = """
+          Method in the register: stunned
+          Method stated by the supplier: hand-cut unstunned
+          ! The register records only stunned at this site on that day, which the shop doesn't accept.
+        Batch C-20
+      """
+    expect run.stdout.contains(under_s_10)
+    expect questions_in(run) == [
+      "1. Can you confirm the method for batch S-10, slaughtered at site GB-2041 on 14 Dec 2026? Its record says hand-cut unstunned, but the register has only stunned, which we don't accept.",
+      affects_t1,
+    ]
+  })
+}
+
+test "the supplier may say which of a site's recorded methods was used" {
+  (stated, card_start, exit_code) =
+    each(("stunned", t1_outside, 1), ("hand-cut unstunned", t1_verified, 0))
+  serve_demo()
+  record_methods(["stunned", "hand-cut unstunned"])
+  state_method(edit Peers.known, "S-10", Method(stated))
+  in_the_shop(() => {
+    run = run_demo()
+    expect run.exit_code == exit_code and run.stdout.starts_with(card_start)
   })
 }
 
