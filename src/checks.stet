@@ -3,7 +3,9 @@ import time { Date }
 import ./findings { Finding, Work }
 import ./policy { Policy, is_acceptable, is_ruled_out }
 import ./records { Batch, Records, Site }
-import ./register { approval_on, methods_on, suspension_on, was_approved, was_suspended }
+import ./register {
+  approval_on, methods_on, suspension_on, was_approved, was_recorded, was_suspended,
+}
 
 // ## The terms that the claims use
 
@@ -48,6 +50,18 @@ pub spec fn is_breach(batch: Batch, known: Records, shop: Policy) -> Bool {
     and site.certifier == shop.certifier
     and (was_suspended(site, batch.activity, day)
       or (batch.activity is :slaughter and is_ruled_out(shop, batch.method, methods_on(site, day))))
+}
+
+// For the batch's site and day, our certifier's register has a suspension or a method that the shop
+// doesn't accept. This doesn't look at the method that the supplier states.
+pub spec fn register_counts_against(id: Text, known: Records, shop: Policy) -> Bool {
+  known.batch(id) is :found(batch)
+    and batch.site is some(site_id)
+    and batch.date is some(day)
+    and known.site(site_id) is :found(site)
+    and site.certifier == shop.certifier
+    and (was_suspended(site, batch.activity, day)
+      or any method: Text { was_recorded(site, method, day) and not shop.accepts(method) })
 }
 
 // We failed to get at the batch's record, or at the register's entry for its site.

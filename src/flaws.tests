@@ -36,6 +36,7 @@ pub table Flaw    | outcome: Outcome | hides_sources: Bool {
   lapsed          | :gap             | false
   not_yet_started | :gap             | false
   other_activity  | :gap             | false
+  unknown_method  | :gap             | false
   suspended       | :breach          | false
 }
 
@@ -60,6 +61,7 @@ pub fn records_with(flaws: Flaws) -> Records {
       :unusable_site =>
         known.batches[part.name] = :found(Batch { ..made, site: Code("{site_id}/..") })
       :no_date => known.batches[part.name] = :found(Batch { ..made, date: none })
+      :unknown_method => known.batches[part.name] = :found(Batch { ..made, method: "unknown" })
       :entry_missing => known.sites[site_id] = :absent(:missing)
       :entry_garbled => known.sites[site_id] = :absent(:unreadable(`{"id": ,}`))
       :register_down => known.sites[site_id] = :absent(:unavailable(""))

@@ -26,12 +26,11 @@ pub spec fn is_acceptable(policy: Policy, stated: Text?, recorded: [Text]) -> Bo
   }
 }
 
-// The records show that the method was one that the shop doesn't accept.
+// The register has only methods that the shop doesn't accept, whatever the supplier states. Or it
+// has the one that the supplier states, and the shop doesn't accept that.
 pub spec fn is_ruled_out(policy: Policy, stated: Text?, recorded: [Text]) -> Bool {
-  match stated {
-    some(method) => not policy.accepts(method)
-    none => recorded.size > 0 and every method in recorded { not policy.accepts(method) }
-  }
+  (recorded.size > 0 and every method in recorded { not policy.accepts(method) })
+    or (stated is some(method) and recorded.has(method) and not policy.accepts(method))
 }
 
 pub fn Policy.accepts(self, method: Str) -> Bool {

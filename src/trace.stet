@@ -1,6 +1,8 @@
 // Follows a tray back through its batches to slaughter, and gives the verdict on it.
 import time { Date }
-import ./checks { check_batch, is_in_order, lookup_failed, shows_breach, shows_fault }
+import ./checks {
+  check_batch, is_in_order, lookup_failed, register_counts_against, shows_breach, shows_fault,
+}
 import ./findings { Finding }
 import ./lineage {
   batches_in, follows_its_sources, has_loop, has_no_repeats, is_lineage, order_rules_out_loops,
@@ -161,6 +163,11 @@ pub fn trace(tray: Tray, delivery: Delivery, known: Records, shop: Policy, today
         batch.method is not some(method) or shop.accepts(method)
       }
     }
+  }
+
+  // A tray is outside the policy only on something that our certifier's register records.
+  claim if result.verdict() is :outside_policy {
+    any step in result.steps { register_counts_against(step.batch, known, shop) }
   }
 
   claim is_true_trail(result, tray, delivery.date, known, shop, today)
