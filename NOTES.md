@@ -8,12 +8,6 @@
 - **Do approvals depend on the species?** The spec says "site and activity", so here they don't.
 - **May the supplier say which method was used,** where the register records several for a site?
   Here it may, as long as the register records that method for that site on that day.
-- **What if the supplier names an accepted method, and the register records only refused ones?** Here
-  the tray is unverified, and the card shows both. Had the supplier named none, it would be outside
-  the policy. The register's word could decide instead.
-- **What if the supplier names a method that neither the register nor the policy has,** such as
-  "unknown" or a different spelling? Here it's outside the policy, even at a site with only accepted
-  methods. It could be a gap instead, but then so would an admission of a method that's refused.
 - **Does a later suspension cast doubt on earlier work?** Here it doesn't. Only the day of the work
   counts.
 - **How many batches, or how long, is too much for one run?** Here there's no limit, since any would
@@ -34,12 +28,16 @@
 8. A tray is never verified if any batch that went into it states a method that the shop doesn't
    accept.
 9. A tray is never verified before the day of its delivery.
+10. A tray is outside the policy only on something that our certifier's register records.
 
 ## Other rules
 - A tray with both a gap and a breach of the policy is outside the policy, and its card shows both.
 - A lapsed approval is a gap and not a breach, since the register may only lack the renewal.
 - A slaughter's method is judged only once the batch has a date and its site has an entry from our
   certifier. Until then the batch is unverified.
+- A slaughter's stated method that the register doesn't record for that site and day is a gap, even
+  "stunned", and its question names it. Spelling is exact. But if the register has only methods that
+  the shop refuses, the tray is outside the policy, and one question names both sides' methods.
 - On a cutting, mixing or packing batch, a method that the shop doesn't accept is a gap, whatever else
   is known of that batch, and its question names the method. An accepted one changes no verdict, and
   never stands in for the slaughter's own record.

@@ -35,7 +35,7 @@ The first card is below, and test/demo.out has the others and the questions.
 |-|-|
 | VERIFIED | Every batch that went into the tray is in order. |
 | UNVERIFIED | A record is missing, unreadable or inconsistent, or couldn't be looked up. This says nothing about the meat. |
-| OUTSIDE SHOP POLICY | The records show work during a suspension, or a slaughter method that the shop doesn't accept. |
+| OUTSIDE SHOP POLICY | The register shows work during a suspension, or a slaughter method that the shop doesn't accept. |
 
 It exits with 0 if every tray is verified, 1 if some aren't, 2 for a bad argument, policy or setting,
 and 3 if a lookup failed, so that it's worth running again. If the cards can't be written, as on a
@@ -82,8 +82,9 @@ Verdicts:
     doesn't name it, the shop accepts every method that's recorded for that site and day.
 - A tray is outside the policy exactly when a batch that went into it has a dated record and an entry
   from the shop's certifier, and was made during a suspension or slaughtered by a refused method. That
-  is the method that the supplier names, or if it names none, every one that's recorded for that site
-  and day. A missing record is never enough.
+  means that for that site and day, the register records some methods and the shop accepts none of
+  them, or it records the one that the supplier states and the shop doesn't accept that one. Neither
+  a missing record nor the supplier's word alone is ever enough.
 - The approval or suspension that's found for a batch is one of its site's, and covers that activity
   on that day.
 - A tray's trail has each batch that went into it once, and no other.

@@ -55,6 +55,7 @@ pub spec fn is_breach(batch: Batch, known: Records, shop: Policy) -> Bool {
 // For the batch's site and day, our certifier's register has a suspension or a method that the shop
 // doesn't accept. This doesn't look at the method that the supplier states.
 pub spec fn register_counts_against(id: Text, known: Records, shop: Policy) -> Bool {
+  opaque
   known.batch(id) is :found(batch)
     and batch.site is some(site_id)
     and batch.date is some(day)
@@ -160,10 +161,15 @@ fn check_site(batch: Batch, known: Records, shop: Policy) -> List<Finding> {
     match shop.rule_on_method(batch.method, methods_on(site, day)) {
       :accepted => {}
       :refused(methods) => found.push(:method_refused(work, methods))
+      :overruled(stated, methods) => found.push(:method_overruled(work, stated, methods))
       :ambiguous(methods) => found.push(:method_ambiguous(work, methods))
       :not_recorded(stated) => found.push(:method_not_recorded(work, stated))
     }
   }
 
   found
+}
+
+pub proof fn breach_is_in_the_register(id: Text, known: Records, shop: Policy) {
+  claim if shows_breach(id, known, shop) { register_counts_against(id, known, shop) }
 }

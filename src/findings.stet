@@ -25,11 +25,14 @@ pub type Finding =
   | not_approved(Work)
   | suspended(Work, Suspension)
   | method_refused(Work, List<Text>)
+  | method_overruled(Work, stated: Text, recorded: List<Text>)
   | method_ambiguous(Work, List<Text>)
   | method_not_recorded(Work, Text?)
 
 // Whether a record shows that the shop's policy wasn't met. Every other finding is only a gap.
-pub fn Finding.is_breach(self) -> Bool { self is :suspended(_, _) | :method_refused(_, _) }
+pub fn Finding.is_breach(self) -> Bool {
+  self is :suspended(_, _) | :method_refused(_, _) | :method_overruled(_, _, _)
+}
 
 // Whether we failed to get at a record, which is no fault in the supplier's books.
 pub fn Finding.is_failed_lookup(self) -> Bool {

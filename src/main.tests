@@ -301,7 +301,7 @@ test "the supplier's method is shown apart from the register's" {
     expected = """
           Method in the register: unstunned
           Method stated by the supplier: stunned
-          ! The shop's policy doesn't accept the method: stunned.
+          ! The register doesn't record the method stunned at this site on that day.
         Batch C
       """
     expect run_command("Good").stdout.contains(expected)

@@ -13,9 +13,10 @@ pub fn parse(source: [u8]) -> Policy { json.decode_strict<Policy>(source) }
 
 pub type MethodRuling =
   | accepted
-  | refused(List<Text>)    // One of these was used, and the shop accepts none of them.
-  | ambiguous(List<Text>)  // One of these was used, and the shop accepts only some.
-  | not_recorded(Text?)    // The register lacks the supplier's method, or has no method at all.
+  | refused(List<Text>)          // One of these was used, and the shop accepts none of them.
+  | overruled(Text, List<Text>)  // The same, though the supplier states another.
+  | ambiguous(List<Text>)        // One of these was used, and the shop accepts only some.
+  | not_recorded(Text?)          // The register lacks the supplier's method, or has none at all.
 
 // The register backs the method that was used, and the shop accepts it. If the supplier doesn't say
 // which it was, it could be any that the register records.
@@ -43,14 +44,19 @@ pub fn Policy.accepts(self, method: Str) -> Bool {
 // on that day.
 pub fn Policy.rule_on_method(self, stated: Text?, recorded: [Text]) -> MethodRuling {
   claim (result is :accepted) == is_acceptable(self, stated, recorded)
-  claim (result is :refused(_)) == is_ruled_out(self, stated, recorded)
+  claim (result is :refused(_) | :overruled(_, _)) == is_ruled_out(self, stated, recorded)
 
+  if recorded.is_empty() { return :not_recorded(stated) }
+
+  is_any_accepted = recorded.any(method => @accepts(method))
   if stated is some(method) {
-    if not @accepts(method) { return :refused([method]) }
-    return if recorded.has(method) { :accepted } else { :not_recorded(method) }
+    if recorded.has(method) {
+      return if @accepts(method) { :accepted } else { :refused([method]) }
+    }
+
+    return if is_any_accepted { :not_recorded(method) } else { :overruled(method, recorded) }
   }
 
-  if recorded.is_empty() { return :not_recorded(none) }
   if recorded.all(method => @accepts(method)) { return :accepted }
-  if recorded.any(method => @accepts(method)) { :ambiguous(recorded) } else { :refused(recorded) }
+  if is_any_accepted { :ambiguous(recorded) } else { :refused(recorded) }
 }

@@ -13,9 +13,17 @@ test "if the supplier names no method, each recorded one has to be accepted" {
 
 test "the supplier's word can choose among recorded methods, but can't add one" {
   expect ruling("unstunned", ["unstunned", "stunned"]) == :accepted
-  expect ruling("unstunned", ["stunned"]) == :not_recorded("unstunned")
+  expect ruling("stunned", ["unstunned", "stunned"]) == :refused(["stunned"])
+  expect ruling("unstunned", ["post-cut stun", "stunned"]) == :not_recorded("unstunned")
   expect ruling("unstunned", []) == :not_recorded("unstunned")
-  expect ruling("stunned", ["unstunned"]) == :refused(["stunned"])
+  expect ruling("stunned", ["unstunned"]) == :not_recorded("stunned")
+  expect ruling("unknown", ["unstunned", "stunned"]) == :not_recorded("unknown")
+}
+
+test "if the register has only refused methods, nothing that the supplier states helps" {
+  expect ruling("unstunned", ["stunned"]) == :overruled("unstunned", ["stunned"])
+  expect ruling("unknown", ["stunned", "gas"]) == :overruled("unknown", ["stunned", "gas"])
+  expect ruling("gas", ["stunned", "gas"]) == :refused(["gas"])
 }
 
 test "a policy is read" {

@@ -182,6 +182,7 @@ fn question(subject: Str, finding: Finding) -> Text? {
       "Was {subject} really produced {where_and_when(work)}? The register shows a suspension: {period}."
     }
     :method_refused(work, methods) => "Can you confirm the method for {subject}, slaughtered {where_and_when(work)}? We don't accept {methods.join(" or ")}."
+    :method_overruled(work, stated, recorded) => "Can you confirm the method for {subject}, slaughtered {where_and_when(work)}? Its record says {stated}, but the register has only {recorded.join(" or ")}, which we don't accept."
     :method_ambiguous(work, methods) => "Which method was used for {subject}, slaughtered {where_and_when(work)}: {methods.join(" or ")}?"
     :method_not_recorded(work, some(method)) => "Can the certifier confirm the method {method} for {subject}, slaughtered {where_and_when(work)}? The register doesn't record it."
     :method_not_recorded(work, none) => "Which method was used for {subject}, slaughtered {where_and_when(work)}, and can the certifier confirm it?"

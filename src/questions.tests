@@ -41,6 +41,7 @@ test "each finding is asked about in these words" {
     Which approval covered the slaughter of batch B at site A on 12 Jan 2027? The register shows none.
     Was batch B really produced at site A on 12 Jan 2027? The register shows a suspension: 10 Jan 2027 onward.
     Can you confirm the method for batch B, slaughtered at site A on 12 Jan 2027? We don't accept gas or bolt.
+    Can you confirm the method for batch B, slaughtered at site A on 12 Jan 2027? Its record says unstunned, but the register has only gas or bolt, which we don't accept.
     Which method was used for batch B, slaughtered at site A on 12 Jan 2027: unstunned or bolt?
     Can the certifier confirm the method unstunned for batch B, slaughtered at site A on 12 Jan 2027? The register doesn't record it.
     Which method was used for batch B, slaughtered at site A on 12 Jan 2027, and can the certifier confirm it?

@@ -80,6 +80,7 @@ pub fn every_finding() -> List<Finding> {
     :not_approved(work),
     :suspended(work, Suspension { activity: none, from: jan(10), until: none }),
     :method_refused(work, ["gas", "bolt"]),
+    :method_overruled(work, "unstunned", ["gas", "bolt"]),
     :method_ambiguous(work, ["unstunned", "bolt"]),
     :method_not_recorded(work, "unstunned"),
     :method_not_recorded(work, none),

@@ -1,7 +1,8 @@
 // Follows a tray back through its batches to slaughter, and gives the verdict on it.
 import time { Date }
 import ./checks {
-  check_batch, is_in_order, lookup_failed, register_counts_against, shows_breach, shows_fault,
+  breach_is_in_the_register, check_batch, is_in_order, lookup_failed, register_counts_against,
+  shows_breach, shows_fault,
 }
 import ./findings { Finding }
 import ./lineage {
@@ -190,6 +191,12 @@ pub fn trace(tray: Tray, delivery: Delivery, known: Records, shop: Policy, today
     }
   } by {
     lineage_is_among(order, line, first, known)
+  }
+
+  prove every step in steps {
+    if shows_breach(step.batch, known, shop) { register_counts_against(step.batch, known, shop) }
+  } by {
+    breach_is_in_the_register(step.batch, known, shop)
   }
 
   proof order_rules_out_loops(order, first, known)

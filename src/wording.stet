@@ -57,6 +57,7 @@ pub fn statement(finding: Finding) -> Text {
       "The register shows a suspension: {period_text(suspension.from, suspension.until)}."
     :method_refused(_, methods) =>
       "The shop's policy doesn't accept the method: {methods.join(" or ")}."
+    :method_overruled(_, _, recorded) => "The register records only {recorded.join(" or ")} at this site on that day, which the shop doesn't accept."
     :method_ambiguous(_, _) =>
       "The record doesn't say which method was used, and the shop accepts only some."
     :method_not_recorded(_, some(method)) =>

@@ -43,6 +43,7 @@ test "each finding is stated in these words" {
     The register shows no approval for slaughter at this site on that day.
     The register shows a suspension: 10 Jan 2027 onward.
     The shop's policy doesn't accept the method: gas or bolt.
+    The register records only gas or bolt at this site on that day, which the shop doesn't accept.
     The record doesn't say which method was used, and the shop accepts only some.
     The register doesn't record the method unstunned at this site on that day.
     The register records no method at this site on that day.
