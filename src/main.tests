@@ -581,6 +581,33 @@ test "the supplier may say which of a site's recorded methods was used" {
   })
 }
 
+test "if the supplier refuses access, the card says to check the token" {
+  serve_demo()
+  in_the_shop(() => {
+    set_peer_behavior("supplier", Behavior { path: "/deliveries/D-101", response: :status(401) })
+    expected = """
+      == Delivery D-101 ==
+      UNVERIFIED: some steps couldn't be confirmed. That is not a finding about the meat.
+        ! This delivery couldn't be looked up: the supplier's server refused access (status 401). Check SUPPLIER_TOKEN.
+      """
+    expect run_demo() == CommandResult { exit_code: 3, stdout: "{expected}\n\n" }
+  })
+}
+
+test "if the register refuses access, the card says so, and doesn't blame the token" {
+  serve_demo()
+  in_the_shop(() => {
+    set_peer_behavior("register", Behavior { path: "/sites/GB-2041", response: :status(403) })
+    run = run_demo()
+    expect run.exit_code == 3 and run.stdout.starts_with(t1_unverified)
+    expect run.stdout.contains(
+      "! Site GB-2041 couldn't be looked up: the register's server refused access (status 403).\n"
+    )
+    expect not run.stdout.contains("SUPPLIER_TOKEN") and not run.stdout.contains("Try again")
+    expect questions_in(run).is_empty()
+  })
+}
+
 // ## The whole command against a model
 
 // Runs the command on a delivery that has a tray of each of these parts.
