@@ -1,4 +1,5 @@
 import ./records { Absence }
+import ./wording { absence_text, statement }
 
 fn samples() -> Services {
   Services {
@@ -118,6 +119,40 @@ fn absences_after(response: web.Response) -> List<Absence?> {
       if samples().batch("S") is :absent(why) { why } else { none },
       if samples().site("S") is :absent(why) { why } else { none },
     ]
+  }
+}
+
+// What a card says of a delivery, a batch and a site, when their server keeps giving this reply.
+fn reasons_after(reply: web.SendResult) -> List<Text> {
+  with Http = web.FakeHttp { replies: List.filled(9, reply) } {
+    [
+      if samples().delivery("S") is :absent(why) { absence_text("delivery", why) } else { "" },
+      if samples().batch("S") is :absent(why) { statement(:no_record(why)) } else { "" },
+      if samples().site("S") is :absent(why) { statement(:no_entry("S", why)) } else { "" },
+    ]
+  }
+}
+
+test "the advice after an error goes by its status, whatever became of its body" {
+  for number in 300..600 {
+    status = u16(number)
+    if status is 404 | 410 { continue }
+
+    replies: List<web.SendResult> = [
+      web.reply(status, "bad token s3cret"),
+      :truncated(status, :ended_early),
+      :too_large(status, :body),
+    ]
+    for reply in replies {
+      is_refusal = status is 401 | 403
+      for at, reason in reasons_after(reply) {
+        is_from_supplier = at < 2
+        expect reason.contains("refused access") == is_refusal
+        expect reason.contains("Try again later") == not is_refusal
+        expect reason.contains("SUPPLIER_TOKEN") == (is_refusal and is_from_supplier)
+        expect not reason.contains("s3cret")
+      }
+    }
   }
 }
 
