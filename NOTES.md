@@ -53,6 +53,9 @@
   failed lookup.
 - A 404, a 410 or a 200 with JSON is taken as the server's own word, though it may come from a gateway
   or a wrong path in SUPPLIER_URL or REGISTER_URL.
+- A 401 or a 403 is a failed lookup. The card says that the server refused access, and doesn't advise
+  trying later. If it's the supplier's server, it says to check SUPPLIER_TOKEN, whose value is never
+  printed.
 - A register entry that can't be read counts as a failed lookup, and the supplier isn't asked.
 - A code that can't go in a web address, such as `..`, is a gap, and the supplier is asked for another.
 - A delivery that's unknown or has no trays gets one unverified card, whatever its date.

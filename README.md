@@ -38,8 +38,9 @@ The first card is below, and test/demo.out has the others and the questions.
 | OUTSIDE SHOP POLICY | The register shows work during a suspension, or a slaughter method that the shop doesn't accept. |
 
 It exits with 0 if every tray is verified, 1 if some aren't, 2 for a bad argument, policy or setting,
-and 3 if a lookup failed, so that it's worth running again. If the cards can't be written, as on a
-full disk, it exits with 101.
+and 3 if a lookup failed. Then it's worth running again, unless a card says that a server refused
+access. If that's the supplier's, check SUPPLIER_TOKEN. If the cards can't be written, as on a full
+disk, it exits with 101.
 
 ## Setting it up
 
@@ -106,7 +107,8 @@ Questions and failed lookups:
 - No record that a tray depends on is passed over: each has a lookup's result. That the result came
   from asking the right server is only tested.
 - A reply is read as a missing record only if it's a 404 or a 410. A request that gets no reply, or any
-  other status but 200, is a failed lookup. A code is blamed exactly when its request can't be sent.
+  other status but 200, is a failed lookup, and is read as refused access exactly when it's a 401 or a
+  403. A code is blamed exactly when its request can't be sent.
 - A record is accepted only if it has the code that was asked for.
 - Apart from `--help`, the exit code is 0 exactly when every delivery has trays and they're all
   verified, and 3 exactly when a lookup behind one of them failed.
@@ -118,6 +120,7 @@ Questions and failed lookups:
 - That a question names its batch, site or delivery, is listed once, and lists the right trays.
 - That all of a tray's or a batch's problems are found when it has several, and that each is described
   truly.
+- The advice that a card gives after a failed lookup, and that refused access doesn't print the token.
 - That a failed lookup adds no question when there's a real gap as well.
 - The rest of a card: the headlines' words, its batches' details, the order of cards, and how a date
   is written.

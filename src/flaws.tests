@@ -56,7 +56,7 @@ pub fn records_with(flaws: Flaws) -> Records {
       :record_missing => known.batches[part.name] = :absent(:missing)
       :record_garbled => known.batches[part.name] = :absent(:unreadable(`{"id": ,}`))
       :sign_in_page => known.batches[part.name] = :absent(:unreadable("<html>"))
-      :supplier_down => known.batches[part.name] = :absent(:unavailable(""))
+      :supplier_down => known.batches[part.name] = :absent(:unavailable(:other("")))
       :no_site => known.batches[part.name] = :found(Batch { ..made, site: none })
       :unusable_site =>
         known.batches[part.name] = :found(Batch { ..made, site: Code("{site_id}/..") })
@@ -64,7 +64,7 @@ pub fn records_with(flaws: Flaws) -> Records {
       :unknown_method => known.batches[part.name] = :found(Batch { ..made, method: "unknown" })
       :entry_missing => known.sites[site_id] = :absent(:missing)
       :entry_garbled => known.sites[site_id] = :absent(:unreadable(`{"id": ,}`))
-      :register_down => known.sites[site_id] = :absent(:unavailable(""))
+      :register_down => known.sites[site_id] = :absent(:unavailable(:other("")))
       :other_certifier => change_site(edit known, site_id, site => site.certifier = "Other")
       :lapsed =>
         change_site(edit known, site_id, site => site.approvals[0].until = jan(part.day - 1))

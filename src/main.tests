@@ -155,6 +155,7 @@ test "a server that fails, hangs or turns us away gives 3, and no questions" {
     run = run_command("Good")
     expect run.exit_code == 3
     expect not run.stdout.contains("\nVERIFIED") and not run.stdout.contains("Questions")
+    expect not "{run.stdout}{run.stderr}".contains("placeholder-token")
   })
 }
 

@@ -62,10 +62,14 @@ pub Site is Json
 pub type Lookup<T> = found(T) | absent(Absence)
 
 pub type Absence =
-  | missing            // The server says that there's no such record.
-  | unusable_code      // It wasn't asked, since the code can't go in a web address.
-  | unreadable(Text)   // It sent a record that's faulty, or the wrong one.
-  | unavailable(Text)  // Its answer didn't reach us, so the record may well exist.
+  | missing                // The server says that there's no such record.
+  | unusable_code          // It wasn't asked, since the code can't go in a web address.
+  | unreadable(Text)       // It sent a record that's faulty, or the wrong one.
+  | unavailable(Obstacle)  // Its answer didn't reach us, so the record may well exist.
+
+pub type Obstacle =
+  | access_refused(status: u16)  // Asking again won't help.
+  | other(Text)
 
 pub data Records {
   deliveries: Map<Text, Lookup<Delivery>> = Map(),
@@ -73,7 +77,7 @@ pub data Records {
   sites: Map<Text, Lookup<Site>> = Map(),
 }
 
-const not_looked_up = Absence.unavailable("it wasn't looked up")
+const not_looked_up = Absence.unavailable(:other("it wasn't looked up"))
 const no_delivery: Lookup<Delivery> = :absent(not_looked_up)
 const no_batch: Lookup<Batch> = :absent(not_looked_up)
 const no_site: Lookup<Site> = :absent(not_looked_up)

@@ -63,7 +63,8 @@ pub fn every_finding() -> List<Finding> {
     :no_record(:missing),
     :no_record(:unusable_code),
     :no_record(:unreadable("not JSON")),
-    :no_record(:unavailable("status 503")),
+    :no_record(:unavailable(:access_refused(401))),
+    :no_record(:unavailable(:other("status 503"))),
     :no_site,
     :no_date,
     :no_sources,
@@ -75,7 +76,8 @@ pub fn every_finding() -> List<Finding> {
     :no_entry("A", :missing),
     :no_entry("A", :unusable_code),
     :no_entry("A", :unreadable("not JSON")),
-    :no_entry("A", :unavailable("status 503")),
+    :no_entry("A", :unavailable(:access_refused(403))),
+    :no_entry("A", :unavailable(:other("status 503"))),
     :other_certifier("A", "Other"),
     :not_approved(work),
     :suspended(work, Suspension { activity: none, from: jan(10), until: none }),

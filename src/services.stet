@@ -83,11 +83,21 @@ fn read_reply<T: Json + Owned>(
     result is :absent(:unavailable(_))
   }
 
+  // Access was refused exactly when the server says so.
+  claim (result is :absent(:unavailable(:access_refused(_)))) == (reply.status() is some(401 | 403))
+
   if reply is :invalid(_) { return :absent(:unusable_code) }
 
-  :response(response) = reply else return :absent(:unavailable(reply.describe()))
+  // A refusal counts even if its body didn't arrive.
+  if reply.status() is some(status) and status is 401 | 403 {
+    return :absent(:unavailable(:access_refused(status)))
+  }
+
+  :response(response) = reply else return :absent(:unavailable(:other(reply.describe())))
   if response.status is 404 | 410 { return :absent(:missing) }
-  if response.status != 200 { return :absent(:unavailable("status {response.status}")) }
+  if response.status != 200 {
+    return :absent(:unavailable(:other("status {response.status}")))
+  }
 
   record = decode_record<T>(response.body) catch e { return :absent(why_unread(response, e)) }
   if code_of(record) != code {
@@ -110,15 +120,17 @@ fn decode_record<T: Json + Owned>(body: [u8]) -> T {
 
 // Tells a fault in a record from a record that didn't reach us.
 fn why_unread(response: web.Response, problem: json.Error) -> Absence {
-  claim result is :unreadable(_) | :unavailable(_)
+  claim result is :unreadable(_) | :unavailable(:other(_))
 
   if problem.cause is :not_json {
     // A proxy or a network's sign-in page may answer with a 200 in the server's place.
-    if not starts_as_record(response.body) { return :unavailable("the reply wasn't a record") }
+    if not starts_as_record(response.body) {
+      return :unavailable(:other("the reply wasn't a record"))
+    }
 
     // With no length to go by, a dropped connection looks just like JSON that stops early.
     if response.maybe_truncated and stops_early(response.body, problem) {
-      return :unavailable("the reply may have been cut off")
+      return :unavailable(:other("the reply may have been cut off"))
     }
   }
 

@@ -88,7 +88,7 @@ test "an entry that doesn't say whether there are suspensions is unreadable" {
 
 test "a busy server is asked again" {
   expect batch_from([web.reply(503), web.reply(200, carcass)]) is :found(_)
-  expect batch_from(List.filled(3, web.reply(503))) == :absent(:unavailable("status 503"))
+  expect batch_from(List.filled(3, web.reply(503))) == :absent(:unavailable(:other("status 503")))
 }
 
 test "a record is missing only if the server says so" {
@@ -178,7 +178,8 @@ test "any page in place of any record is a failed lookup" (page: Page, maybe_tru
 
 test "a reply that may have been cut off isn't blamed on the record" {
   cut = web.Response { status: 200, body: copy carcass.bytes[..20], maybe_truncated: true }
-  expect batch_from([:response(cut)]) == :absent(:unavailable("the reply may have been cut off"))
+  expect batch_from([:response(cut)])
+    == :absent(:unavailable(:other("the reply may have been cut off")))
 }
 
 test "a faulty record is unreadable, even from a server that gives no length" {

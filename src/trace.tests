@@ -28,7 +28,7 @@ test "a trail has each batch once, after its sources" {
 test "a mixture is unverified if any one record is absent, for any reason" {
   var known = mince()
   known.batches[each("M", "C1", "C2", "S1", "S2")] =
-    :absent(each(:missing, :unreadable("not JSON"), :unavailable("timed out")))
+    :absent(each(:missing, :unreadable("not JSON"), :unavailable(:other("timed out"))))
   expect trail_of("M", known).verdict() == :unverified
 }
 

@@ -17,13 +17,14 @@ pub fn printable(lines: [Text]) -> Text {
   lines.map(line => printf.replace_control_chars(line) + "\n").join("")
 }
 
-// `what` is a kind of record, such as "batch".
+// `what` is a kind of record that the supplier keeps, such as "batch".
 pub fn absence_text(what: Str, why: Absence) -> Text {
   match why {
     :missing => "The supplier's server has no record of this {what}."
     :unusable_code => "This {what}'s code isn't one that can be looked up."
     :unreadable(reason) => "The supplier's record of this {what} couldn't be read ({reason})."
-    :unavailable(reason) => "This {what} couldn't be looked up ({reason}). Try again later."
+    :unavailable(:access_refused(status)) => "This {what} couldn't be looked up: the supplier's server refused access (status {status}). Check SUPPLIER_TOKEN."
+    :unavailable(:other(reason)) => "This {what} couldn't be looked up ({reason}). Try again later."
   }
 }
 
@@ -47,7 +48,9 @@ pub fn statement(finding: Finding) -> Text {
     :no_entry(site, :unusable_code) => "The site's code, {site}, isn't one that can be looked up."
     :no_entry(site, :unreadable(reason)) =>
       "The register's entry for site {site} couldn't be read ({reason})."
-    :no_entry(site, :unavailable(reason)) =>
+    :no_entry(site, :unavailable(:access_refused(status))) =>
+      "Site {site} couldn't be looked up: the register's server refused access (status {status})."
+    :no_entry(site, :unavailable(:other(reason))) =>
       "Site {site} couldn't be looked up ({reason}). Try again later."
     :other_certifier(site, certifier) =>
       "The entry for site {site} is from {certifier}, who isn't the shop's certifier."

@@ -26,6 +26,7 @@ test "each finding is stated in these words" {
     The supplier's server has no record of this batch.
     This batch's code isn't one that can be looked up.
     The supplier's record of this batch couldn't be read (not JSON).
+    This batch couldn't be looked up: the supplier's server refused access (status 401). Check SUPPLIER_TOKEN.
     This batch couldn't be looked up (status 503). Try again later.
     The record doesn't name the site.
     The record has no date.
@@ -38,6 +39,7 @@ test "each finding is stated in these words" {
     The register has no entry for site A.
     The site's code, A, isn't one that can be looked up.
     The register's entry for site A couldn't be read (not JSON).
+    Site A couldn't be looked up: the register's server refused access (status 403).
     Site A couldn't be looked up (status 503). Try again later.
     The entry for site A is from Other, who isn't the shop's certifier.
     The register shows no approval for slaughter at this site on that day.
