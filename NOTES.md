@@ -1,18 +1,9 @@
 # Notes
 
 ## Open questions about the spec
-- **What do the two servers look like?** The spec names no real supplier or certifier, so the
-  formats in README.md are our own. A real service will need an adapter.
-- **Is the supplier's list of sources complete?** We take it on trust. Weights aren't balanced, so a
-  source that the supplier leaves out of a mixture goes unnoticed.
-- **Do approvals depend on the species?** The spec says "site and activity", so here they don't.
-- **May the supplier say which method was used,** where the register records several for a site?
-  Here it may, as long as the register records that method for that site on that day.
-- **Does a later suspension cast doubt on earlier work?** Here it doesn't. Only the day of the work
-  counts.
-- **How many batches, or how long, is too much for one run?** Here there's no limit, since any would
-  refuse some real trail. A server that makes up new sources for ever keeps the command running, with
-  nothing printed, until it's stopped. One that hangs costs 30 seconds for every eight lookups.
+- **Should a delivery that has no trays be asked about its date, if that's in the future?** Here it
+  isn't, since that gap belongs to each tray. The supplier is asked which trays it had, and the date is
+  raised once there are some.
 
 ## Rules that must always hold
 1. A tray is verified only if every batch that went into it is, all the way back to slaughter.
@@ -32,9 +23,14 @@
 
 ## Other rules
 - A tray with both a gap and a breach of the policy is outside the policy, and its card shows both.
+- The supplier's list of sources is taken on trust, for now. Weights aren't balanced, so a source
+  that's left out of a mixture goes unnoticed.
+- Approvals don't depend on the species, for now.
+- Only the day of the work counts, so a later suspension changes nothing.
 - A lapsed approval is a gap and not a breach, since the register may only lack the renewal.
 - A slaughter's method is judged only once the batch has a date and its site has an entry from our
   certifier. Until then the batch is unverified.
+- The supplier may say which of the methods that are recorded for a site and day was used.
 - A slaughter's stated method that the register doesn't record for that site and day is a gap, even
   "stunned", and its question names it. Spelling is exact. But if the register has only methods that
   the shop refuses, the tray is outside the policy, and one question names both sides' methods.

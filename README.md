@@ -62,6 +62,10 @@ An activity is slaughter, cutting, mixing or packing. Dates are written as 2026-
 includes both its ends. A suspension with no activity covers the whole site. On any batch, `method`
 means how the animals were slaughtered, and the card shows it.
 
+A run has no limit on batches or time, and prints nothing until it has every record. So a faulty
+server that keeps making up new sources keeps the command running, and using more memory, until you
+stop it. One that hangs costs about 30 seconds for every eight lookups.
+
 ## What's proved, and what's tested
 
 The proofs start from the records as they were read, and end at the lines of each card and of the
