@@ -23,6 +23,15 @@ spec fn has_gap(entry: Entry, found: Report) -> Bool {
   }
 }
 
+// The entry has a finding that's about the records, and not about our failure to get at them.
+spec fn reports_gap(entry: Entry) -> Bool {
+  match entry.subject {
+    :tray(traced) => finds_fault(traced.trail)
+    :no_trays => true
+    :no_delivery(why) => why is not :unavailable(_)
+  }
+}
+
 spec fn asks(line: Text, text: Text) -> Bool {
   opaque
   line.ends_with(text)
@@ -44,11 +53,7 @@ fn lines_for(found: Report) -> List<Text> {
   }
 
   trays_by_question = collect(found.entries)
-  prove every entry in found.entries { has_gap(entry, found) == (questions_for(entry).size > 0) }
-  prove every entry in found.entries {
-    if questions_for(entry).size > 0 { trays_by_question.has(questions_for(entry)[0]) }
-  }
-
+  prove every entry in found.entries { has_gap(entry, found) == reports_gap(entry) }
   if trays_by_question.is_empty() { return [] }
 
   var lines: List<Text> = ["== Questions for the supplier =="], number = 0
@@ -81,9 +86,16 @@ fn collect(entries: [Entry]) -> Map<Text, Set<Text>> {
     result.has(text) == any entry in entries { questions_for(entry).has(text) }
   }
 
+  claim result.is_empty() == every entry in entries { not reports_gap(entry) }
+
   var trays_by_question = Map<Text, Set<Text>>()
-  for entry in entries {
-    for text in questions_for(entry) {
+  for done, entry in entries {
+    invariant trays_by_question.is_empty() == every at in 0..done { not reports_gap(entries[at]) }
+
+    for asked, text in questions_for(entry) {
+      invariant trays_by_question.is_empty()
+        == (asked == 0 and every at in 0..done { not reports_gap(entries[at]) })
+
       edit trays = trays_by_question.get_or_insert(text, Set())
       if entry.subject is :tray(traced) { trays.add(tray_name(traced.tray, entry.delivery)) }
     }
@@ -102,11 +114,7 @@ fn questions_for(entry: Entry) -> List<Text> {
       }
   }
 
-  claim result.is_empty() == match entry.subject {
-    :tray(traced) => not finds_fault(traced.trail)
-    :no_trays => false
-    :no_delivery(why) => why is :unavailable(_)
-  }
+  claim result.is_empty() == not reports_gap(entry)
 
   delivery = "delivery {entry.delivery}"
   match entry.subject {
