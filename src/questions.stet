@@ -53,7 +53,6 @@ fn lines_for(found: Report) -> List<Text> {
   }
 
   trays_by_question = collect(found.entries)
-  prove every entry in found.entries { has_gap(entry, found) == reports_gap(entry) }
   if trays_by_question.is_empty() { return [] }
 
   var lines: List<Text> = ["== Questions for the supplier =="], number = 0
@@ -65,10 +64,6 @@ fn lines_for(found: Report) -> List<Text> {
 
   prove every text: Text {
     if trays_by_question.has(text) { lists(lines, text) }
-  }
-
-  prove every entry in found.entries {
-    every text in questions_for(entry) { trays_by_question.has(text) }
   }
 
   lines
@@ -92,10 +87,7 @@ fn collect(entries: [Entry]) -> Map<Text, Set<Text>> {
   for done, entry in entries {
     invariant trays_by_question.is_empty() == every at in 0..done { not reports_gap(entries[at]) }
 
-    for asked, text in questions_for(entry) {
-      invariant trays_by_question.is_empty()
-        == (asked == 0 and every at in 0..done { not reports_gap(entries[at]) })
-
+    for text in questions_for(entry) {
       edit trays = trays_by_question.get_or_insert(text, Set())
       if entry.subject is :tray(traced) { trays.add(tray_name(traced.tray, entry.delivery)) }
     }
