@@ -1,9 +1,9 @@
 # Notes
 
 ## Open questions about the spec
-- **Should a delivery that has no trays be asked about its date, if that's in the future?** Here it
-  isn't, since that gap belongs to each tray. The supplier is asked which trays it had, and the date is
-  raised once there are some.
+- **Should one faulty entry in `used` spoil the whole list?** Here an entry whose `kg` is missing or
+  faulty loses just that weight, and the others still count. But if an entry names no batch, we can't
+  tell whose weight is short, so the whole list counts as missing.
 
 ## Rules that must always hold
 1. A tray is verified only if every batch that went into it is, all the way back to slaughter.
@@ -15,16 +15,20 @@
 5. A server that can't be reached never makes a tray verified, and isn't passed off as a gap in the
    supplier's records.
 6. Every gap that the supplier could fill gets a question that names the batch, site or delivery.
-7. A tray whose records are all in order is verified.
+7. A tray whose records are all in order is verified. With weights on, that takes weights that are
+   known and that balance, in a run where no lookup of a delivery or a batch failed.
 8. A tray is never verified if any batch that went into it states a method that the shop doesn't
    accept.
 9. A tray is never verified before the day of its delivery.
 10. A tray is outside the policy only on something that our certifier's register records.
+11. With weights on, a tray is never verified if any batch that went into it made too much, or had too
+    much taken from it.
+12. Checking weights can turn VERIFIED into UNVERIFIED, and changes no other verdict.
+13. Neither the order of the codes nor a repeated code changes a verdict.
 
 ## Other rules
 - A tray with both a gap and a breach of the policy is outside the policy, and its card shows both.
-- The supplier's list of sources is taken on trust, for now. Weights aren't balanced, so a source
-  that's left out of a mixture goes unnoticed.
+- With weights off, the supplier's list of sources is taken on trust.
 - Approvals don't depend on the species, for now.
 - Only the day of the work counts, so a later suspension changes nothing.
 - A lapsed approval is a gap and not a breach, since the register may only lack the renewal.
@@ -43,7 +47,8 @@
   each card says what's wrong, and one question names the delivery and lists them.
 - A slaughter can't have sources, and any other batch needs at least one. A loop is unverified.
 - A record is unreadable as a whole if it has another's code, an unknown activity, one of our fields
-  twice or a period that ends before it starts, or if it's a delivery with one label on two trays.
+  twice or a period that ends before it starts, or if it's a delivery with one label on two trays. But
+  a `kg` or a `used` that's given twice only counts as missing.
 - Unknown fields are ignored in a server's record, and refused in the policy.
 - A 200 that isn't JSON and doesn't start with `{`, such as a sign-in page or an empty reply, is a
   failed lookup.
@@ -54,10 +59,22 @@
   printed.
 - A register entry that can't be read counts as a failed lookup, and the supplier isn't asked.
 - A code that can't go in a web address, such as `..`, is a gap, and the supplier is asked for another.
-- A delivery that's unknown or has no trays gets one unverified card, whatever its date.
+- A delivery that's unknown or has no trays gets one unverified card, whatever its date. One with no
+  trays is asked only about its trays, even if it's dated in the future.
 - A card's slaughter dates run from the earliest to the latest that were traced. It says so if some of
-  the meat has no such date, and says "not known" if none of it has.
+  the meat has no such date, as when it's from an unlisted source, and says "not known" if none of it
+  has.
 - A code that's given twice is traced once, and each question is listed once.
 - A lookup is tried up to three times, for 10 seconds each. Redirects aren't followed, and nothing is
   kept between runs.
 - Control characters in a server's text are printed as U+FFFD.
+- The tolerance is written with no point, so `2.0` is a bad policy, and so is `null`.
+- A weight goes by its value, so `10.3200` and `1.032e1` are both 10.32 kg.
+- If one of several entries for a source has no weight, what the batch used of that source is missing.
+  The other entries still count as taken from it.
+- An unlisted source with no weight gets only the question about its being unlisted. The batch isn't
+  then judged on making too much.
+- A batch whose record is absent isn't also asked for its weights.
+- With weights on, "From" names each source once, and gives no figure where it's missing.
+- Trays in different deliveries are different trays, even if they have the same label.
+- A failed lookup in the register, or a code that can't be looked up, doesn't make the totals incomplete.
