@@ -2,11 +2,17 @@
 import json { Json }
 import ./records { Method }
 
-pub data Policy { certifier: Text, accepted_methods: List<Method> }
+pub type Tolerance = Int where 0 <= it <= 10
+
+pub data Policy {
+  certifier: Text,
+  accepted_methods: List<Method>,
+  weight_tolerance_percent: Tolerance? = none,  // Without it, weights are ignored.
+}
   where not certifier.is_blank(), "the certifier can't be blank",
     not accepted_methods.is_empty(), "at least one method has to be accepted"
 
-pub Policy is Json
+pub Policy is Json { null_is_none = false }
 
 // An unknown field is refused, so that the shop can't believe in a rule that isn't applied.
 pub fn parse(source: [u8]) -> Policy { json.decode_strict<Policy>(source) }

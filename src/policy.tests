@@ -41,3 +41,19 @@ test "a policy that's incomplete, or has a rule that we don't know, is refused" 
   )
   expect parse(source) fails json.Error { .. }
 }
+
+fn policy_with(tolerance: Str) -> Policy {
+  parse(
+    `{"certifier": "P", "accepted_methods": ["M"], "weight_tolerance_percent": ` + tolerance + "}"
+  )
+}
+
+test "the tolerance for weights is a whole number from 0 to 10" {
+  for percent in 0..=10 {
+    expect policy_with("{percent}").weight_tolerance_percent == percent
+  }
+
+  expect policy_with(
+    each("11", "-1", "2.5", "2.0", `"2"`, "null", "true", "[2]")
+  ) fails json.Error { .. }
+}
