@@ -10,12 +10,18 @@ pub type Method = Text where not it.is_blank(), "can't be blank"
 
 pub type Activity = slaughter | cutting | mixing | packing
 
+// Kilograms, to the gram. A sum may be more than any one weight in a record.
+pub type Kg = Decimal(3)
+pub type Weight = Kg where 0.001 <= it <= 1_000_000
+
 // ## The supplier's records
+// Their weights are read separately, by weights.stet, so that a faulty one can't spoil its record.
 
 pub data Delivery { code: Code, date: Date, trays: List<Tray> }
-pub data Tray { label: Code, product: Text, batch: Code? }
+pub data Tray { label: Code, product: Text, batch: Code?, kg: Weight? = none }
 
 pub Delivery is Json
+pub Tray is Json { skip kg }
 
 // One piece of work, and the meat that came out of it. A split is several batches with the same
 // source, and a mixture is one batch with several. Details may be left out, so that the rest of the
@@ -27,9 +33,17 @@ pub data Batch {
   date: Date?,
   sources: List<Code> = [],
   method: Method?,  // How the animals were slaughtered, whatever this batch's activity.
+  kg: Weight? = none,
+  used: Map<Text, Usage> = Map(),  // By the batch that it was taken from.
 }
 
-pub Batch is Json
+pub Batch is Json {
+  skip kg
+  skip used
+}
+
+// The sum of a batch's entries for one source. If it's partial, one of them has no weight.
+pub data Usage { kg: Kg, is_partial: Bool }
 
 // ## The certifier's register
 // Every period includes both its first day and its last.

@@ -5,6 +5,7 @@ import json { Json }
 import settings
 import web
 import ./records { Absence, Batch, Delivery, Lookup, Site }
+import ./weights
 
 pub type Services { supplier: web.Client, register: web.Client }
 
@@ -34,8 +35,11 @@ pub fn Services.delivery(self, code: Str) -> Lookup<Delivery> {
     }
   }
 
-  lookup =
-    read_reply<Delivery>(@supplier.send("/deliveries/{code}", record_request), code, it => it.code)
+  reply = @supplier.send("/deliveries/{code}", record_request)
+  var lookup = read_reply<Delivery>(reply, code, it => it.code)
+  if edit lookup is :found(delivery) and reply is :response(response) {
+    weights.add_to_delivery(edit delivery, response.body)
+  }
 
   // Two cards with one label could put a verified card beside the wrong meat.
   if lookup is :found(delivery) {
@@ -53,7 +57,13 @@ pub fn Services.delivery(self, code: Str) -> Lookup<Delivery> {
 pub fn Services.batch(self, id: Str) -> Lookup<Batch> {
   claim if result is :found(batch) { batch.id == id }
 
-  read_reply<Batch>(@supplier.send("/batches/{id}", record_request), id, batch => batch.id)
+  reply = @supplier.send("/batches/{id}", record_request)
+  var lookup = read_reply<Batch>(reply, id, batch => batch.id)
+  if edit lookup is :found(batch) and reply is :response(response) {
+    weights.add_to_batch(edit batch, response.body)
+  }
+
+  lookup
 }
 
 pub fn Services.site(self, id: Str) -> Lookup<Site> {

@@ -1,4 +1,4 @@
-import ./records { Absence }
+import ./records { Absence, Kg, Usage, Weight }
 import ./wording { absence_text, statement }
 
 fn samples() -> Services {
@@ -223,5 +223,124 @@ test "a delivery that has one label on two trays is unreadable" {
   body = "\{\"code\": \"D\", \"date\": \"2027-01-15\", \"trays\": [{tray}, {tray}]\}"
   with Http = web.FakeHttp { replies: [web.reply(200, body)] } {
     expect samples().delivery("D") == :absent(:unreadable("more than one tray is labelled 1"))
+  }
+}
+
+// ## Weights
+
+// A mixture of A and B that has these fields too. They mustn't spoil the rest of it.
+fn mixture_with(fields: Str) -> Batch {
+  body = `{"id": "S", "activity": "mixing", ` + fields + `, "sources": ["A", "B"]}`
+  :found(mixture) = batch_from([web.reply(200, body)]) else panic("the record should stand")
+  expect mixture.sources == ["A", "B"]
+  mixture
+}
+
+// The weight of a tray that has these fields too, and comes between two others.
+fn tray_weight_with(fields: Str) -> Weight? {
+  trays = [`"label": "1", "kg": 1`, `"label": "2", ` + fields, `"label": "3", "kg": 3`].map(
+    tray => `{"product": "Mince", ` + tray + "}"
+  )
+  body = `{"code": "D", "date": "2027-01-15", "trays": [` + trays.join(", ") + "]}"
+  with Http = web.FakeHttp { replies: [web.reply(200, body)] } {
+    :found(delivery) = samples().delivery("D") else panic("the record should stand")
+    expect delivery.trays[0].kg == 1 and delivery.trays[2].kg == 3
+    delivery.trays[1].kg
+  }
+}
+
+fn used_from(entries: Str) -> Map<Text, Usage> { mixture_with("\"used\": [{entries}]").used }
+fn whole(kg: Kg) -> Usage { Usage { kg, is_partial: false } }
+
+test "a weight is read exactly" {
+  (sent, grams) = each(
+    ("0.001", 1),
+    ("10", 10_000),
+    (" 10.321 ", 10_321),
+    ("10.3200", 10_320),
+    ("1.032e1", 10_320),
+    ("1E-3", 1),
+    ("999999.999", 999_999_999),
+    ("1000000", 1_000_000_000),
+  )
+  field = "\"kg\": {sent}"
+  expect tray_weight_with(field)?.units == grams
+  expect mixture_with(field).kg?.units == grams
+  expect used_from(`{"batch": "A", ` + field + "}")["A"] == whole(Kg.units(grams))
+}
+
+test "a weight in any other form is missing, and the rest of its record stands" {
+  sent = each(
+    "0",
+    "-0",
+    "-1",
+    "0.0009",
+    "9.9995",
+    "1000000.001",
+    "1e30",
+    "1e99999",
+    "10.0000000000000000001",
+    `"10"`,
+    `"10.00000000000000000"`,
+    `"\ud83d"`,
+    "null",
+    "true",
+    "[10]",
+    `{"a": 1, "a": 2}`,
+    `10, "kg": 10`,
+    `10, "kg": 10, "note": "\ud83d"`,
+  )
+  field = "\"kg\": {sent}"
+  expect tray_weight_with(field) is none
+
+  mixture = mixture_with(field + `, "used": [{"batch": "A", "kg": 6}]`)
+  expect mixture.kg is none and mixture.used["A"] == whole(6)
+  expect used_from(`{"batch": "B", "kg": 4}, {"batch": "A", ` + field + "}")
+    == Map.of_pairs([("A", Usage { kg: 0, is_partial: true }), ("B", whole(4))])
+}
+
+test "entries for the same batch add up, even if one of them has no weight" {
+  entries = `{"batch": "A", "kg": 0.1}, {"batch": "B", "kg": 1e6}, {"batch": "A", "kg": 0.2}`
+  expect used_from(entries + `, {"batch": "B", "kg": 1e6, "note": "\ud83d", "note": 2}`)
+    == Map.of_pairs([("A", whole(0.3)), ("B", whole(2_000_000))])
+  expect used_from(`{"batch": "A"}, ` + entries)["A"] == Usage { kg: 0.3, is_partial: true }
+}
+
+test "a list of what was used is missing if it's in any other form" {
+  sent = each(
+    "null",
+    `"lots"`,
+    `{"batch": "A", "kg": 6}`,
+    `[{"batch": "A", "kg": 6}, "B"]`,
+    `[{"batch": "A", "kg": 6}, ["B", 4]]`,
+    `[{"batch": "A", "kg": 6}, null]`,
+    `[{"batch": "A", "kg": 6}, {"kg": 4}]`,
+    `[{"batch": "A", "kg": 6}, {"batch": " ", "kg": 4}]`,
+    `[{"batch": "A", "kg": 6}, {"batch": 21, "kg": 4}]`,
+    `[{"batch": "A\ud800", "kg": 6}]`,
+    `[{"batch": "A", "batch": "B", "kg": 6}]`,
+    `[{"batch": "A", "kg": 6}], "used": [{"batch": "B", "kg": 4}]`,
+  )
+  mixture = mixture_with("\"kg\": 10, \"used\": {sent}")
+  expect mixture.kg == 10 and mixture.used.is_empty()
+}
+
+test "a deeply nested field spoils neither a record nor its weight" {
+  deep = "[".repeat(20_000) + "]".repeat(20_000)
+  expect tray_weight_with("\"kg\": 2, \"note\": {deep}") == 2
+  expect mixture_with("\"kg\": 2, \"used\": {deep}").kg == 2
+}
+
+test "reading the weights never spoils a delivery, whichever byte of it is damaged" {
+  body = `{"code": "S", "date": "2027-01-15", "trays": [{"label": "1", "product": "", "kg": 1.5, "x": ["é\n"]}]}`
+  for at in 0..body.size {
+    for byte in concat([`{}[]",:\ -.e0u`, [u8(0x01), 0xff]]) {
+      changed = concat([body.bytes[..at], [byte], body.bytes[at + 1..]])
+      reply = web.SendResult.response(web.Response { status: 200, body: changed })
+      unweighed = read_reply<Delivery>(reply, "S", delivery => delivery.code)
+      with Http = web.FakeHttp { replies: [reply] } {
+        expect (samples().delivery("S") is :found(_)) == (unweighed is :found(_))
+      }
+    }
   }
 }
