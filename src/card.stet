@@ -1,11 +1,12 @@
 // The provenance card for a tray, which the shop can show to a customer.
 import ./findings { Finding }
+import ./policy { Policy }
 import ./records { Batch, Records, Site }
 import ./register { approval_on, methods_on }
 import ./report { Entry, Report, TracedTray, is_true_to }
 import ./slaughter_dates
 import ./trace { Step, Trail, Verdict, is_all_in_order }
-import ./wording { absence_text, day_text, period_text, printable, statement }
+import ./wording { absence_text, day_text, period_text, printable, statement, weight_text }
 
 table headline(verdict: Verdict) -> Str {
   :verified       => "VERIFIED: every step back to slaughter was approved, and meets the shop's policy."
@@ -97,14 +98,21 @@ fn tray_lines(delivery: Str, traced: TracedTray, found: Report) -> List<Text> {
   claim gives_every_finding(result, traced.trail)
   claim every step in traced.trail.steps { shows_method(result, step.batch, found.known) }
 
-  summary: List<Text> = [
+  var summary: List<Text> = [
     "== Tray {traced.tray.label}: {traced.tray.product} ==",
     headline(traced.trail.verdict()),
     "Slaughtered: {slaughter_dates.text(traced.trail, found.known)}",
     "Delivered:   {day_text(traced.delivered)}, in delivery {delivery}",
-    "Checked:     {day_text(found.today)}, against the register of {found.shop.certifier}",
-    "",
   ]
+  if found.shop.checks_weights() {
+    weight = traced.tray.kg.map(kg => weight_text(kg)) else "not known"
+    summary.push("Weight:      {weight}")
+  }
+
+  summary.push(
+    "Checked:     {day_text(found.today)}, against the register of {found.shop.certifier}"
+  )
+  summary.push("")
   summary + trail_lines(traced.trail, found)
 }
 
@@ -154,7 +162,11 @@ fn batch_lines(batch: Batch, found: Report) -> List<Text> {
   if entry is some(site) { heading += ", {site.name}" }
 
   var lines: List<Text> = [heading]
-  if not batch.sources.is_empty() { lines.push("    From: {batch.sources.join(", ")}") }
+  if found.shop.checks_weights() and batch.kg is some(kg) {
+    lines.push("    Weight: {weight_text(kg)}")
+  }
+
+  if not batch.sources.is_empty() { lines.push("    From: {sources_text(batch, found.shop)}") }
   if entry is some(site) and batch.date is some(day) {
     if approval_on(site, batch.activity, day) is some(approval) {
       lines.push("    Approval: {approval.reference}, {period_text(approval.from, approval.until)}")
@@ -169,4 +181,19 @@ fn batch_lines(batch: Batch, found: Report) -> List<Text> {
   if batch.method is some(method) { lines.push("    Method stated by the supplier: {method}") }
 
   lines
+}
+
+fn sources_text(batch: Batch, shop: Policy) -> Text {
+  if not shop.checks_weights() { return batch.sources.join(", ") }
+
+  // A source that's listed twice is shown once, or its weight would read as doubled.
+  sources = Set.of(batch.sources).map(id => {
+    if batch.used.get(id) is some(usage) and not usage.is_partial {
+      "{id} ({weight_text(usage.kg)})"
+    } else {
+      Text(id)
+    }
+  })
+
+  sources.join(", ")
 }

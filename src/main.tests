@@ -15,7 +15,12 @@ import ./samples {
 
 with scenarios
 
-shared type Servers { known: Records, deliveries: List<Delivery> }
+// A code that's in `files` is answered from there.
+shared type Servers {
+  known: Records,
+  deliveries: List<Delivery>,
+  files: Map<Text, json.Tree> = Map(),
+}
 
 Servers is Peers {
   fn respond(edit self, request: PeerRequest) -> FakeResponse {
@@ -24,6 +29,10 @@ Servers is Peers {
       expect token is none  // The supplier's token goes nowhere else.
     } else if token != "Bearer placeholder-token" {
       return FakeResponse { status: 401 }
+    }
+
+    if request.route is ["GET", _, code] and @files.get(code) is some(file) {
+      return FakeResponse { body: file.json() }
     }
 
     match request.route {
@@ -606,6 +615,92 @@ test "if the register refuses access, the card says so, and doesn't blame the to
     )
     expect not run.stdout.contains("SUPPLIER_TOKEN") and not run.stdout.contains("Try again")
     expect questions_in(run).is_empty()
+  })
+}
+
+// ## Changes to the records in demo/weighed/
+
+fn serve_weighed() { Peers.files = demo.weighed() }
+
+// Sets a field to this JSON, or leaves it out. `path` starts with a code, as in "D-101/trays/0/kg".
+fn set_field(path: Str, value: Str?) {
+  steps = path.split('/').list()
+  edit file = Peers.files.get(steps[0]) else panic("the demo has no such record")
+  match value {
+    some(text) => expect file.put_at(steps[1..], json.parse(text).tree())
+    none => expect file.remove_at(steps[1..]) is not none
+  }
+}
+
+fn run_weighed(codes: Str = "D-101 D-102") -> CommandResult {
+  write_file("policy.json", Peers.files["policy"].json())
+  run_command(codes)
+}
+
+fn card_of(label: Str, run: CommandResult) -> Text {
+  (_, some(rest)) = run.stdout.cut_text("== Tray {label}: ") else panic("that tray has no card")
+  rest.cut_text("\n== ").0
+}
+
+fn verdict_of(label: Str, run: CommandResult) -> Text { card_of(label, run).lines()[1].cut(':').0 }
+
+// Checks a run of both deliveries, in which T3 is always outside the policy. `asked` has each
+// question but the one on that suspension, with the labels of the trays that it affects.
+fn expect_run(run: CommandResult, t1: Str, t2: Str, asked: [(Str, Str)], exit_code: Int = 1) {
+  expect run.exit_code == exit_code
+  expect verdict_of("T1", run) == t1 and verdict_of("T2", run) == t2
+  expect verdict_of("T3", run) == "OUTSIDE SHOP POLICY"
+
+  var found = List<(Text, Text)>()
+  for pair in questions_in(run).chunks(2) {
+    affected = ["T1", "T2", "T3"].filter(label => pair[1].contains("tray {label} "))
+    found.push((pair[0].cut(' ').1 else "", affected.join(" ")))
+  }
+
+  suspension = "Was batch S-11 really produced at site GB-2041 on 10 Dec 2026? The register shows a suspension: 7 Dec 2026 to 11 Dec 2026."
+  var expected: List<(Text, Text)> = [(suspension, "T3")]
+  for (text, affected) in asked { expected.push((text, affected)) }
+
+  expect found.sorted() == expected.sorted()
+}
+
+const t1_kg = "D-101/trays/0/kg"
+
+test "trays whose weights balance are verified, and their cards show the weights" {
+  serve_weighed()
+  in_the_shop(() => {
+    run = run_weighed()
+    expect_run(run, "VERIFIED", "VERIFIED", [])
+    expect card_of("T2", run).contains("in delivery D-102\nWeight:      10 kg\nChecked: ")
+    expect card_of("T2", run).contains("Wharfe Abattoir\n    Weight: 20 kg\n    Approval: ")
+    expect card_of("T2", run).contains("\n    Weight: 10 kg\n    From: C-20 (6 kg), C-21 (4 kg)\n")
+    expect run_weighed("D-101 D-102 D-101") == run
+
+    set_field("M-30/sources", `["C-20", "C-21", "C-20"]`)
+    expect run_weighed() == run
+  })
+}
+
+test "without a tolerance, weights are ignored" {
+  serve_demo()
+  in_the_shop(() => {
+    unweighed = run_demo()
+    serve_weighed()
+    set_field("policy/weight_tolerance_percent", none)
+    set_field(t1_kg, "9999")
+    set_field("C-20/used", each(`"lots"`, `[{"batch": "S-11", "kg": 1}]`))
+    expect run_weighed("D-101") == unweighed and unweighed.exit_code == 0
+  })
+}
+
+test "a bad tolerance gives 2, and no cards" {
+  serve_weighed()
+  set_field("policy/weight_tolerance_percent", each("11", "-1", "2.5", `"2"`))
+  in_the_shop(() => {
+    run = run_weighed()
+    expect run.exit_code == 2
+      and run.stdout == ""
+      and run.stderr.contains("weight_tolerance_percent")
   })
 }
 

@@ -40,6 +40,8 @@ pub spec fn is_ruled_out(policy: Policy, stated: Text?, recorded: [Text]) -> Boo
     or (stated is some(method) and recorded.has(method) and not policy.accepts(method))
 }
 
+pub fn Policy.checks_weights(self) -> Bool { @weight_tolerance_percent is not none }
+
 pub fn Policy.accepts(self, method: Str) -> Bool {
   claim result == any accepted in @accepted_methods { accepted == method }
 

@@ -3,7 +3,7 @@ import printf
 import time { Date }
 import zone
 import ./findings { Finding }
-import ./records { Absence }
+import ./records { Absence, Kg }
 
 pub fn day_text(day: Date) -> Text { zone.format("%-d %b %Y", day.start_of_day()) }
 
@@ -11,6 +11,8 @@ pub fn period_text(from: Date, until: Date?) -> Text {
   last = until else return "{day_text(from)} onward"
   if last == from { day_text(from) } else { "{day_text(from)} to {day_text(last)}" }
 }
+
+pub fn weight_text(kg: Kg) -> Text { "{kg.text().without_trailing_zeros()} kg" }
 
 // The lines hold the servers' text, which mustn't start a line of its own or steer the terminal.
 pub fn printable(lines: [Text]) -> Text {

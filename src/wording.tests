@@ -6,6 +6,11 @@ test "a period is a day, a range or open" {
   expect period_text(jan(5), none) == "5 Jan 2027 onward"
 }
 
+test "a weight has no trailing zeros" {
+  expect weight_text(100) == "100 kg" and weight_text(10.32) == "10.32 kg"
+  expect weight_text(0.001) == "0.001 kg" and weight_text(2_000_000) == "2000000 kg"
+}
+
 test "a line is printed as one line, whatever is in it" (lines: List<Text>) {
   printed = printable(lines)
   expect printed.count("\n") == lines.size

@@ -1,0 +1,7 @@
+{
+  "id": "S-10",
+  "activity": "slaughter",
+  "site": "GB-2041",
+  "date": "2026-12-14",
+  "kg": 20
+}
