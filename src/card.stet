@@ -188,11 +188,7 @@ fn sources_text(batch: Batch, shop: Policy) -> Text {
 
   // A source that's listed twice is shown once, or its weight would read as doubled.
   sources = Set.of(batch.sources).map(id => {
-    if batch.used.get(id) is some(usage) and not usage.is_partial {
-      "{id} ({weight_text(usage.kg)})"
-    } else {
-      Text(id)
-    }
+    if batch.weight_used(id) is some(kg) { "{id} ({weight_text(kg)})" } else { Text(id) }
   })
 
   sources.join(", ")

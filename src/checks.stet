@@ -1,5 +1,6 @@
 // Checks one batch: its own record, and its site's entry in the register.
 import time { Date }
+import ./balance { check_weights, is_balanced }
 import ./findings { Finding, Work }
 import ./policy { Policy, is_acceptable, is_ruled_out }
 import ./records { Batch, Records, Site }
@@ -14,6 +15,7 @@ pub spec fn is_in_order(id: Text, known: Records, shop: Policy, today: Date) -> 
   known.batch(id) is :found(batch)
     and is_consistent(batch, known, shop, today)
     and is_certified(batch, known, shop)
+    and is_balanced(batch, shop)
 }
 
 pub spec fn is_consistent(batch: Batch, known: Records, shop: Policy, today: Date) -> Bool {
@@ -82,6 +84,7 @@ pub spec fn shows_fault(id: Text, known: Records, shop: Policy, today: Date) -> 
   match known.batch(id) {
     :found(batch) => not is_consistent(batch, known, shop, today)
       or not (is_certified(batch, known, shop) or site_lookup_failed(batch, known))
+      or not is_balanced(batch, shop)
     :absent(why) => why is not :unavailable(_)
   }
 }
@@ -96,7 +99,9 @@ pub fn check_batch(id: Text, known: Records, shop: Policy, today: Date) -> List<
   claim every finding in result { finding is not :loops_through(_) }
 
   match known.batch(id) {
-    :found(batch) => check_record(batch, known, shop, today) + check_site(batch, known, shop)
+    :found(batch) => check_record(batch, known, shop, today)
+      + check_site(batch, known, shop)
+      + check_weights(batch, shop)
     :absent(why) => [:no_record(why)]
   }
 }

@@ -28,6 +28,11 @@ pub type Finding =
   | method_overruled(Work, stated: Text, recorded: List<Text>)
   | method_ambiguous(Work, List<Text>)
   | method_not_recorded(Work, Text?)
+  // In the weights, if the policy has a tolerance
+  | no_tray_weight
+  | no_weight
+  | no_weight_used(source: Text)
+  | unlisted_source(Text)
 
 // Whether a record shows that the shop's policy wasn't met. Every other finding is only a gap.
 pub fn Finding.is_breach(self) -> Bool {

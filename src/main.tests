@@ -665,6 +665,7 @@ fn expect_run(run: CommandResult, t1: Str, t2: Str, asked: [(Str, Str)], exit_co
 }
 
 const t1_kg = "D-101/trays/0/kg"
+const t2_kg = "D-102/trays/0/kg"
 
 test "trays whose weights balance are verified, and their cards show the weights" {
   serve_weighed()
@@ -701,6 +702,56 @@ test "a bad tolerance gives 2, and no cards" {
     expect run.exit_code == 2
       and run.stdout == ""
       and run.stderr.contains("weight_tolerance_percent")
+  })
+}
+
+test "a tray with no usable weight is traced in full, and its weight is asked for" {
+  serve_weighed()
+  set_field(t2_kg, each(none, `"10"`, "0", "-1", "9.9995"))
+  in_the_shop(() => {
+    run = run_weighed()
+    asked = "What was the weight of the meat in tray T2 of delivery D-102?"
+    expect_run(run, "VERIFIED", "UNVERIFIED", [(asked, "T2")])
+    expect card_of("T2", run).contains("\nWeight:      not known\n")
+    expect card_of("T2", run).count("\n  Batch ") == 5
+  })
+}
+
+test "a batch with no usable weight keeps the rest of its record" {
+  serve_weighed()
+  set_field("S-10/kg", `"heavy"`)
+  in_the_shop(() => {
+    run = run_weighed()
+    asked = "What weight of meat did batch S-10 yield?"
+    expect_run(run, "UNVERIFIED", "UNVERIFIED", [(asked, "T1 T2")])
+    expect run.stdout.count("\nSlaughtered: 14 Dec 2026\n") == 2
+  })
+}
+
+test "a batch is asked how much it used of the source that has no weight" {
+  serve_weighed()
+  entries =
+    each("", `, {"batch": "C-21"}`, `, {"batch": "C-21", "kg": 1}, {"batch": "C-21", "kg": 0}`)
+  set_field("M-30/used", `[{"batch": "C-20", "kg": 6}` + entries + "]")
+  in_the_shop(() => {
+    run = run_weighed()
+    asked = "What weight of batch C-21 went into batch M-30?"
+    expect_run(run, "VERIFIED", "UNVERIFIED", [(asked, "T2")])
+    expect card_of("T2", run).contains("\n    From: C-20 (6 kg), C-21\n")
+  })
+}
+
+test "a source that's used but not listed is a gap, and isn't followed" {
+  serve_weighed()
+  set_field("M-30/sources", `["C-20"]`)
+  set_field("M-30/used/1/kg", each("4", none))
+  in_the_shop(() => {
+    since = checkpoint()
+    run = run_weighed()
+    asked = "Did batch C-21 go into batch M-30? Its record says that it was used, but doesn't list it as a source."
+    expect_run(run, "VERIFIED", "UNVERIFIED", [(asked, "T2")])
+    expect not run.stdout.contains("S-12") and since.outgoing_calls("GET /batches/C-21").is_empty()
+    expect card_of("T2", run).contains("14 Dec 2026, for the part that could be traced\n")
   })
 }
 

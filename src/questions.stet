@@ -186,5 +186,9 @@ fn question(subject: Str, finding: Finding) -> Text? {
     :method_ambiguous(work, methods) => "Which method was used for {subject}, slaughtered {where_and_when(work)}: {methods.join(" or ")}?"
     :method_not_recorded(work, some(method)) => "Can the certifier confirm the method {method} for {subject}, slaughtered {where_and_when(work)}? The register doesn't record it."
     :method_not_recorded(work, none) => "Which method was used for {subject}, slaughtered {where_and_when(work)}, and can the certifier confirm it?"
+    :no_tray_weight => "What was the weight of the meat in {subject}?"
+    :no_weight => "What weight of meat did {subject} yield?"
+    :no_weight_used(source) => "What weight of batch {source} went into {subject}?"
+    :unlisted_source(id) => "Did batch {id} go into {subject}? Its record says that it was used, but doesn't list it as a source."
   }
 }

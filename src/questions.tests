@@ -45,10 +45,18 @@ test "each finding is asked about in these words" {
     Which method was used for batch B, slaughtered at site A on 12 Jan 2027: unstunned or bolt?
     Can the certifier confirm the method unstunned for batch B, slaughtered at site A on 12 Jan 2027? The register doesn't record it.
     Which method was used for batch B, slaughtered at site A on 12 Jan 2027, and can the certifier confirm it?
+    What was the weight of the meat in tray T?
+    What weight of meat did batch B yield?
+    What weight of batch S went into batch B?
+    Did batch S go into batch B? Its record says that it was used, but doesn't list it as a source.
     """
   asked = every_finding().filter_map(finding => {
     question(
-      if finding is :no_batch | :after_delivery(_, _, _) { "tray T" } else { "batch B" },
+      if finding is :no_batch | :after_delivery(_, _, _) | :no_tray_weight {
+        "tray T"
+      } else {
+        "batch B"
+      },
       finding,
     )
   })

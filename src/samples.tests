@@ -86,6 +86,10 @@ pub fn every_finding() -> List<Finding> {
     :method_ambiguous(work, ["unstunned", "bolt"]),
     :method_not_recorded(work, "unstunned"),
     :method_not_recorded(work, none),
+    :no_tray_weight,
+    :no_weight,
+    :no_weight_used("S"),
+    :unlisted_source("S"),
   ]
 }
 

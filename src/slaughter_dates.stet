@@ -13,11 +13,12 @@ pub spec fn slaughter_day(id: Text, known: Records) -> Date? {
   if known.batch(id) is :found(batch) and batch.activity is :slaughter { batch.date } else { none }
 }
 
-// The batch is a slaughter with a date, or else its record leads further back.
+// The batch is a slaughter with a date, or else its record leads further back, and no part of it is
+// from a batch that wasn't followed.
 spec fn is_accounted_for(step: Step, known: Records) -> Bool {
   known.batch(step.batch) is :found(batch)
     and (if batch.activity is :slaughter { batch.date is not none } else { batch.sources.size > 0 })
-    and every finding in step.findings { finding is not :loops_through(_) }
+    and every finding in step.findings { finding is not :loops_through(_) | :unlisted_source(_) }
 }
 
 // ## The dates
@@ -64,7 +65,10 @@ fn span_of(trail: Trail, known: Records) -> Span? {
       any at in 0..done { slaughter_day(trail.steps[at].batch, known) == day }
     }
 
-    if step.findings.any(finding => finding is :loops_through(_)) { is_partial = true }
+    if step.findings.any(finding => finding is :loops_through(_) | :unlisted_source(_)) {
+      is_partial = true
+    }
+
     if known.batch(step.batch) is :found(Batch { activity: :slaughter, date, .. }) {
       if date is some(day) { days.push(day) } else { is_partial = true }
     } else if known.sources(step.batch).is_empty() {

@@ -37,7 +37,7 @@ pub fn Trail.is_incomplete(self) -> Bool {
 // ## The terms that the claims use
 
 // The day of the tray's delivery has come, its batch was made by that day, and that batch and every
-// one that went into it are in order.
+// one that went into it are in order. With weights on, the tray has a weight.
 pub spec fn is_all_in_order(
   tray: Tray,
   delivered: Date,
@@ -50,6 +50,7 @@ pub spec fn is_all_in_order(
     and batch.date is some(day)
     and day <= delivered
     and delivered <= today
+    and not (shop.checks_weights() and tray.kg is none)
     and not has_loop(first, known)
     and every id: Text {
       if went_into(id, first, known) { is_in_order(id, known, shop, today) }
@@ -68,9 +69,16 @@ pub spec fn has_failed_lookup(tray: Tray, known: Records) -> Bool {
 }
 
 // The tray's delivery is dated after today, or it names no batch, or one that's dated after its
-// delivery.
-pub spec fn is_misrecorded(tray: Tray, delivered: Date, known: Records, today: Date) -> Bool {
+// delivery. Or weights are on, and it has none.
+pub spec fn is_misrecorded(
+  tray: Tray,
+  delivered: Date,
+  known: Records,
+  shop: Policy,
+  today: Date,
+) -> Bool {
   today < delivered
+    or (shop.checks_weights() and tray.kg is none)
     or tray.batch is not some(first)
     or (known.batch(first) is :found(batch) and batch.date is some(day) and delivered < day)
 }
@@ -83,7 +91,7 @@ pub spec fn has_fault(
   shop: Policy,
   today: Date,
 ) -> Bool {
-  is_misrecorded(tray, delivered, known, today)
+  is_misrecorded(tray, delivered, known, shop, today)
     or (tray.batch is some(first)
       and (has_loop(first, known) or any id: Text {
         went_into(id, first, known) and shows_fault(id, known, shop, today)
@@ -129,7 +137,7 @@ pub spec fn is_true_trail(
         == (tray.batch is some(first) and went_into(id, first, known))
     })
     and (every step in trail.steps { is_fair(step, known, shop, today) })
-    and (trail.findings.size > 0) == is_misrecorded(tray, delivered, known, today)
+    and (trail.findings.size > 0) == is_misrecorded(tray, delivered, known, shop, today)
     and every finding in trail.findings { not finding.is_failed_lookup() }
 }
 
@@ -177,6 +185,7 @@ pub fn trace(tray: Tray, delivery: Delivery, known: Records, shop: Policy, today
   delivered = delivery.date
   var findings = List<Finding>()
   if delivered > today { findings.push(:delivery_in_future(delivery.code, delivered)) }
+  if shop.checks_weights() and tray.kg is none { findings.push(:no_tray_weight) }
 
   first = tray.batch else return Trail { findings: findings + [Finding.no_batch], steps: [] }
   if known.batch(first) is :found(batch) and batch.date is some(day) and day > delivered {

@@ -68,5 +68,10 @@ pub fn statement(finding: Finding) -> Text {
     :method_not_recorded(_, some(method)) =>
       "The register doesn't record the method {method} at this site on that day."
     :method_not_recorded(_, none) => "The register records no method at this site on that day."
+    :no_tray_weight => "The delivery record has no usable weight for this tray."
+    :no_weight => "The record has no usable weight for this batch."
+    :no_weight_used(source) => "The record has no usable weight for what it used of {source}."
+    :unlisted_source(id) =>
+      "The record says that it used batch {id}, but doesn't list that as a source."
   }
 }

@@ -54,6 +54,10 @@ test "each finding is stated in these words" {
     The record doesn't say which method was used, and the shop accepts only some.
     The register doesn't record the method unstunned at this site on that day.
     The register records no method at this site on that day.
+    The delivery record has no usable weight for this tray.
+    The record has no usable weight for this batch.
+    The record has no usable weight for what it used of S.
+    The record says that it used batch S, but doesn't list that as a source.
     """
   expect every_finding().map(finding => statement(finding)).join("\n") == expected
 }
