@@ -1,13 +1,29 @@
 // Checks a batch's weights, if the shop's policy has a tolerance for them.
 import ./findings { Finding }
-import ./policy { Policy }
-import ./records { Batch }
+import ./policy { Policy, Tolerance }
+import ./records { Batch, Kg }
 
 // ## The terms that the claims use
 
-// The batch has all its weights, and lists all that it used.
+// The batch has all its weights, lists all that it used, and didn't make too much.
 pub spec fn is_balanced(batch: Batch, shop: Policy) -> Bool {
-  shop.weight_tolerance_percent is none or (has_every_weight(batch) and lists_all_it_used(batch))
+  shop.weight_tolerance_percent is not some(tolerance)
+    or (has_every_weight(batch)
+      and lists_all_it_used(batch)
+      and not made_too_much(batch, tolerance))
+}
+
+// The first figure is over the second by more than that percentage of the second.
+pub spec fn is_more(grams: Int, than: Int, percent: Int) -> Bool {
+  100 * (grams - than) > percent * than
+}
+
+pub spec fn made_too_much(batch: Batch, tolerance: Int) -> Bool {
+  batch.activity is not :slaughter
+    and batch.sources.size > 0
+    and has_every_weight(batch)
+    and batch.kg is some(made)
+    and is_more(made.units, batch.used.values().sum(usage => usage.kg.units), tolerance)
 }
 
 spec fn has_every_weight(batch: Batch) -> Bool {
@@ -30,8 +46,7 @@ pub fn check_weights(batch: Batch, shop: Policy) -> List<Finding> {
     not (finding.is_breach() or finding.is_failed_lookup() or finding is :loops_through(_))
   }
 
-  if not shop.checks_weights() { return [] }
-
+  tolerance = shop.weight_tolerance_percent else return []
   var found = List<Finding>()
   if batch.kg is none { found.push(:no_weight) }
 
@@ -44,5 +59,29 @@ pub fn check_weights(batch: Batch, shop: Policy) -> List<Finding> {
     if not sources.has(id) { found.push(:unlisted_source(id)) }
   }
 
+  if batch.activity is not :slaughter
+      and batch.kg is some(made)
+      and total_used(batch) is some(used)
+      and exceeds(made, used, tolerance) {
+    found.push(:too_much_made(made, used))
+  }
+
   found
+}
+
+// Returns none if the batch lists no sources, or the weight of something that it used is missing.
+fn total_used(batch: Batch) -> Kg? {
+  if batch.sources.is_empty()
+      or batch.sources.any(source => not batch.used.has(source))
+      or batch.used.any((_, usage) => usage.is_partial) {
+    return none
+  }
+
+  batch.used.values().sum(usage => usage.kg)
+}
+
+fn exceeds(figure: Kg, limit: Kg, tolerance: Tolerance) -> Bool {
+  claim result == is_more(figure.units, limit.units, tolerance)
+
+  i128(figure.units) * 100 > i128(limit.units) * (100 + tolerance)
 }

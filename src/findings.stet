@@ -1,6 +1,6 @@
 // The things that keep a tray or a batch from being verified.
 import time { Date }
-import ./records { Absence, Activity, Suspension }
+import ./records { Absence, Activity, Kg, Suspension }
 
 // What was done, where and when.
 pub data Work { activity: Activity, site: Text, day: Date }
@@ -33,6 +33,7 @@ pub type Finding =
   | no_weight
   | no_weight_used(source: Text)
   | unlisted_source(Text)
+  | too_much_made(made: Kg, used: Kg)
 
 // Whether a record shows that the shop's policy wasn't met. Every other finding is only a gap.
 pub fn Finding.is_breach(self) -> Bool {

@@ -755,6 +755,30 @@ test "a source that's used but not listed is a gap, and isn't followed" {
   })
 }
 
+test "a batch may weigh more than it used by the tolerance, and not a gram more" {
+  serve_weighed()
+  in_the_shop(() => {
+    set_field("M-30/kg", "10.2")
+    expect_run(run_weighed(), "VERIFIED", "VERIFIED", [])
+
+    set_field("M-30/kg", "10.201")
+    run = run_weighed()
+    asked = "What else went into batch M-30? It weighed 10.201 kg, but used only 10 kg."
+    expect_run(run, "VERIFIED", "UNVERIFIED", [(asked, "T2")])
+    expect card_of("T2", run).contains("! The record shows 10.201 kg made from only 10 kg.\n")
+  })
+}
+
+test "a source that's left out of both lists shows in the weights" {
+  serve_weighed()
+  set_field("M-30/sources", `["C-20"]`)
+  set_field("M-30/used/1", none)
+  in_the_shop(() => {
+    asked = "What else went into batch M-30? It weighed 10 kg, but used only 6 kg."
+    expect_run(run_weighed(), "VERIFIED", "UNVERIFIED", [(asked, "T2")])
+  })
+}
+
 // ## The whole command against a model
 
 // Runs the command on a delivery that has a tray of each of these parts.

@@ -3,7 +3,7 @@ import ./findings { Finding, Work }
 import ./records { Absence, Tray }
 import ./report { Entry, Report }
 import ./trace { finds_fault, has_fault }
-import ./wording { day_text, period_text, printable }
+import ./wording { day_text, period_text, printable, weight_text }
 
 // ## The terms that the claims use
 
@@ -190,5 +190,6 @@ fn question(subject: Str, finding: Finding) -> Text? {
     :no_weight => "What weight of meat did {subject} yield?"
     :no_weight_used(source) => "What weight of batch {source} went into {subject}?"
     :unlisted_source(id) => "Did batch {id} go into {subject}? Its record says that it was used, but doesn't list it as a source."
+    :too_much_made(made, used) => "What else went into {subject}? It weighed {weight_text(made)}, but used only {weight_text(used)}."
   }
 }

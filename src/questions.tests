@@ -49,6 +49,7 @@ test "each finding is asked about in these words" {
     What weight of meat did batch B yield?
     What weight of batch S went into batch B?
     Did batch S go into batch B? Its record says that it was used, but doesn't list it as a source.
+    What else went into batch B? It weighed 10.5 kg, but used only 6 kg.
     """
   asked = every_finding().filter_map(finding => {
     question(

@@ -90,6 +90,7 @@ pub fn every_finding() -> List<Finding> {
     :no_weight,
     :no_weight_used("S"),
     :unlisted_source("S"),
+    :too_much_made(10.5, 6),
   ]
 }
 

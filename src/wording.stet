@@ -73,5 +73,7 @@ pub fn statement(finding: Finding) -> Text {
     :no_weight_used(source) => "The record has no usable weight for what it used of {source}."
     :unlisted_source(id) =>
       "The record says that it used batch {id}, but doesn't list that as a source."
+    :too_much_made(made, used) =>
+      "The record shows {weight_text(made)} made from only {weight_text(used)}."
   }
 }
