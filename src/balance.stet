@@ -5,12 +5,13 @@ import ./records { Batch, Kg }
 
 // ## The terms that the claims use
 
-// The batch has all its weights, lists all that it used, and didn't make too much.
-pub spec fn is_balanced(batch: Batch, shop: Policy) -> Bool {
+// The batch has all its weights, lists all that it used, and neither made nor gave too much.
+pub spec fn is_balanced(batch: Batch, grams_taken: Int, shop: Policy) -> Bool {
   shop.weight_tolerance_percent is not some(tolerance)
     or (has_every_weight(batch)
       and lists_all_it_used(batch)
-      and not made_too_much(batch, tolerance))
+      and not made_too_much(batch, tolerance)
+      and not gave_too_much(batch, grams_taken, tolerance))
 }
 
 // The first figure is over the second by more than that percentage of the second.
@@ -24,6 +25,10 @@ pub spec fn made_too_much(batch: Batch, tolerance: Int) -> Bool {
     and has_every_weight(batch)
     and batch.kg is some(made)
     and is_more(made.units, batch.used.values().sum(usage => usage.kg.units), tolerance)
+}
+
+pub spec fn gave_too_much(batch: Batch, grams_taken: Int, tolerance: Int) -> Bool {
+  batch.kg is some(made) and is_more(grams_taken, made.units, tolerance)
 }
 
 spec fn has_every_weight(batch: Batch) -> Bool {
@@ -40,8 +45,9 @@ spec fn lists_all_it_used(batch: Batch) -> Bool {
 
 // ## The checks
 
-pub fn check_weights(batch: Batch, shop: Policy) -> List<Finding> {
-  claim result.is_empty() == is_balanced(batch, shop)
+// `taken` is all that the run's trays and batches took from this one.
+pub fn check_weights(batch: Batch, taken: Kg, shop: Policy) -> List<Finding> {
+  claim result.is_empty() == is_balanced(batch, taken.units, shop)
   claim every finding in result {
     not (finding.is_breach() or finding.is_failed_lookup() or finding is :loops_through(_))
   }
@@ -64,6 +70,10 @@ pub fn check_weights(batch: Batch, shop: Policy) -> List<Finding> {
       and total_used(batch) is some(used)
       and exceeds(made, used, tolerance) {
     found.push(:too_much_made(made, used))
+  }
+
+  if batch.kg is some(made) and exceeds(taken, made, tolerance) {
+    found.push(:too_much_taken(batch.id, made, taken))
   }
 
   found

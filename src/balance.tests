@@ -8,7 +8,7 @@ fn findings_for(activity: Activity, sources: List<Code>, used: [(Str, Kg?)]) -> 
     made.used[id] = Usage { kg: kg else 0, is_partial: kg is none }
   }
 
-  check_weights(made, Policy { ..shop_policy(), weight_tolerance_percent: 0 })
+  check_weights(made, 0, Policy { ..shop_policy(), weight_tolerance_percent: 0 })
 }
 
 test "any batch but a slaughter can make too much, and losing weight is fine" {

@@ -7,6 +7,7 @@ import ./records { Batch, Records, Site }
 import ./register {
   approval_on, methods_on, suspension_on, was_approved, was_recorded, was_suspended,
 }
+import ./totals { Totals, grams_taken }
 
 // ## The terms that the claims use
 
@@ -15,7 +16,7 @@ pub spec fn is_in_order(id: Text, known: Records, shop: Policy, today: Date) -> 
   known.batch(id) is :found(batch)
     and is_consistent(batch, known, shop, today)
     and is_certified(batch, known, shop)
-    and is_balanced(batch, shop)
+    and is_balanced(batch, grams_taken(id, known), shop)
 }
 
 pub spec fn is_consistent(batch: Batch, known: Records, shop: Policy, today: Date) -> Bool {
@@ -84,14 +85,22 @@ pub spec fn shows_fault(id: Text, known: Records, shop: Policy, today: Date) -> 
   match known.batch(id) {
     :found(batch) => not is_consistent(batch, known, shop, today)
       or not (is_certified(batch, known, shop) or site_lookup_failed(batch, known))
-      or not is_balanced(batch, shop)
+      or not is_balanced(batch, grams_taken(id, known), shop)
     :absent(why) => why is not :unavailable(_)
   }
 }
 
 // ## The checks
 
-pub fn check_batch(id: Text, known: Records, shop: Policy, today: Date) -> List<Finding> {
+pub fn check_batch(
+  id: Text,
+  known: Records,
+  totals: Totals,
+  shop: Policy,
+  today: Date,
+) -> List<Finding> {
+  proved require totals.is_true_to(known)
+
   claim result.is_empty() == is_in_order(id, known, shop, today)
   claim result.any(finding => finding.is_breach()) == shows_breach(id, known, shop)
   claim result.any(finding => finding.is_failed_lookup()) == lookup_failed(id, known)
@@ -101,7 +110,7 @@ pub fn check_batch(id: Text, known: Records, shop: Policy, today: Date) -> List<
   match known.batch(id) {
     :found(batch) => check_record(batch, known, shop, today)
       + check_site(batch, known, shop)
-      + check_weights(batch, shop)
+      + check_weights(batch, totals.taken_from(id), shop)
     :absent(why) => [:no_record(why)]
   }
 }

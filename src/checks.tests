@@ -3,14 +3,15 @@ import ./samples { batch, change_site, jan, records_of, shop_policy }
 
 // Checks a batch on the 18th, beside a carcass S from the 12th.
 fn findings_for(subject: Batch) -> List<Finding> {
-  check_batch(subject.id, records_of([batch("S", :slaughter, 12), subject]), shop_policy(), jan(18))
+  known = records_of([batch("S", :slaughter, 12), subject])
+  check_batch(subject.id, known, Totals(known), shop_policy(), jan(18))
 }
 
 // Checks S after a change to its abattoir's entry.
 fn findings_after(change: fn(edit Site)) -> List<Finding> {
   var known = records_of([batch("S", :slaughter, 12)])
   change_site(edit known, "slaughter-site", change)
-  check_batch("S", known, shop_policy(), jan(18))
+  check_batch("S", known, Totals(known), shop_policy(), jan(18))
 }
 
 test "a batch may be cut on any day from its slaughter until today" {
@@ -38,7 +39,7 @@ test "one gap doesn't hide another in the same batch" {
   ])
   work = Work { activity: :slaughter, site: "slaughter-site", day: jan(21) }
   change_site(edit known, "slaughter-site", site => site.methods.clear())
-  expect check_batch("X", known, shop_policy(), jan(18)) == [
+  expect check_batch("X", known, Totals(known), shop_policy(), jan(18)) == [
     :slaughter_has_sources,
     :in_future(jan(21)),
     :before_source(jan(21), "S", jan(22)),
@@ -80,6 +81,7 @@ test "a record or an entry that's absent is a finding" {
   var known = records_of([batch("S", :slaughter, 12)])
   known.batches["X"] = :absent(:missing)
   known.sites["slaughter-site"] = :absent(:missing)
-  expect check_batch("X", known, shop_policy(), jan(18)) == [:no_record(:missing)]
-  expect check_batch("S", known, shop_policy(), jan(18)) == [:no_entry("slaughter-site", :missing)]
+  expect check_batch("X", known, Totals(known), shop_policy(), jan(18)) == [:no_record(:missing)]
+  expect check_batch("S", known, Totals(known), shop_policy(), jan(18))
+    == [:no_entry("slaughter-site", :missing)]
 }

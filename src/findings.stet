@@ -34,6 +34,7 @@ pub type Finding =
   | no_weight_used(source: Text)
   | unlisted_source(Text)
   | too_much_made(made: Kg, used: Kg)
+  | too_much_taken(batch: Text, made: Kg, taken: Kg)
 
 // Whether a record shows that the shop's policy wasn't met. Every other finding is only a gap.
 pub fn Finding.is_breach(self) -> Bool {

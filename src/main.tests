@@ -779,6 +779,72 @@ test "a source that's left out of both lists shows in the weights" {
   })
 }
 
+test "more may be taken from a batch than it weighed by the tolerance, and not a gram more" {
+  serve_weighed()
+  in_the_shop(() => {
+    codes = each("D-101 D-102", "D-102 D-101", "D-101 D-102 D-101")
+    set_field(t1_kg, "10.32")
+    expect_run(run_weighed(codes), "VERIFIED", "VERIFIED", [])
+
+    set_field(t1_kg, "10.321")
+    run = run_weighed(codes)
+    asked = "Can you check the weights for batch C-20? It weighed 16 kg, but 16.321 kg was taken from it. Of that, tray T1 of delivery D-101 took 10.321 kg, batch M-30 took 6 kg."
+    expect_run(run, "UNVERIFIED", "UNVERIFIED", [(asked, "T1 T2")])
+    expect run.stdout.count(
+      "! The records show that 16.321 kg was taken from this batch's 16 kg.\n"
+    ) == 2
+
+    alone = run_weighed("D-101")
+    expect alone.exit_code == 0 and alone.stdout.starts_with(t1_verified)
+  })
+}
+
+test "a tray that's outside the policy shows too much taken as well" {
+  serve_weighed()
+  set_field("D-102/trays/1/kg", "26")
+  in_the_shop(() => {
+    run = run_weighed()
+    asked = "Can you check the weights for batch C-22? It weighed 25 kg, but 26 kg was taken from it. Of that, tray T3 of delivery D-102 took 26 kg."
+    expect_run(run, "VERIFIED", "VERIFIED", [(asked, "T3")])
+    expect card_of("T3", run).contains("! The register shows a suspension: ")
+    expect card_of("T3", run).contains("26 kg was taken from this batch's 25 kg.\n")
+  })
+}
+
+test "the weights that are known add up, though another is missing" {
+  serve_weighed()
+  set_field(t1_kg, none)
+  set_field("M-30/used/0/kg", "17")
+  in_the_shop(() => {
+    expect_run(run_weighed(), "UNVERIFIED", "UNVERIFIED", [
+      ("What was the weight of the meat in tray T1 of delivery D-101?", "T1"),
+      (
+        "Can you check the weights for batch C-20? It weighed 16 kg, but 17 kg was taken from it. Of that, batch M-30 took 17 kg.",
+        "T1 T2",
+      ),
+    ])
+  })
+}
+
+test "sums are exact, with a tolerance of 0" {
+  serve_weighed()
+  set_field("policy/weight_tolerance_percent", "0")
+  set_field("M-30/kg", "0.8")
+  of_c_21 = each(
+    `{"batch": "C-21", "kg": 0.7}`,
+    `{"batch": "C-21", "kg": 0.3}, {"batch": "C-21", "kg": 0.4}`,
+  )
+  set_field("M-30/used", `[{"batch": "C-20", "kg": 0.1}, ` + of_c_21 + "]")
+  in_the_shop(() => {
+    set_field(t2_kg, "0.8")
+    expect_run(run_weighed(), "VERIFIED", "VERIFIED", [])
+
+    set_field(t2_kg, "0.801")
+    asked = "Can you check the weights for batch M-30? It weighed 0.8 kg, but 0.801 kg was taken from it. Of that, tray T2 of delivery D-102 took 0.801 kg."
+    expect_run(run_weighed(), "VERIFIED", "UNVERIFIED", [(asked, "T2")])
+  })
+}
+
 // ## The whole command against a model
 
 // Runs the command on a delivery that has a tray of each of these parts.

@@ -1,16 +1,23 @@
 // The questions for the supplier, each worded so that it can be sent without the cards.
 import ./findings { Finding, Work }
-import ./records { Absence, Tray }
+import ./records { Absence }
 import ./report { Entry, Report }
+import ./totals { Share, Totals }
 import ./trace { finds_fault, has_fault }
 import ./wording { day_text, period_text, printable, weight_text }
+
+// If `shares_of` names a batch, the question goes on to list who took how much of it. Thousands of
+// trays may have that question and be in that list, so it isn't written out for each of them.
+data Question { text: Text, shares_of: Text? = none }
 
 // ## The terms that the claims use
 
 // `asked` has the question for each of these findings that the supplier could answer.
-spec fn asks_about(asked: [Text], subject: Text, findings: [Finding]) -> Bool {
+spec fn asks_about(asked: [Question], subject: Text, findings: [Finding]) -> Bool {
   every finding in findings {
-    finding.is_failed_lookup() or (question(subject, finding) is some(text) and asked.has(text))
+    finding.is_failed_lookup()
+      or (question(subject, finding) is some(text)
+        and asked.has(Question { text, shares_of: overdrawn_batch(finding) }))
   }
 }
 
@@ -49,21 +56,21 @@ pub fn render(found: Report) -> Text { printable(lines_for(found)) }
 fn lines_for(found: Report) -> List<Text> {
   claim result.is_empty() == every entry in found.entries { not has_gap(entry, found) }
   claim every entry in found.entries {
-    every text in questions_for(entry) { lists(result, text) }
+    every asked in questions_for(entry) { lists(result, in_full(asked, found.totals)) }
   }
 
   trays_by_question = collect(found.entries)
   if trays_by_question.is_empty() { return [] }
 
   var lines: List<Text> = ["== Questions for the supplier =="], number = 0
-  for text, trays in trays_by_question {
+  for asked, trays in trays_by_question {
     number += 1
-    lines.push(numbered(number, text))
+    lines.push(numbered(number, in_full(asked, found.totals)))
     if not trays.is_empty() { lines.push("   Affects {trays.keys().join(", ")}.") }
   }
 
-  prove every text: Text {
-    if trays_by_question.has(text) { lists(lines, text) }
+  prove every asked: Question {
+    if trays_by_question.has(asked) { lists(lines, in_full(asked, found.totals)) }
   }
 
   lines
@@ -76,31 +83,31 @@ fn numbered(number: Int, text: Text) -> Text {
 }
 
 // Gives each question the names of the trays that depend on it.
-fn collect(entries: [Entry]) -> Map<Text, Set<Text>> {
-  claim every text: Text {
-    result.has(text) == any entry in entries { questions_for(entry).has(text) }
+fn collect(entries: [Entry]) -> Map<Question, Set<Text>> {
+  claim every asked: Question {
+    result.has(asked) == any entry in entries { questions_for(entry).has(asked) }
   }
 
   claim result.is_empty() == every entry in entries { not reports_gap(entry) }
 
-  var trays_by_question = Map<Text, Set<Text>>()
+  var trays_by_question = Map<Question, Set<Text>>()
   for done, entry in entries {
     invariant trays_by_question.is_empty() == every at in 0..done { not reports_gap(entries[at]) }
 
-    for text in questions_for(entry) {
-      edit trays = trays_by_question.get_or_insert(text, Set())
-      if entry.subject is :tray(traced) { trays.add(tray_name(traced.tray, entry.delivery)) }
+    for asked in questions_for(entry) {
+      edit trays = trays_by_question.get_or_insert(asked, Set())
+      if entry.subject is :tray(traced) { trays.add(tray_name(traced.tray.label, entry.delivery)) }
     }
   }
 
   trays_by_question
 }
 
-fn tray_name(tray: Tray, delivery: Str) -> Text { "tray {tray.label} of delivery {delivery}" }
+fn tray_name(label: Str, delivery: Str) -> Text { "tray {label} of delivery {delivery}" }
 
-fn questions_for(entry: Entry) -> List<Text> {
+fn questions_for(entry: Entry) -> List<Question> {
   claim if entry.subject is :tray(traced) {
-    asks_about(result, tray_name(traced.tray, entry.delivery), traced.trail.findings)
+    asks_about(result, tray_name(traced.tray.label, entry.delivery), traced.trail.findings)
       and every step in traced.trail.steps {
         asks_about(result, "batch {step.batch}", step.findings)
       }
@@ -110,10 +117,15 @@ fn questions_for(entry: Entry) -> List<Text> {
 
   delivery = "delivery {entry.delivery}"
   match entry.subject {
-    :no_trays => ["Which trays were in {delivery}? Its record lists none."]
-    :no_delivery(why) => if ask_for_record(delivery, why) is some(text) { [text] } else { [] }
+    :no_trays => [Question { text: "Which trays were in {delivery}? Its record lists none." }]
+    :no_delivery(why) => if ask_for_record(delivery, why) is some(text) {
+      [Question { text }]
+    } else {
+      []
+    }
     :tray(traced) => {
-      var asked = questions_about(tray_name(traced.tray, entry.delivery), traced.trail.findings)
+      var asked =
+        questions_about(tray_name(traced.tray.label, entry.delivery), traced.trail.findings)
       for step in traced.trail.steps {
         asked.append(questions_about("batch {step.batch}", step.findings))
       }
@@ -123,14 +135,35 @@ fn questions_for(entry: Entry) -> List<Text> {
   }
 }
 
-fn questions_about(subject: Text, findings: [Finding]) -> List<Text> {
+fn questions_about(subject: Text, findings: [Finding]) -> List<Question> {
   claim asks_about(result, subject, findings)
   claim result.is_empty() == every finding in findings { finding.is_failed_lookup() }
 
-  findings.filter_map(finding => question(subject, finding))
+  findings.filter_map(finding => Question {
+    text: try question(subject, finding),
+    shares_of: overdrawn_batch(finding),
+  })
+}
+
+fn overdrawn_batch(finding: Finding) -> Text? {
+  if finding is :too_much_taken(batch, _, _) { batch } else { none }
 }
 
 // ## The wording
+
+fn in_full(asked: Question, totals: Totals) -> Text {
+  claim result.starts_with(asked.text)
+
+  batch = asked.shares_of else return asked.text
+  "{asked.text} Of that, {totals.shares_of(batch).map(share => share_text(share)).join(", ")}."
+}
+
+fn share_text(share: Share) -> Text {
+  match share.taker {
+    :tray(label, delivery) => "{tray_name(label, delivery)} took {weight_text(share.kg)}"
+    :batch(id) => "batch {id} took {weight_text(share.kg)}"
+  }
+}
 
 fn ask_for_record(subject: Str, why: Absence) -> Text? {
   claim (result is none) == (why is :unavailable(_))
@@ -191,5 +224,6 @@ fn question(subject: Str, finding: Finding) -> Text? {
     :no_weight_used(source) => "What weight of batch {source} went into {subject}?"
     :unlisted_source(id) => "Did batch {id} go into {subject}? Its record says that it was used, but doesn't list it as a source."
     :too_much_made(made, used) => "What else went into {subject}? It weighed {weight_text(made)}, but used only {weight_text(used)}."
+    :too_much_taken(_, made, taken) => "Can you check the weights for {subject}? It weighed {weight_text(made)}, but {weight_text(taken)} was taken from it."
   }
 }

@@ -1,4 +1,7 @@
-import ./samples { every_finding, passes_judgement }
+import sim
+import ./policy { Policy }
+import ./records { Batch, Delivery, Tray }
+import ./samples { batch, every_finding, jan, passes_judgement, records_of, shop_policy }
 
 test "a question names its batch, or else the site or the delivery that it's about" (
   finding: Finding,
@@ -50,6 +53,7 @@ test "each finding is asked about in these words" {
     What weight of batch S went into batch B?
     Did batch S go into batch B? Its record says that it was used, but doesn't list it as a source.
     What else went into batch B? It weighed 10.5 kg, but used only 6 kg.
+    Can you check the weights for batch B? It weighed 16 kg, but 16.321 kg was taken from it.
     """
   asked = every_finding().filter_map(finding => {
     question(
@@ -63,4 +67,26 @@ test "each finding is asked about in these words" {
   })
 
   expect asked.join("\n") == expected
+}
+
+// One lamb vouches for this many trays.
+fn bytes_to_ask_about(tray_count: Int) -> Int {
+  var known = records_of([Batch { ..batch("Lamb", :slaughter, 11), kg: 20 }])
+  trays = List.filled_by(tray_count, at => Tray {
+    label: "T{at}",
+    product: "Chops",
+    batch: "Lamb",
+    kg: 10,
+  })
+
+  known.deliveries["D"] = :found(Delivery { code: "D", date: jan(15), trays })
+  sim.bytes_allocated(() => {
+    found = Report(["D"], known, Policy { ..shop_policy(), weight_tolerance_percent: 2 }, jan(25))
+    expect found.entries.all(entry => entry.verdict() is :unverified)
+    expect lines_for(found) is [_, asked, _] and asked.count(" took 10 kg") == tray_count
+  })
+}
+
+test "the list of who took how much isn't made again for each tray that's in it" {
+  expect bytes_to_ask_about(800) <= 6 * bytes_to_ask_about(200)
 }

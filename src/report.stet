@@ -2,6 +2,7 @@
 import time { Date }
 import ./policy { Policy }
 import ./records { Absence, Records, Tray }
+import ./totals { Totals }
 import ./trace { Trail, has_failed_lookup, is_all_in_order, is_true_trail, trace }
 
 pub data TracedTray { tray: Tray, delivered: Date, trail: Trail }
@@ -15,6 +16,7 @@ pub type Report {
   pub readonly codes: List<Text>,
   pub readonly entries: List<Entry>,
   pub readonly known: Records,
+  pub readonly totals: Totals,
   pub readonly shop: Policy,
   pub readonly today: Date,
 }
@@ -69,13 +71,24 @@ pub fn Report.new(codes: [Text], take known: Records, shop: Policy, today: Date)
   claim result.codes == codes and identical(result.known, old known)
   claim result.shop == shop and result.today == today
 
+  totals = Totals(known)
   var entries = List<Entry>()
-  for code in codes { entries.append(entries_for(code, known, shop, today)) }
+  for code in codes {
+    entries.append(entries_for(code, known, totals, shop, today))
+  }
 
-  Report { codes, entries, known, shop, today }
+  Report { codes, entries, known, totals, shop, today }
 }
 
-fn entries_for(code: Text, known: Records, shop: Policy, today: Date) -> List<Entry> {
+fn entries_for(
+  code: Text,
+  known: Records,
+  totals: Totals,
+  shop: Policy,
+  today: Date,
+) -> List<Entry> {
+  proved require totals.is_true_to(known)
+
   claim every entry in result {
     entry.delivery == code and is_true_to(entry, known, shop, today)
   }
@@ -91,7 +104,7 @@ fn entries_for(code: Text, known: Records, shop: Policy, today: Date) -> List<En
 
   var entries = List<Entry>()
   for tray in delivery.trays {
-    trail = trace(tray, delivery, known, shop, today)
+    trail = trace(tray, delivery, known, totals, shop, today)
     traced = TracedTray { tray, delivered: delivery.date, trail }
     entries.push(Entry { delivery: code, subject: :tray(traced) })
   }

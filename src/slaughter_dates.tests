@@ -1,5 +1,6 @@
 import ./records { Delivery, Tray }
 import ./samples { batch, jan, records_of, shop_policy }
+import ./totals { Totals }
 import ./trace { trace }
 
 // The dates for a tray of the first of these batches.
@@ -7,7 +8,7 @@ fn dates_of(batches: [Batch]) -> Text {
   known = records_of(batches)
   tray = Tray { label: "1", product: "Mince", batch: batches.first()?.id }
   delivery = Delivery { code: "D", date: jan(15), trays: [tray] }
-  text(trace(tray, delivery, known, shop_policy(), jan(25)), known)
+  text(trace(tray, delivery, known, Totals(known), shop_policy(), jan(25)), known)
 }
 
 test "the dates run from the earliest slaughter to the latest, in whatever order they're listed" {

@@ -11,6 +11,7 @@ import ./lineage {
 }
 import ./policy { Policy }
 import ./records { Delivery, Records, Tray }
+import ./totals { Totals }
 
 pub type Verdict = verified | unverified | outside_policy
 
@@ -143,7 +144,16 @@ pub spec fn is_true_trail(
 
 // ## Tracing
 
-pub fn trace(tray: Tray, delivery: Delivery, known: Records, shop: Policy, today: Date) -> Trail {
+pub fn trace(
+  tray: Tray,
+  delivery: Delivery,
+  known: Records,
+  totals: Totals,
+  shop: Policy,
+  today: Date,
+) -> Trail {
+  proved require totals.is_true_to(known)
+
   // A verified tray names a batch, which wasn't made after it was delivered.
   claim if result.verdict() is :verified {
     tray.batch is some(id)
@@ -193,7 +203,7 @@ pub fn trace(tray: Tray, delivery: Delivery, known: Records, shop: Policy, today
   }
 
   order = batches_in(first, known)
-  steps = check_in_turn(order, known, shop, today)
+  steps = check_in_turn(order, known, totals, shop, today)
   prove every line: [Text] {
     if steps.all(step => step.findings.is_empty()) and is_lineage(line, first, known) {
       any at in 0..=order.size - line.size { order[at] == line[line.size - 1] }
@@ -214,7 +224,15 @@ pub fn trace(tray: Tray, delivery: Delivery, known: Records, shop: Policy, today
 
 // Checks batches that are in the order of `batches_in`, where a source that hasn't had its turn yet
 // can only be part of a loop.
-fn check_in_turn(order: [Text], known: Records, shop: Policy, today: Date) -> List<Step> {
+fn check_in_turn(
+  order: [Text],
+  known: Records,
+  totals: Totals,
+  shop: Policy,
+  today: Date,
+) -> List<Step> {
+  proved require totals.is_true_to(known)
+
   claim result.size == order.size
   claim every at, step in result { step.batch == order[at] }
   claim every step in result { is_fair(step, known, shop, today) }
@@ -239,7 +257,7 @@ fn check_in_turn(order: [Text], known: Records, shop: Policy, today: Date) -> Li
       any at in 0..done { order[at] == other }
     }
 
-    var findings = check_batch(id, known, shop, today)
+    var findings = check_batch(id, known, totals, shop, today)
     if known.sources(id).first_where(source => not checked.has(source)) is some(source) {
       findings.push(:loops_through(source))
     }

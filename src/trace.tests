@@ -5,7 +5,7 @@ import ./samples { batch, change_site, jan, records_of, shop_policy }
 fn trail_of(first: Code?, known: Records, delivered: Int = 15) -> Trail {
   tray = Tray { label: "1", product: "Mince", batch: first }
   delivery = Delivery { code: "D", date: jan(delivered), trays: [tray] }
-  trace(tray, delivery, known, shop_policy(), jan(25))
+  trace(tray, delivery, known, Totals(known), shop_policy(), jan(25))
 }
 
 // One slaughter is split in two, and both halves are mixed with a second slaughter.

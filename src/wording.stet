@@ -75,5 +75,7 @@ pub fn statement(finding: Finding) -> Text {
       "The record says that it used batch {id}, but doesn't list that as a source."
     :too_much_made(made, used) =>
       "The record shows {weight_text(made)} made from only {weight_text(used)}."
+    :too_much_taken(_, made, taken) =>
+      "The records show that {weight_text(taken)} was taken from this batch's {weight_text(made)}."
   }
 }
