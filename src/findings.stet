@@ -35,6 +35,7 @@ pub type Finding =
   | unlisted_source(Text)
   | too_much_made(made: Kg, used: Kg)
   | too_much_taken(batch: Text, made: Kg, taken: Kg)
+  | totals_incomplete
 
 // Whether a record shows that the shop's policy wasn't met. Every other finding is only a gap.
 pub fn Finding.is_breach(self) -> Bool {
@@ -43,5 +44,7 @@ pub fn Finding.is_breach(self) -> Bool {
 
 // Whether we failed to get at a record, which is no fault in the supplier's books.
 pub fn Finding.is_failed_lookup(self) -> Bool {
-  self is :no_record(:unavailable(_)) | :no_entry(_, :unavailable(_) | :unreadable(_))
+  self is :no_record(:unavailable(_))
+    | :no_entry(_, :unavailable(_) | :unreadable(_))
+    | :totals_incomplete
 }

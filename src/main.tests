@@ -845,6 +845,60 @@ test "sums are exact, with a tolerance of 0" {
   })
 }
 
+const incomplete = "\n  ! The totals are incomplete, "
+
+test "if a lookup of a delivery or a batch fails, no tray is verified, and nothing more is asked" {
+  serve_weighed()
+  in_the_shop(() => {
+    (path, codes) =
+      each(("/batches/M-30", "D-101 D-102"), ("/deliveries/D-103", "D-101 D-102 D-103"))
+    set_peer_behavior("supplier", Behavior { path, response: :status(each(503, 403)) })
+    run = run_weighed(codes)
+    expect_run(run, "UNVERIFIED", "UNVERIFIED", [], exit_code: 3)
+    for label in ["T1", "T2", "T3"] { expect card_of(label, run).contains(incomplete) }
+
+    set_field("policy/weight_tolerance_percent", none)
+    unweighed = run_weighed(codes)
+    expect unweighed.stdout.starts_with(t1_verified) and not unweighed.stdout.contains(incomplete)
+  })
+}
+
+test "too much taken is still reported when the totals are incomplete" {
+  serve_weighed()
+  set_field(t1_kg, "17")
+  in_the_shop(() => {
+    set_peer_behavior("supplier", Behavior { path: "/batches/M-30", response: :status(503) })
+    asked = "Can you check the weights for batch C-20? It weighed 16 kg, but 17 kg was taken from it. Of that, tray T1 of delivery D-101 took 17 kg."
+    expect_run(run_weighed(), "UNVERIFIED", "UNVERIFIED", [(asked, "T1")], exit_code: 3)
+  })
+}
+
+test "a missing or unreadable record adds nothing to the totals" {
+  serve_weighed()
+  set_field(t1_kg, each("10", "16"))
+  in_the_shop(() => {
+    set_field("M-30/id", `"M-31"`)
+    unreadable =
+      "Can you correct the record for batch M-30? We couldn't read it (it's the record for M-31)."
+    expect_run(run_weighed(), "VERIFIED", "UNVERIFIED", [(unreadable, "T2")])
+
+    set_peer_behavior("supplier", Behavior { path: "/batches/M-30", response: :status(404) })
+    missing = "Can you send the record for batch M-30? Your server doesn't have it."
+    expect_run(run_weighed(), "VERIFIED", "UNVERIFIED", [(missing, "T2")])
+  })
+}
+
+test "a failed lookup in the register leaves the totals complete" {
+  serve_weighed()
+  set_field("S-12/site", `"GB-9"`)
+  in_the_shop(() => {
+    set_peer_behavior("register", Behavior { path: "/sites/GB-9", response: :status(503) })
+    run = run_weighed()
+    expect_run(run, "VERIFIED", "UNVERIFIED", [], exit_code: 3)
+    expect not run.stdout.contains(incomplete)
+  })
+}
+
 // ## The whole command against a model
 
 // Runs the command on a delivery that has a tray of each of these parts.

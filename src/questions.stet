@@ -225,5 +225,6 @@ fn question(subject: Str, finding: Finding) -> Text? {
     :unlisted_source(id) => "Did batch {id} go into {subject}? Its record says that it was used, but doesn't list it as a source."
     :too_much_made(made, used) => "What else went into {subject}? It weighed {weight_text(made)}, but used only {weight_text(used)}."
     :too_much_taken(_, made, taken) => "Can you check the weights for {subject}? It weighed {weight_text(made)}, but {weight_text(taken)} was taken from it."
+    :totals_incomplete => none
   }
 }

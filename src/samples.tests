@@ -92,6 +92,7 @@ pub fn every_finding() -> List<Finding> {
     :unlisted_source("S"),
     :too_much_made(10.5, 6),
     :too_much_taken("B", 16, 16.321),
+    :totals_incomplete,
   ]
 }
 

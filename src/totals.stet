@@ -5,8 +5,12 @@ import ./records { Batch, Delivery, Kg, Lookup, Records }
 pub type Taker = tray(label: Text, delivery: Text) | batch(Text)
 pub data Share { taker: Taker, kg: Kg }
 
-// Both are by the batch that the meat was taken from.
-pub type Totals { taken: Map<Text, Kg>, shares: Map<Text, List<Share>> }
+// Both maps are by the batch that the meat was taken from.
+pub type Totals {
+  taken: Map<Text, Kg>,
+  shares: Map<Text, List<Share>>,
+  pub readonly is_incomplete: Bool,
+}
 
 // ## The terms that the claims use
 
@@ -27,8 +31,15 @@ spec fn grams_used(id: Text, lookup: Lookup<Batch>) -> Int {
   if lookup is :found(batch) and batch.used.get(id) is some(usage) { usage.kg.units } else { 0 }
 }
 
+// We failed to get at a delivery or a batch, which may have taken from any other.
+pub spec fn may_be_short(known: Records) -> Bool {
+  (any _, lookup in known.deliveries { lookup is :absent(:unavailable(_)) })
+    or any _, lookup in known.batches { lookup is :absent(:unavailable(_)) }
+}
+
 pub spec fn Totals.is_true_to(self, known: Records) -> Bool {
-  every id: Text { @taken_from(id).units == grams_taken(id, known) }
+  @is_incomplete == may_be_short(known)
+    and every id: Text { @taken_from(id).units == grams_taken(id, known) }
 }
 
 // ## Adding up
@@ -36,7 +47,10 @@ pub spec fn Totals.is_true_to(self, known: Records) -> Bool {
 pub fn Totals.new(known: Records) -> Totals {
   claim result.is_true_to(known)
 
-  var totals = Totals { taken: Map(), shares: Map() }
+  is_incomplete = known.deliveries.any((_, lookup) => lookup is :absent(:unavailable(_)))
+    or known.batches.any((_, lookup) => lookup is :absent(:unavailable(_)))
+
+  var totals = Totals { taken: Map(), shares: Map(), is_incomplete }
   for code, lookup in known.deliveries {
     :found(delivery) = lookup else continue
     for tray in delivery.trays {

@@ -11,7 +11,7 @@ import ./lineage {
 }
 import ./policy { Policy }
 import ./records { Delivery, Records, Tray }
-import ./totals { Totals }
+import ./totals { Totals, may_be_short }
 
 pub type Verdict = verified | unverified | outside_policy
 
@@ -30,7 +30,7 @@ pub fn Trail.verdict(self) -> Verdict {
   if is_clear { :verified } else { :unverified }
 }
 
-// Whether a lookup failed, so that another run might give a different answer.
+// Whether a lookup behind this tray failed, so that another run might give a different answer.
 pub fn Trail.is_incomplete(self) -> Bool {
   @steps.any(step => step.findings.any(finding => finding.is_failed_lookup()))
 }
@@ -38,7 +38,8 @@ pub fn Trail.is_incomplete(self) -> Bool {
 // ## The terms that the claims use
 
 // The day of the tray's delivery has come, its batch was made by that day, and that batch and every
-// one that went into it are in order. With weights on, the tray has a weight.
+// one that went into it are in order. With weights on, the tray has a weight, and the totals are
+// complete.
 pub spec fn is_all_in_order(
   tray: Tray,
   delivered: Date,
@@ -51,7 +52,7 @@ pub spec fn is_all_in_order(
     and batch.date is some(day)
     and day <= delivered
     and delivered <= today
-    and not (shop.checks_weights() and tray.kg is none)
+    and not (shop.checks_weights() and (tray.kg is none or may_be_short(known)))
     and not has_loop(first, known)
     and every id: Text {
       if went_into(id, first, known) { is_in_order(id, known, shop, today) }
@@ -138,8 +139,13 @@ pub spec fn is_true_trail(
         == (tray.batch is some(first) and went_into(id, first, known))
     })
     and (every step in trail.steps { is_fair(step, known, shop, today) })
-    and (trail.findings.size > 0) == is_misrecorded(tray, delivered, known, shop, today)
-    and every finding in trail.findings { not finding.is_failed_lookup() }
+    and (any finding in trail.findings { not finding.is_failed_lookup() })
+      == is_misrecorded(tray, delivered, known, shop, today)
+    // Every tray is told if the totals are incomplete, and that's its own only failed lookup.
+    and trail.findings.has(:totals_incomplete) == (shop.checks_weights() and may_be_short(known))
+    and every finding in trail.findings {
+      finding is :totals_incomplete or not finding.is_failed_lookup()
+    }
 }
 
 // ## Tracing
@@ -196,6 +202,7 @@ pub fn trace(
   var findings = List<Finding>()
   if delivered > today { findings.push(:delivery_in_future(delivery.code, delivered)) }
   if shop.checks_weights() and tray.kg is none { findings.push(:no_tray_weight) }
+  if shop.checks_weights() and totals.is_incomplete { findings.push(:totals_incomplete) }
 
   first = tray.batch else return Trail { findings: findings + [Finding.no_batch], steps: [] }
   if known.batch(first) is :found(batch) and batch.date is some(day) and day > delivered {

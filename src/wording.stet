@@ -77,5 +77,7 @@ pub fn statement(finding: Finding) -> Text {
       "The record shows {weight_text(made)} made from only {weight_text(used)}."
     :too_much_taken(_, made, taken) =>
       "The records show that {weight_text(taken)} was taken from this batch's {weight_text(made)}."
+    :totals_incomplete =>
+      "The totals are incomplete, as a delivery or a batch in this run couldn't be looked up."
   }
 }

@@ -60,6 +60,7 @@ test "each finding is stated in these words" {
     The record says that it used batch S, but doesn't list that as a source.
     The record shows 10.5 kg made from only 6 kg.
     The records show that 16.321 kg was taken from this batch's 16 kg.
+    The totals are incomplete, as a delivery or a batch in this run couldn't be looked up.
     """
   expect every_finding().map(finding => statement(finding)).join("\n") == expected
 }
