@@ -13,7 +13,7 @@ pub table Part | activity: Activity | day: Int {
   mince        | :mixing            | 14
 }
 
-table sources(part: Part) -> List<Part> {
+pub table sources(part: Part) -> List<Part> {
   :ewe or :ram  => []
   :leg or :neck => [:ewe]
   :mince        => [:leg, :neck, :ram]

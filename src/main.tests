@@ -12,6 +12,7 @@ import ./records {
 import ./samples {
   batch, change_site, jan, passes_judgement, records_of, shop_policy, state_method,
 }
+import ./scales { Change, scales_after }
 
 with scenarios
 
@@ -959,4 +960,73 @@ test "a refused method on a later batch is shown and asked about, whatever else 
       == 1
     expect run.exit_code == if flaw.outcome is :outage { 3 } else { 1 }
   })
+}
+
+// ## Weights against a model
+
+fn asked_in(run: CommandResult) -> List<Text> {
+  questions_in(run)
+    .filter(line => not line.starts_with(" "))
+    .map(line => Text(line.cut(' ').1 else ""))
+}
+
+fn expect_weighed(changes: [Change], flawed: Flaws, percent: policy.Tolerance) {
+  weighed = scales_after(changes)
+  Peers.known = records_with(flawed)
+  Peers.files = weighed.files(Peers.known)
+  is_short = weighed.trays.any(tray => {
+    flaws_behind(tray.part, flawed).any((_, flaw) => flaw is :supplier_down | :sign_in_page)
+  })
+
+  in_the_shop(() => {
+    off = run_command("early late")
+    write_file("policy.json", json.encode(policy.Policy {
+      ..shop_policy(),
+      weight_tolerance_percent: percent,
+    }))
+
+    on = run_command("early late")
+    reordered = run_command("late early late")
+
+    var all_gaps = Set<Text>()
+    for at, tray in weighed.trays {
+      label = "{at}"
+      gaps = weighed.gaps_behind(at, flawed, percent)
+      all_gaps.extend(gaps)
+
+      before = verdict_for(flaws_behind(tray.part, flawed), false)
+      is_held_back = before == "VERIFIED" and (is_short or not gaps.is_empty())
+      expect verdict_of(label, off) == before
+      expect verdict_of(label, on) == if is_held_back { "UNVERIFIED" } else { before }
+      expect card_of(label, reordered).trim_end() == card_of(label, on).trim_end()
+      expect card_of(label, on).count(" ! ")
+        == card_of(label, off).count(" ! ") + gaps.size + if is_short { 1 } else { 0 }
+    }
+
+    expect asked_in(on).size == asked_in(off).size + all_gaps.size
+    for gap in all_gaps { expect asked_in(on).any(asked => asked.starts_with(gap)) }
+
+    expect on.exit_code
+      == if off.exit_code == 0 and not all_gaps.is_empty() { 1 } else { off.exit_code }
+  })
+}
+
+test "a few changes to the weights have the effect that the model says" (
+  first: Change,
+  second: Change?,
+  percent: policy.Tolerance,
+) {
+  expect_weighed(if second is some(change) { [first, change] } else { [first] }, Map(), percent)
+}
+
+test "weights and other flaws together have the effect that the model says" (
+  changes: List<Change>,
+  flawed: Flaws,
+  percent: policy.Tolerance,
+) {
+  expect_weighed(changes, flawed, percent)
+}
+
+test "with weights that balance, any one flaw has the effect that the model says" {
+  expect_weighed([], Map.of_pairs([(each(Part.all), each(Flaw.all))]), 0)
 }

@@ -1,6 +1,7 @@
 #!/usr/bin/env python3
 # Runs the built program on records far larger than a shop's: a long chain, a wide mixture, batches
 # that are split and mixed again and again, a delivery of many trays, and some very long records.
+# Each is run with weights off, and then on.
 import collections
 import http.server
 import json
@@ -15,14 +16,18 @@ records = {}
 requests = collections.Counter()
 
 
-def add_batch(id, sources=()):
+# The batch uses `each` of a source every time that it lists it.
+def add_batch(id, sources=(), kg=1000, each=1000):
     activity = "mixing" if sources else "slaughter"
-    records[f"/batches/{id}"] = dict(id=id, activity=activity, site="A", date=day, sources=sources)
+    used = [dict(batch=source, kg=each) for source in sources]
+    records[f"/batches/{id}"] = dict(
+        id=id, activity=activity, site="A", date=day, sources=sources, kg=kg, used=used
+    )
     return id
 
 
 def add_delivery(code, batches):
-    trays = [dict(label=f"T{n}", product="Mince", batch=id) for n, id in enumerate(batches)]
+    trays = [dict(label=f"T{n}", product="Mince", batch=id, kg=10) for n, id in enumerate(batches)]
     records[f"/deliveries/{code}"] = dict(code=code, date=day, trays=trays)
 
 
@@ -48,12 +53,15 @@ add_delivery("gap", [add_batch("gap", carcasses + ["lost"])])
 # There are 2 ** 200 ways back from the last pair to the slaughter.
 pair = ["start"]
 for n in range(200):
-    pair = [add_batch(f"{side}{n}", pair) for side in ["left", "right"]]
+    pair = [add_batch(f"{side}{n}", pair, kg=500, each=500 / len(pair)) for side in ["left", "right"]]
 add_delivery("remixed", pair[:1])
 
 # A long record is fetched once, and mustn't cost its whole length each time that it's referred to.
-long_list = add_batch("long-list", ["start"] * (40 * size))
-add_delivery("repeats", [add_batch("repeats", [long_list] * (40 * size))])
+long_list = add_batch("long-list", ["start"] * (40 * size), kg=size / 25, each=0.001)
+add_delivery("repeats", [add_batch("repeats", [long_list] * (40 * size), kg=10, each=0.001)])
+
+# One lamb vouches for every tray, so one question lists them all, and affects them all.
+add_delivery("one-lamb", [add_batch("lamb", kg=20)] * size)
 
 
 class Handler(http.server.BaseHTTPRequestHandler):
@@ -80,10 +88,25 @@ server = Server(("127.0.0.1", int(os.environ["PORT"])), Handler)
 threading.Thread(target=server.serve_forever, daemon=True).start()
 url = f"http://127.0.0.1:{server.server_port}"
 settings = {**os.environ, "SUPPLIER_URL": url, "REGISTER_URL": url}
-with open("policy.json", "w") as policy:
-    json.dump(dict(certifier="P", accepted_methods=["unstunned"]), policy)
 
-for code, exit_code, verified, steps in [
+
+def check(code, exit_code, verified, steps, **options):
+    with open("policy.json", "w") as policy:
+        json.dump(dict(certifier="P", accepted_methods=["unstunned"], **options), policy)
+
+    requests.clear()
+    start = time.monotonic()
+    done = subprocess.run(
+        [os.environ["PROGRAM"], code], env=settings, capture_output=True, text=True, timeout=120
+    )
+    print(f"{code} {options}: {time.monotonic() - start:.1f} s")
+    found = (done.returncode, done.stdout.count("\nVERIFIED: "), done.stdout.count("\n  Batch "))
+    assert found == (exit_code, verified, steps), (code, found, done.stderr)
+    assert set(requests.values()) == {1}, code
+    return done.stdout
+
+
+for case in [
     ("chain", 0, 1, size + 1),
     ("wide", 0, 1, size + 1),
     ("trays", 0, size, size),
@@ -91,12 +114,8 @@ for code, exit_code, verified, steps in [
     ("remixed", 0, 1, 400),
     ("repeats", 0, 1, 3),
 ]:
-    requests.clear()
-    start = time.monotonic()
-    done = subprocess.run(
-        [os.environ["PROGRAM"], code], env=settings, capture_output=True, text=True, timeout=120
-    )
-    print(f"{code}: {time.monotonic() - start:.1f} s")
-    found = (done.returncode, done.stdout.count("\nVERIFIED: "), done.stdout.count("\n  Batch "))
-    assert found == (exit_code, verified, steps), (code, found, done.stderr)
-    assert set(requests.values()) == {1}, code
+    check(*case)
+    check(*case, weight_tolerance_percent=0)
+
+check("one-lamb", 0, size, size)
+assert check("one-lamb", 1, 0, size, weight_tolerance_percent=0).count(" took 10 kg") == size
