@@ -53,18 +53,7 @@ pub fn check_weights(batch: Batch, taken: Kg, shop: Policy) -> List<Finding> {
   }
 
   tolerance = shop.weight_tolerance_percent else return []
-  var found = List<Finding>()
-  if batch.kg is none { found.push(:no_weight) }
-
-  sources = Set.of(batch.sources.map(source => Text(source)))
-  for source in sources {
-    if batch.weight_used(source) is none { found.push(:no_weight_used(source)) }
-  }
-
-  for id, _ in batch.used {
-    if not sources.has(id) { found.push(:unlisted_source(id)) }
-  }
-
+  var found = check_entries(batch)
   if batch.activity is not :slaughter
       and batch.kg is some(made)
       and total_used(batch) is some(used)
@@ -74,6 +63,41 @@ pub fn check_weights(batch: Batch, taken: Kg, shop: Policy) -> List<Finding> {
 
   if batch.kg is some(made) and exceeds(taken, made, tolerance) {
     found.push(:too_much_taken(batch.id, made, taken))
+  }
+
+  found
+}
+
+// Finds the weights that are missing, and the sources that aren't listed.
+fn check_entries(batch: Batch) -> List<Finding> {
+  claim result.is_empty() == (has_every_weight(batch) and lists_all_it_used(batch))
+  claim every finding in result {
+    finding is :no_weight | :no_weight_used(_) | :unlisted_source(_)
+  }
+
+  var found = List<Finding>()
+  if batch.kg is none { found.push(:no_weight) }
+
+  var listed = Set<Text>()
+  for done, source in batch.sources {
+    invariant every id: Text {
+      listed.has(id) == any at in 0..done { batch.sources[at] == id }
+    }
+
+    invariant found.is_empty()
+      == (batch.kg is not none and every id in listed { batch.weight_used(id) is not none })
+
+    if listed.add(source) and batch.weight_used(source) is none {
+      found.push(:no_weight_used(source))
+    }
+  }
+
+  spec had_none = found.is_empty()
+  for id, _ in batch.used {
+    invariant found.is_empty()
+      == (had_none and every other, _ in batch.used { _rest.has(other) or listed.has(other) })
+
+    if not listed.has(id) { found.push(:unlisted_source(id)) }
   }
 
   found

@@ -64,6 +64,10 @@ fn lines_for(found: Report) -> List<Text> {
 
   var lines: List<Text> = ["== Questions for the supplier =="], number = 0
   for asked, trays in trays_by_question {
+    invariant every other, _ in trays_by_question {
+      _rest.has(other) or lists(lines, in_full(other, found.totals))
+    }
+
     number += 1
     lines.push(numbered(number, in_full(asked, found.totals)))
     if not trays.is_empty() { lines.push("   Affects {trays.keys().join(", ")}.") }

@@ -1,6 +1,6 @@
 // Adds up what was taken from each batch, by all the trays and batches of one run. It goes by the
 // records, which have each delivery and each batch once, however many ways lead to it.
-import ./records { Batch, Delivery, Kg, Lookup, Records }
+import ./records { Batch, Delivery, Kg, Lookup, Records, Tray }
 
 pub type Taker = tray(label: Text, delivery: Text) | batch(Text)
 pub data Share { taker: Taker, kg: Kg }
@@ -16,15 +16,17 @@ pub type Totals {
 
 // The known weights that were taken directly from this batch.
 pub spec fn grams_taken(id: Text, known: Records) -> Int {
-  known.deliveries.values().sum(lookup => grams_delivered(id, lookup))
-    + known.batches.values().sum(lookup => grams_used(id, lookup))
+  known.deliveries.entry_list().sum(entry => grams_delivered(id, entry.value))
+    + known.batches.entry_list().sum(entry => grams_used(id, entry.value))
 }
 
 spec fn grams_delivered(id: Text, lookup: Lookup<Delivery>) -> Int {
   :found(delivery) = lookup else return 0
-  delivery.trays.sum(tray => {
-    if tray.batch is some(from) and from == id and tray.kg is some(kg) { kg.units } else { 0 }
-  })
+  delivery.trays.sum(tray => grams_in_tray(id, tray))
+}
+
+spec fn grams_in_tray(id: Text, tray: Tray) -> Int {
+  if tray.batch is some(from) and from == id and tray.kg is some(kg) { kg.units } else { 0 }
 }
 
 spec fn grams_used(id: Text, lookup: Lookup<Batch>) -> Int {
@@ -52,27 +54,67 @@ pub fn Totals.new(known: Records) -> Totals {
 
   var totals = Totals { taken: Map(), shares: Map(), is_incomplete }
   for code, lookup in known.deliveries {
-    :found(delivery) = lookup else continue
-    for tray in delivery.trays {
-      if tray.batch is some(id) and tray.kg is some(kg) {
-        totals.add(id, :tray(tray.label, code), kg)
-      }
+    invariant every id: Text {
+      totals.taken_from(id).units
+          + _rest.entry_list().sum(entry => grams_delivered(id, entry.value))
+        == known.deliveries.entry_list().sum(entry => grams_delivered(id, entry.value))
     }
+
+    totals.add_trays(code, lookup)
   }
 
   for taker, lookup in known.batches {
-    :found(batch) = lookup else continue
-    for id, usage in batch.used {
-      if usage.kg != 0 { totals.add(id, :batch(taker), usage.kg) }
+    invariant every id: Text {
+      totals.taken_from(id).units + _rest.entry_list().sum(entry => grams_used(id, entry.value))
+        == grams_taken(id, known)
     }
+
+    totals.add_batch(taker, lookup)
   }
 
   totals
 }
 
-fn Totals.add(edit self, id: Text, taker: Taker, kg: Kg) {
-  @taken.get_or_insert(id, 0) += kg
-  @shares.get_or_insert(id, []).push(Share { taker, kg })
+fn Totals.add_trays(edit self, code: Text, lookup: Lookup<Delivery>) {
+  claim every id: Text {
+    @taken_from(id).units == (old self).taken_from(id).units + grams_delivered(id, lookup)
+  }
+
+  :found(delivery) = lookup else return
+  for done, tray in delivery.trays {
+    invariant every id: Text {
+      @taken_from(id).units
+        == (old self).taken_from(id).units + delivery.trays[..done].sum(it => grams_in_tray(id, it))
+    }
+
+    if tray.batch is some(id) and tray.kg is some(kg) { @add(id, :tray(tray.label, code), kg) }
+  }
+}
+
+fn Totals.add_batch(edit self, taker: Text, lookup: Lookup<Batch>) {
+  claim every id: Text {
+    @taken_from(id).units == (old self).taken_from(id).units + grams_used(id, lookup)
+  }
+
+  :found(batch) = lookup else return
+  for source, usage in batch.used {
+    invariant every id: Text {
+      @taken_from(id).units
+        == (old self).taken_from(id).units + if _rest.has(id) { 0 } else { grams_used(id, lookup) }
+    }
+
+    if usage.kg != 0 { @add(source, :batch(taker), usage.kg) }
+  }
+}
+
+fn Totals.add(edit self, source: Text, taker: Taker, kg: Kg) {
+  claim every id: Text {
+    @taken_from(id).units
+      == (old self).taken_from(id).units + if id == source { kg.units } else { 0 }
+  }
+
+  @taken.get_or_insert(source, 0) += kg
+  @shares.get_or_insert(source, []).push(Share { taker, kg })
 }
 
 pub fn Totals.taken_from(self, id: Str) -> Kg { @taken.get(id) else 0 }
