@@ -9,8 +9,8 @@ const max_calls = 8
 type Lookups<T> = Map<Text, Lookup<T>>
 
 pub fn records_behind(codes: [Text], servers: Services) -> Records {
-  // Every record that a tray depends on is looked up.
-  claim every code in codes { result.deliveries.has(code) }
+  // Every record that a tray depends on is looked up. No other delivery is, to swell the totals.
+  claim every code: Text { result.deliveries.has(code) == codes.has(code) }
   claim every _, lookup in result.deliveries {
     if lookup is :found(delivery) {
       every tray in delivery.trays {

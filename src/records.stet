@@ -128,3 +128,10 @@ pub fn Records.site(self, id: Str) -> read Lookup<Site> {
 pub fn Records.sources(self, id: Str) -> List<Code> {
   if @batch(id) is :found(batch) { batch.sources } else { [] }
 }
+
+// The same records were looked up, with the same results, though perhaps in another order.
+pub spec fn has_same_answers(a: Records, b: Records) -> Bool {
+  a.deliveries == b.deliveries
+    and (every id: Text { identical(a.batches.get(id), b.batches.get(id)) })
+    and every id: Text { identical(a.sites.get(id), b.sites.get(id)) }
+}

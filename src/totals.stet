@@ -1,6 +1,6 @@
 // Adds up what was taken from each batch, by all the trays and batches of one run. It goes by the
 // records, which have each delivery and each batch once, however many ways lead to it.
-import ./records { Batch, Delivery, Kg, Lookup, Records, Tray }
+import ./records { Batch, Delivery, Kg, Lookup, Records, Tray, has_same_answers }
 
 pub type Taker = tray(label: Text, delivery: Text) | batch(Text)
 pub data Share { taker: Taker, kg: Kg }
@@ -121,3 +121,40 @@ pub fn Totals.taken_from(self, id: Str) -> Kg { @taken.get(id) else 0 }
 
 // Who took how much, with the trays first.
 pub fn Totals.shares_of(self, id: Str) -> List<Share> { @shares.get(id) else [] }
+
+pub proof fn order_changes_no_total(id: Text, a: Records, b: Records) {
+  require has_same_answers(a, b)
+
+  claim grams_taken(id, a) == grams_taken(id, b)
+
+  permutation_of_equal_maps(a.deliveries, b.deliveries)
+  order_changes_no_use(id, SpecMap.of(a.batches), SpecMap.of(b.batches))
+}
+
+// std's lemma doesn't apply to batches, since each holds a Map of its own.
+proof fn order_changes_no_use(
+  id: Text,
+  a: SpecMap<Text, Lookup<Batch>>,
+  b: SpecMap<Text, Lookup<Batch>>,
+) {
+  require every key: Text { a.has(key) == b.has(key) }
+  require every key: Text {
+    if a.get(key) is some(one) and b.get(key) is some(other) {
+      grams_used(id, one) == grams_used(id, other)
+    }
+  }
+
+  decreases a.size()
+
+  claim a.entry_list().sum(entry => grams_used(id, entry.value))
+    == b.entry_list().sum(entry => grams_used(id, entry.value))
+
+  if a.size() > 0 {
+    key = a.entry_list()[0].key
+    order_changes_no_use(id, a.without(key), b.without(key))
+    map_sum_without(a.entry_list(), key, entry => grams_used(id, entry.value))
+    map_sum_without(b.entry_list(), key, entry => grams_used(id, entry.value))
+  } else if b.size() > 0 {
+    prove b.has(b.entry_list()[0].key)
+  }
+}

@@ -11,7 +11,7 @@ import ./lineage {
 }
 import ./policy { Policy }
 import ./records { Delivery, Records, Tray }
-import ./totals { Totals, may_be_short }
+import ./totals { Totals, grams_taken, may_be_short }
 
 pub type Verdict = verified | unverified | outside_policy
 
@@ -186,6 +186,23 @@ pub fn trace(
     every id: Text {
       if went_into(id, first, known) and known.batch(id) is :found(batch) {
         batch.method is not some(method) or shop.accepts(method)
+      }
+    }
+  }
+
+  // With weights on, each batch that went into a verified tray has a weight. Within the tolerance,
+  // it gave no more than that, and unless it's a slaughter, it used at least that much.
+  claim if result.verdict() is :verified
+      and shop.weight_tolerance_percent is some(percent)
+      and tray.batch is some(first) {
+    every id: Text {
+      if went_into(id, first, known) {
+        known.batch(id) is :found(batch)
+          and batch.kg is some(made)
+          and 100 * grams_taken(id, known) <= (100 + percent) * made.units
+          and (batch.activity is :slaughter
+            or 100 * made.units
+              <= (100 + percent) * batch.used.values().sum(usage => usage.kg.units))
       }
     }
   }
