@@ -34,7 +34,7 @@ The first card is below, and test/demo.out has the others and the questions.
 | A card says | When |
 |-|-|
 | VERIFIED | Every batch that went into the tray is in order. |
-| UNVERIFIED | A record is missing, unreadable or inconsistent, or couldn't be looked up. This says nothing about the meat. |
+| UNVERIFIED | A record is missing, unreadable or inconsistent, or couldn't be looked up, or the weights don't balance. This says nothing about the meat. |
 | OUTSIDE SHOP POLICY | The register shows work during a suspension, or a slaughter method that the shop doesn't accept. |
 
 It exits with 0 if every tray is verified, 1 if some aren't, 2 for a bad argument, policy or setting,
@@ -54,8 +54,8 @@ the supplier as a bearer token. The servers answer a GET with JSON, or with 404 
 
 | Server | Path | Fields (`?` may be left out, or null) |
 |-|-|-|
-| Supplier | /deliveries/CODE | `code`, `date`, `trays`: [`label`, `product`, `batch`?] |
-| Supplier | /batches/ID | `id`, `activity`, `site`?, `date`?, `sources`?: [ids], `method`? |
+| Supplier | /deliveries/CODE | `code`, `date`, `trays`: [`label`, `product`, `batch`?, `kg`?] |
+| Supplier | /batches/ID | `id`, `activity`, `site`?, `date`?, `sources`?: [ids], `method`?, `kg`?, `used`?: [`batch`, `kg`] |
 | Register | /sites/ID | `id`, `name`, `certifier`, `approvals`: [`reference`, `activity`, `from`, `until`], `suspensions`: [`activity`?, `from`, `until`?], `methods`?: [`method`, `from`, `until`?] |
 
 An activity is slaughter, cutting, mixing or packing. Dates are written as 2026-12-14, and a period
@@ -65,6 +65,44 @@ means how the animals were slaughtered, and the card shows it.
 A run has no limit on batches or time, and prints nothing until it has every record. So a faulty
 server that keeps making up new sources keeps the command running, and using more memory, until you
 stop it. One that hangs costs about 30 seconds for every eight lookups.
+
+## Balancing the weights
+
+To check weights too, add `"weight_tolerance_percent"` to the policy, as a whole number from 0 to 10.
+Without it, `kg` and `used` are ignored. The records in demo/weighed/ have weights.
+
+    stet build
+    python3 -m http.server 8000 --bind 127.0.0.1 --directory demo/weighed 2> /dev/null &
+    sleep 1
+    export SUPPLIER_URL=http://127.0.0.1:8000/supplier
+    export REGISTER_URL=http://127.0.0.1:8000/register
+    tmp/main --policy demo/weighed/policy.json D-101
+    tmp/main --policy demo/weighed/policy.json D-101 D-103
+    kill $!
+
+**The totals cover only the deliveries in one run, so it's best to give a week's codes together.**
+Here D-101 is verified by itself. With D-103, neither tray is, and test/weighed.out has their cards.
+
+    1. Can you check the weights for batch C-20? It weighed 16 kg, but 17.5 kg was taken from it. Of that, tray T1 of delivery D-101 took 10 kg, tray T4 of delivery D-103 took 7.5 kg.
+       Affects tray T1 of delivery D-101, tray T4 of delivery D-103.
+
+A tray's `kg` is the weight of its meat, and a batch's is the meat that it yielded. `used` is what a
+batch took from its sources, as in `[{"batch": "C-20", "kg": 6}]`, and entries for the same batch add
+up. A weight is a JSON number from 0.001 to 1,000,000, with at most three decimal places. A weight or
+a `used` list in any other form counts as missing, and the rest of its record still stands.
+
+Each of these gaps shows on the card of every tray that it's behind, and gets a question.
+
+| Gap | When |
+|-|-|
+| A missing weight | A tray or a batch has none, or there's none for what a batch used of a source. |
+| An unlisted source | `used` names a batch that isn't in `sources`. Its weight counts, but it isn't followed. |
+| Too much made | A batch other than a slaughter weighs more than all that it used. This is judged only if it lists sources, and has all its weights. |
+| Too much taken | The run's trays, and the batches behind them, took more from a batch than it weighed. Every known weight counts, whatever its tray's verdict. |
+
+"More" means by more than the tolerance, as a percentage of the smaller figure. Sums are exact. If a
+lookup of any delivery or batch fails, no tray in that run is verified, and each tray's card says that
+the totals are incomplete.
 
 ## What's proved, and what's tested
 
@@ -76,7 +114,9 @@ questions. They hold for any records, in a run that finishes.
 Verdicts:
 - A tray is verified exactly when its delivery is dated no later than today, its batch was made by
   the day of that delivery, the sources don't go round in a loop, and every batch that went into it is
-  in order. So whichever sources you follow from a verified tray, you end at a slaughter.
+  in order. With weights on, the tray also needs a weight, and no lookup of a delivery or a batch in
+  the run may have failed. So whichever sources you follow from a verified tray, you end at a
+  slaughter.
 - A batch is in order exactly when all of these hold:
   - It has a record, dated no later than today and no earlier than its sources. A slaughter lists
     no sources, and any other batch lists some.
@@ -85,6 +125,7 @@ Verdicts:
   - If it states a method, the shop accepts that method.
   - A slaughter was by a method that the register records and the shop accepts. If the supplier
     doesn't name it, the shop accepts every method that's recorded for that site and day.
+  - With weights on, it has none of the four gaps above.
 - A tray is outside the policy exactly when a batch that went into it has a dated record and an entry
   from the shop's certifier, and was made during a suspension or slaughtered by a refused method. That
   means that for that site and day, the register records some methods and the shop accepts none of
@@ -93,6 +134,16 @@ Verdicts:
 - The approval or suspension that's found for a batch is one of its site's, and covers that activity
   on that day.
 - A tray's trail has each batch that went into it once, and no other.
+
+Weights:
+- With weights on, each batch that went into a verified tray has a weight. Within the tolerance, no
+  more than that was taken from it, and unless it's a slaughter, it used at least that much.
+- What was taken from a batch is the exact sum over the deliveries and batches that were looked up,
+  each once. Those deliveries are just the ones that you name. That no batch is looked up but those
+  behind them is only tested.
+- Checking weights can turn VERIFIED into UNVERIFIED, and changes no other verdict.
+- Two runs that looked up the same records give each tray the same verdict, in whatever order the
+  records came. That reordering or repeating the codes leads to the same records is only tested.
 
 Cards:
 - Every tray of every delivery that you name gets a card, and so does a delivery that's unknown or
@@ -126,22 +177,25 @@ Questions and failed lookups:
   truly.
 - The advice that a card gives after a failed lookup, and that refused access doesn't print the token.
 - That a failed lookup adds no question when there's a real gap as well.
-- The rest of a card: the headlines' words, its batches' details, the order of cards, and how a date
-  is written.
+- Reading the weights, and adding up a batch's entries for one source.
+- The figures that a card or a question gives for a gap in the weights, and the list of who took how
+  much.
+- The rest of a card: the headlines' words, its weights, its batches' details, the order of cards, and
+  how a date is written.
 - Joining the lines into the text that's printed, where a server's text can't start a line of its own.
 - Calling the servers over HTTP and HTTPS, including ones that fail or hang, reading their JSON and the
   policy, and passing each answer on, unchanged, under the code that it was for.
 - Telling a faulty record from a reply that was cut off, or from a page that came in its place.
 - Working out today's date in Britain, and exit code 2.
-- That a run finishes, on chains and mixtures of 5,000 batches, and that a long record isn't copied
-  each time that it's referred to.
+- That a run finishes, on chains and mixtures of 5,000 batches, with weights off and on, and that a
+  long record isn't copied each time that it's referred to.
 
 The whole command is also compared with a model, with missing records, outages and suspensions placed
-anywhere behind a tray.
+anywhere behind a tray, and with weights that are changed or left out.
 
 ### Checked at run time
 
 A record or a policy is refused as it's read if a code or a method is blank, or a period ends before
-it starts. So is a policy with no certifier or no methods.
+it starts. So is a policy with no certifier, no methods or a tolerance outside 0 to 10.
 
 Nothing here can show that the supplier's or the certifier's records are true.

@@ -13,11 +13,12 @@ server = http.server.ThreadingHTTPServer(("127.0.0.1", int(os.environ["PORT"])),
 threading.Thread(target=server.serve_forever, daemon=True).start()
 
 url = f"http://127.0.0.1:{server.server_port}"
-settings = {**os.environ, "SUPPLIER_URL": f"{url}/supplier", "REGISTER_URL": f"{url}/register"}
 
 
-def run(*codes):
-    command = [os.environ["PROGRAM"], "--policy", project / "demo/policy.json", *codes]
+def run(*codes, folder=""):
+    servers = {"SUPPLIER_URL": f"{url}{folder}/supplier", "REGISTER_URL": f"{url}{folder}/register"}
+    settings = {**os.environ, **servers}
+    command = [os.environ["PROGRAM"], "--policy", project / f"demo{folder}/policy.json", *codes]
     done = subprocess.run(command, env=settings, capture_output=True, text=True, timeout=60)
     # The line that has today's date is left out.
     lines = [line for line in done.stdout.splitlines() if not line.startswith("Checked: ")]
@@ -28,6 +29,11 @@ expected = (project / "test/demo.out").read_text().strip()
 code, output = run("D-101", "D-102")
 assert (code, output) == (1, expected), (code, output)
 assert run("D-101")[0] == 0
+
+expected = (project / "test/weighed.out").read_text().strip()
+code, output = run("D-101", "D-103", folder="/weighed")
+assert (code, output) == (1, expected), (code, output)
+assert run("D-101", folder="/weighed")[0] == 0
 
 server.shutdown()
 server.server_close()
