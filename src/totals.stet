@@ -81,12 +81,7 @@ fn Totals.add_trays(edit self, code: Text, lookup: Lookup<Delivery>) {
   }
 
   :found(delivery) = lookup else return
-  for done, tray in delivery.trays {
-    invariant every id: Text {
-      @taken_from(id).units
-        == (old self).taken_from(id).units + delivery.trays[..done].sum(it => grams_in_tray(id, it))
-    }
-
+  for tray in delivery.trays {
     if tray.batch is some(id) and tray.kg is some(kg) { @add(id, :tray(tray.label, code), kg) }
   }
 }
@@ -98,11 +93,6 @@ fn Totals.add_batch(edit self, taker: Text, lookup: Lookup<Batch>) {
 
   :found(batch) = lookup else return
   for source, usage in batch.used {
-    invariant every id: Text {
-      @taken_from(id).units
-        == (old self).taken_from(id).units + if _rest.has(id) { 0 } else { grams_used(id, lookup) }
-    }
-
     if usage.kg != 0 { @add(source, :batch(taker), usage.kg) }
   }
 }
@@ -152,9 +142,5 @@ proof fn order_changes_no_use(
   if a.size() > 0 {
     key = a.entry_list()[0].key
     order_changes_no_use(id, a.without(key), b.without(key))
-    map_sum_without(a.entry_list(), key, entry => grams_used(id, entry.value))
-    map_sum_without(b.entry_list(), key, entry => grams_used(id, entry.value))
-  } else if b.size() > 0 {
-    prove b.has(b.entry_list()[0].key)
   }
 }

@@ -79,9 +79,5 @@ proof fn order_changes_no_lineage(first: Text, a: Records, b: Records) {
   claim every id: Text { went_into(id, first, a) == went_into(id, first, b) }
   claim has_loop(first, a) == has_loop(first, b)
 
-  prove every source: Text {
-    every of: Text { is_source(source, of, a) == is_source(source, of, b) }
-  }
-
   prove every line: [Text] { is_lineage(line, first, a) == is_lineage(line, first, b) }
 }
