@@ -1,9 +1,10 @@
 # Notes
 
 ## Open questions about the spec
-- **Should one faulty entry in `used` spoil the whole list?** Here an entry whose `kg` is missing or
-  faulty loses just that weight, and the others still count. But if an entry names no batch, we can't
-  tell whose weight is short, so the whole list counts as missing.
+- **With weights on, is it all right that `--tray` still looks up the other trays' batches?** The ticket
+  says to skip them. But any of them may have taken from this tray's batches, and only its record can
+  tell us, so skipping them could verify a tray against rule 11. Here they're looked up if the tray is
+  found, and just their sites are skipped. With weights off, both are skipped.
 
 ## Rules that must always hold
 1. A tray is verified only if every batch that went into it is, all the way back to slaughter.
@@ -25,6 +26,9 @@
     much taken from it.
 12. Checking weights can turn VERIFIED into UNVERIFIED, and changes no other verdict.
 13. Neither the order of the codes nor a repeated code changes a verdict.
+14. With `--tray`, every tray with that label in the deliveries that were read gets its card, and no
+    other tray does.
+15. A run that doesn't find the tray never exits with 0.
 
 ## Other rules
 - A tray with both a gap and a breach of the policy is outside the policy, and its card shows both.
@@ -70,6 +74,8 @@
 - Control characters in a server's text are printed as U+FFFD.
 - The tolerance is written with no point, so `2.0` is a bad policy, and so is `null`.
 - A weight goes by its value, so `10.3200` and `1.032e1` are both 10.32 kg.
+- An entry in `used` whose `kg` is missing or faulty loses just that weight. One that names no batch
+  makes the whole list count as missing.
 - If one of several entries for a source has no weight, what the batch used of that source is missing.
   The other entries still count as taken from it.
 - An unlisted source with no weight gets only the question about its being unlisted. The batch isn't
@@ -78,3 +84,9 @@
 - With weights on, "From" names each source once, and gives no figure where it's missing.
 - Trays in different deliveries are different trays, even if they have the same label.
 - A failed lookup in the register, or a code that can't be looked up, doesn't make the totals incomplete.
+- With `--tray`, the totals still cover every tray of the deliveries that are named. So the question on
+  too much taken lists all who took from the batch, even trays that aren't shown.
+- A card that says that the totals are incomplete reports a failed lookup, so the exit code is 3, even
+  if that lookup was behind a tray that isn't shown.
+- With `--tray`, a delivery whose code can't go in a web address keeps its card and its question.
+- A blank label after `--tray` is a bad argument, as a blank code is.
