@@ -31,7 +31,7 @@ fn records_shaped(shape: Shape, size: Int) -> Records {
 
 fn bytes_to_report_on(known: Records) -> Int {
   sim.bytes_allocated(() => {
-    found = Report(["D"], known, shop_policy(), jan(25))
+    found = Report(["D"], :every_tray, known, shop_policy(), jan(25))
     expect render(found.entries[0], found).contains("\nVERIFIED: ")
     expect questions.render(found).is_empty()
   })

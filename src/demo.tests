@@ -3,12 +3,16 @@ import json
 import ./records { Batch, Delivery, Records, Site }
 
 pub const policy: [u8] = embed "../demo/policy.json"
-const delivery_file: [u8] = embed "../demo/supplier/deliveries/D-101"
+const d_101_file: [u8] = embed "../demo/supplier/deliveries/D-101"
+const d_102_file: [u8] = embed "../demo/supplier/deliveries/D-102"
 const batch_files = embed "../demo/supplier/batches/"
 const site_files = embed "../demo/register/sites/"
 
 // It has one tray, T1, which was cut as C-20 from the slaughter S-10 at GB-2041.
-pub fn d_101() -> Delivery { json.decode<Delivery>(delivery_file) }
+pub fn d_101() -> Delivery { json.decode<Delivery>(d_101_file) }
+
+// Its T2 is the mixture M-30, of C-20 and C-21. Its T3 was cut as C-22 from the slaughter S-11.
+pub fn d_102() -> Delivery { json.decode<Delivery>(d_102_file) }
 
 pub fn batches_and_sites() -> Records {
   var known = Records {}

@@ -1,4 +1,4 @@
-// provenance [--policy FILE] CODE...
+// provenance [--policy FILE] [--tray LABEL] CODE...
 //
 // SUPPLIER_URL and REGISTER_URL say where the two servers are. README.md has their formats.
 import cli
@@ -10,7 +10,8 @@ import ./gather
 import ./policy
 import ./questions
 import ./records { Code }
-import ./report { Report, is_delivery_in_order, is_delivery_incomplete }
+import ./report { Report, is_delivery_in_order, is_delivery_incomplete, misses_the_tray }
+import ./selection { Selection }
 import ./services
 
 // Traces each tray of these deliveries back to slaughter, and checks every step against the
@@ -18,11 +19,14 @@ import ./services
 data Options {
   codes: Codes,       // the codes on the delivery notes
   policy: cli.File?,  // the shop's acceptance policy, if it isn't policy.json
+  tray: Code?,        // show only the tray that has exactly this label
 }
 
 type Codes = List<Code> where it.size > 0
 
-Options is cli.Cli { codes as "CODE", policy as "--policy FILE" }
+Options is cli.Cli {
+  codes as "CODE", policy as "--policy FILE", tray as "--tray LABEL"
+}
 
 // The records' dates are British, whatever this machine is set to.
 fn day_in_britain(now: Moment) -> Date {
@@ -48,13 +52,18 @@ fn print_report(found: Report) {
 }
 
 fn main() -> u8 {
-  // The report is on the codes that were given, the records that were fetched for them, the shop's
-  // policy and today's date.
-  claim before Report.new(codes, known, shop, today) {
+  // The report is on the codes and the label that were given, the records that were fetched for
+  // them, the shop's policy and today's date.
+  claim before Report.new(codes, selected, known, shop, today) {
     (any cli.read<Options>(_, _, _, _, _) returned options {
-      every code: Text {
-        codes.has(code) == any given in options.codes { given == code }
-      }
+      (if options.tray is some(label) {
+        selected == :labelled(label)
+      } else {
+        selected is :every_tray
+      })
+        and every code: Text {
+          codes.has(code) == any given in options.codes { given == code }
+        }
     })
       and (any gather.records_behind(asked, _) returned fetched {
         asked == codes and identical(fetched, known)
@@ -73,19 +82,20 @@ fn main() -> u8 {
     any print_report(printed) returned _ { identical(printed, found) }
   }
 
-  // Apart from --help, it exits with 0 exactly when all of those deliveries are in order.
+  // Apart from --help, it exits with 0 exactly when it finds what was asked for, all in order.
   claim if cli.read<Options> returned _ {
     (result == 0)
-      == any Report.new(codes, known, shop, today) returned _ {
-        every code in codes { is_delivery_in_order(code, known, shop, today) }
+      == any Report.new(codes, selected, known, shop, today) returned _ {
+        not misses_the_tray(codes, selected, known)
+          and every code in codes { is_delivery_in_order(code, selected, known, shop, today) }
       }
   }
 
-  // It exits with 3 exactly when a lookup behind one of them failed.
+  // It exits with 3 exactly when a lookup behind one of the cards failed.
   claim if cli.read<Options> returned _ {
     (result == 3)
-      == any Report.new(codes, known, _, _) returned _ {
-        any code in codes { is_delivery_incomplete(code, known) }
+      == any Report.new(codes, selected, known, _, _) returned _ {
+        any code in codes { is_delivery_incomplete(code, selected, known) }
       }
   }
 
@@ -97,8 +107,13 @@ fn main() -> u8 {
   servers = services.from_env() catch e { return io.report(2, "provenance: {e}") }
 
   codes = Set.of(options.codes.map(code => Text(code))).keys()
+  selected: Selection = if options.tray is some(label) { :labelled(label) } else { :every_tray }
   today = day_in_britain(Clock.now())
-  found = Report(codes, gather.records_behind(codes, servers), shop, today)
+  found = Report(codes, selected, gather.records_behind(codes, servers), shop, today)
+  if selected is :labelled(label) and not selected.is_found_in(found.known.deliveries) {
+    Log.line("provenance: no tray is labelled {label} in the deliveries that were read")
+  }
+
   print_report(found)
   found.exit_code()
 }

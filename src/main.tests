@@ -217,6 +217,9 @@ test "a bad command line, policy or setting gives 2, and nothing is asked" {
     for line in [
       "",
       "''",
+      "--tray T1",
+      "--tray '' Good",
+      "Good --tray",
       "--policy none.json Good",
       "--policy empty.json Good",
       "REGISTER_URL=x Good",
@@ -428,7 +431,7 @@ fn date(text: Str) -> Date { Date.parse(text) else panic("that's a date") }
 
 fn serve_demo() {
   Peers.known = demo.batches_and_sites()
-  Peers.deliveries = [demo.d_101()]
+  Peers.deliveries = [demo.d_101(), demo.d_102()]
 }
 
 // Has the register record just these methods for the abattoir.
@@ -439,9 +442,9 @@ fn record_methods(methods: [Str]) {
   })
 }
 
-fn run_demo() -> CommandResult {
+fn run_demo(line: Str = "D-101") -> CommandResult {
   write_file("policy.json", demo.policy)
-  run_command("D-101")
+  run_command(line)
 }
 
 // The lines below the heading of the questions.
@@ -897,6 +900,186 @@ test "a failed lookup in the register leaves the totals complete" {
     run = run_weighed()
     expect_run(run, "VERIFIED", "UNVERIFIED", [], exit_code: 3)
     expect not run.stdout.contains(incomplete)
+  })
+}
+
+// ## One tray
+
+fn run_tray(label: Str, codes: Str = "D-101 D-102") -> CommandResult {
+  run_demo("--tray {label} {codes}")
+}
+
+// Each card's title and verdict, in order.
+fn cards_in(run: CommandResult) -> List<Text> {
+  var cards = List<Text>()
+  lines = run.stdout.lines()
+  for at, line in lines {
+    if line.starts_with("== Tray ") or line.starts_with("== Delivery ") {
+      cards.push("{line}\n{lines[at + 1].cut(':').0}: ")
+    }
+  }
+
+  cards
+}
+
+fn not_found(label: Str) -> Text {
+  "provenance: no tray is labelled {label} in the deliveries that were read\n"
+}
+
+const about_s_11 = "1. Was batch S-11 really produced at site GB-2041 on 10 Dec 2026? The register shows a suspension: 7 Dec 2026 to 11 Dec 2026."
+
+test "--help has --tray" {
+  in_the_shop(() => {
+    expect run_command("--help").stdout.contains("\n  --tray LABEL ")
+  })
+}
+
+test "a verified tray is shown alone, whatever is wrong with the others" {
+  serve_demo()
+  if each(false, true) {
+    Peers.known.batches["C-22"] = :absent(:unavailable(:other("")))
+  }
+
+  in_the_shop(() => {
+    run = run_tray("T1")
+    expect run == run_demo("D-101") and run.exit_code == 0
+  })
+}
+
+test "only the shown tray's questions are asked, numbered from 1" {
+  serve_demo()
+  in_the_shop(() => {
+    shoulder = run_tray("T3")
+    expect cards_in(shoulder) == ["== Tray T3: Mutton shoulder ==\nOUTSIDE SHOP POLICY: "]
+    expect questions_in(shoulder) == [about_s_11, "   Affects tray T3 of delivery D-102."]
+
+    mince = run_tray("T2")
+    expect cards_in(mince) == ["== Tray T2: Lamb mince ==\nUNVERIFIED: "]
+    expect questions_in(mince) == [
+      "1. Can you send the record for batch C-21? Your server doesn't have it.",
+      "   Affects tray T2 of delivery D-102.",
+      "2. Which approval covered the mixing of batch M-30 at site GB-4417 on 17 Dec 2026? The register shows none.",
+      "   Affects tray T2 of delivery D-102.",
+    ]
+    expect shoulder.exit_code == 1 and mince.exit_code == 1
+  })
+}
+
+test "the last --tray counts" {
+  serve_demo()
+  in_the_shop(() => {
+    expect run_demo("--tray T2 --tray T3 D-101 D-102") == run_tray("T3")
+  })
+}
+
+test "a gap or an outage that two trays share is reported for just the one that's shown" {
+  serve_demo()
+  in_the_shop(() => {
+    set_peer_behavior("supplier", Behavior { path: "/batches/S-10", response: :status(404) })
+    gap = run_tray("T1")
+    expect gap.exit_code == 1 and cards_in(gap) == [t1_unverified]
+    expect questions_in(gap)
+      == ["1. Can you send the record for batch S-10? Your server doesn't have it.", affects_t1]
+    expect not "{gap.stdout}{gap.stderr}".contains("T2")
+
+    set_peer_behavior("supplier", Behavior { path: "/batches/S-10", response: :status(503) })
+    outage = run_tray("T1")
+    expect outage.exit_code == 3 and cards_in(outage) == [t1_unverified]
+    expect questions_in(outage).is_empty()
+  })
+}
+
+test "each tray with the label gets its card, in the order of the codes" {
+  serve_demo()
+  Peers.deliveries[1].trays[1].label = "T1"
+  in_the_shop(() => {
+    run = run_tray("T1", "D-102 D-101 D-102")
+    expect cards_in(run) == ["== Tray T1: Mutton shoulder ==\nOUTSIDE SHOP POLICY: ", t1_verified]
+    expect questions_in(run) == [about_s_11, "   Affects tray T1 of delivery D-102."]
+    expect run.exit_code == 1
+  })
+}
+
+test "a label that no tray has exactly is named, and gives 2" {
+  serve_demo()
+  in_the_shop(() => {
+    label = each("T9", "t1", "T", "T11")
+    expect run_tray(label) == CommandResult { exit_code: 2, stderr: not_found(label) }
+  })
+}
+
+test "a delivery that wasn't read keeps its card, since the tray may be in it" {
+  serve_demo()
+  in_the_shop(() => {
+    path = "/deliveries/D-999"
+    Peers.files["D-999"] = json.parse(json.encode(demo.d_101())).tree()
+    (behavior, exit_code, asked) = each(
+      (
+        Behavior { path, response: :status(404) },
+        1,
+        "1. Can you send the record for delivery D-999? Your server doesn't have it.",
+      ),
+      (
+        Behavior { path },
+        1,
+        "1. Can you correct the record for delivery D-999? We couldn't read it (it's the record for D-101).",
+      ),
+      (Behavior { path, response: :status(503) }, 3, ""),
+    )
+    set_peer_behavior("supplier", behavior)
+    d_999 = "== Delivery D-999 ==\nUNVERIFIED: "
+
+    hit = run_tray("T1", "D-101 D-999")
+    expect cards_in(hit) == [t1_verified, d_999] and hit.stderr == ""
+
+    miss = run_tray("T9", "D-101 D-999")
+    expect cards_in(miss) == [d_999] and miss.stderr == not_found("T9")
+
+    for run in [hit, miss] {
+      expect run.exit_code == exit_code and questions_in(run).join("\n") == asked
+    }
+  })
+}
+
+test "a delivery whose code can't be looked up keeps its card too" {
+  in_the_shop(() => {
+    expect run_tray("T1", "..") == CommandResult { ..run_demo(".."), stderr: not_found("T1") }
+  })
+}
+
+test "a delivery with no trays gets no card when we're looking for one tray" {
+  serve_demo()
+  Peers.deliveries[1].trays.clear()
+  in_the_shop(() => {
+    run = run_tray("T1")
+    expect run == run_demo("D-101") and run.exit_code == 0
+    expect run_tray("T1", "D-102") == CommandResult { exit_code: 2, stderr: not_found("T1") }
+  })
+}
+
+test "one tray is shown with its weight" {
+  serve_weighed()
+  in_the_shop(() => {
+    run = run_weighed("--tray T1 D-101")
+    expect run == run_weighed("D-101") and run.exit_code == 0
+    expect cards_in(run) == [t1_verified] and run.stdout.contains("\nWeight:      10 kg\n")
+  })
+}
+
+test "what the trays that aren't shown took from a batch still counts, and so do their batches" {
+  (codes, kg, taken, other) = each(
+    ("D-101 D-103", "10", "17.5", "tray T4 of delivery D-103 took 7.5"),
+    ("D-101 D-102", "11", "17", "batch M-30 took 6"),
+  )
+  serve_weighed()
+  set_field(t1_kg, kg)
+  in_the_shop(() => {
+    run = run_weighed("--tray T1 {codes}")
+    expect run.exit_code == 1 and cards_in(run) == [t1_unverified]
+    expect questions_in(run) == [
+      "1. Can you check the weights for batch C-20? It weighed 16 kg, but {taken} kg was taken from it. Of that, tray T1 of delivery D-101 took {kg} kg, {other} kg.",
+      affects_t1,
+    ]
   })
 }
 

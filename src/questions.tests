@@ -81,7 +81,13 @@ fn bytes_to_ask_about(tray_count: Int) -> Int {
 
   known.deliveries["D"] = :found(Delivery { code: "D", date: jan(15), trays })
   sim.bytes_allocated(() => {
-    found = Report(["D"], known, Policy { ..shop_policy(), weight_tolerance_percent: 2 }, jan(25))
+    found = Report(
+      ["D"],
+      :every_tray,
+      known,
+      Policy { ..shop_policy(), weight_tolerance_percent: 2 },
+      jan(25),
+    )
     expect found.entries.all(entry => entry.verdict() is :unverified)
     expect lines_for(found) is [_, asked, _] and asked.count(" took 10 kg") == tray_count
   })

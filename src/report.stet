@@ -2,18 +2,22 @@
 import time { Date }
 import ./policy { Policy }
 import ./records { Absence, Records, Tray }
+import ./selection { Selection }
 import ./totals { Totals }
 import ./trace { Trail, has_failed_lookup, is_all_in_order, is_true_trail, trace }
 
 pub data TracedTray { tray: Tray, delivered: Date, trail: Trail }
 
-// A delivery gives one entry for each tray, or else one that says why it has none.
+// A delivery gives one entry for each selected tray, or else one that says why it has no trays.
+// One that lists none gives no entry if we're looking for a label.
 pub data Entry { delivery: Text, subject: Subject }
 pub type Subject = tray(TracedTray) | no_trays | no_delivery(Absence)
 
-// Each entry is true to the records, and no tray of the deliveries in `codes` is left out.
+// Each entry is true to the records and was asked for. Of the deliveries in `codes`, nothing that
+// was asked for is left out.
 pub type Report {
   pub readonly codes: List<Text>,
+  pub readonly selected: Selection,
   pub readonly entries: List<Entry>,
   pub readonly known: Records,
   pub readonly totals: Totals,
@@ -21,9 +25,11 @@ pub type Report {
   pub readonly today: Date,
 }
   claim every entry in @entries {
-    @codes.has(entry.delivery) and is_true_to(entry, @known, @shop, @today)
+    @codes.has(entry.delivery)
+      and is_asked_for(entry, @selected)
+      and is_true_to(entry, @known, @shop, @today)
   }
-  claim every code in @codes { covers(@entries, code, @known) }
+  claim every code in @codes { covers(@entries, code, @selected, @known) }
 
 // ## The terms that the claims use
 
@@ -40,48 +46,86 @@ pub spec fn is_true_to(entry: Entry, known: Records, shop: Policy, today: Date) 
   }
 }
 
-// The delivery has an entry, and so does each of its trays.
-spec fn covers(entries: [Entry], code: Text, known: Records) -> Bool {
-  (any entry in entries { entry.delivery == code })
+// If we're looking for a label, the entry is about a tray that has it, or a delivery that may.
+spec fn is_asked_for(entry: Entry, selected: Selection) -> Bool {
+  :labelled(label) = selected else return true
+  match entry.subject {
+    :tray(traced) => traced.tray.label == label
+    :no_trays => false
+    :no_delivery(_) => true
+  }
+}
+
+// The delivery has an entry, unless it was read and we're looking for a label. Each of its trays
+// has one, unless we're looking for another label.
+spec fn covers(entries: [Entry], code: Text, selected: Selection, known: Records) -> Bool {
+  ((selected is :labelled(_) and known.delivery(code) is :found(_))
+      or any entry in entries { entry.delivery == code })
     and (known.delivery(code) is not :found(delivery) or every tray in delivery.trays {
-      any entry in entries {
+      (selected is :labelled(label) and tray.label != label) or any entry in entries {
         entry.delivery == code and entry.subject is :tray(traced) and traced.tray == tray
       }
     })
 }
 
-// The delivery has trays, and the records of every one are all in order.
-pub spec fn is_delivery_in_order(code: Text, known: Records, shop: Policy, today: Date) -> Bool {
+// The delivery was read, and the records of each selected tray are all in order. It has trays,
+// unless we're looking for a label.
+pub spec fn is_delivery_in_order(
+  code: Text,
+  selected: Selection,
+  known: Records,
+  shop: Policy,
+  today: Date,
+) -> Bool {
   known.delivery(code) is :found(delivery)
-    and delivery.trays.size > 0
-    and every tray in delivery.trays { is_all_in_order(tray, delivery.date, known, shop, today) }
+    and (delivery.trays.size > 0 or selected is :labelled(_))
+    and every tray in delivery.trays {
+      not selected.includes(tray) or is_all_in_order(tray, delivery.date, known, shop, today)
+    }
 }
 
-// We failed to get at the delivery's record, or at one that's behind a tray of it.
-pub spec fn is_delivery_incomplete(code: Text, known: Records) -> Bool {
+// We failed to get at the delivery's record, or at one that's behind a selected tray of it.
+pub spec fn is_delivery_incomplete(code: Text, selected: Selection, known: Records) -> Bool {
   match known.delivery(code) {
-    :found(delivery) => any tray in delivery.trays { has_failed_lookup(tray, known) }
+    :found(delivery) => any tray in delivery.trays {
+      selected.includes(tray) and has_failed_lookup(tray, known)
+    }
     :absent(why) => why is :unavailable(_)
+  }
+}
+
+// We're looking for a label, and none of the deliveries that were read has it.
+pub spec fn misses_the_tray(codes: [Text], selected: Selection, known: Records) -> Bool {
+  selected is :labelled(label) and every code in codes {
+    known.delivery(code) is not :found(delivery)
+      or every tray in delivery.trays { tray.label != label }
   }
 }
 
 // ## Making a report
 
-pub fn Report.new(codes: [Text], take known: Records, shop: Policy, today: Date) -> Report {
-  claim result.codes == codes and identical(result.known, old known)
+pub fn Report.new(
+  codes: [Text],
+  selected: Selection,
+  take known: Records,
+  shop: Policy,
+  today: Date,
+) -> Report {
+  claim result.codes == codes and result.selected == selected and identical(result.known, old known)
   claim result.shop == shop and result.today == today
 
   totals = Totals(known)
   var entries = List<Entry>()
   for code in codes {
-    entries.append(entries_for(code, known, totals, shop, today))
+    entries.append(entries_for(code, selected, known, totals, shop, today))
   }
 
-  Report { codes, entries, known, totals, shop, today }
+  Report { codes, selected, entries, known, totals, shop, today }
 }
 
 fn entries_for(
   code: Text,
+  selected: Selection,
   known: Records,
   totals: Totals,
   shop: Policy,
@@ -90,20 +134,25 @@ fn entries_for(
   proved require totals.is_true_to(known)
 
   claim every entry in result {
-    entry.delivery == code and is_true_to(entry, known, shop, today)
+    entry.delivery == code
+      and is_asked_for(entry, selected)
+      and is_true_to(entry, known, shop, today)
   }
 
-  claim covers(result, code, known)
+  claim covers(result, code, selected, known)
 
   delivery = match known.delivery(code) {
     :found(record) => record
     :absent(why) => return [Entry { delivery: code, subject: :no_delivery(why) }]
   }
 
-  if delivery.trays.is_empty() { return [Entry { delivery: code, subject: :no_trays }] }
+  if delivery.trays.is_empty() and selected is :every_tray {
+    return [Entry { delivery: code, subject: :no_trays }]
+  }
 
   var entries = List<Entry>()
   for tray in delivery.trays {
+    if not selected.includes(tray) { continue }
     trail = trace(tray, delivery, known, totals, shop, today)
     traced = TracedTray { tray, delivered: delivery.date, trail }
     entries.push(Entry { delivery: code, subject: :tray(traced) })
@@ -128,10 +177,16 @@ fn Entry.is_incomplete(self) -> Bool {
 }
 
 pub fn Report.exit_code(self) -> u8 {
-  claim (result == 0) == every code in @codes { is_delivery_in_order(code, @known, @shop, @today) }
-  claim (result == 3) == any code in @codes { is_delivery_incomplete(code, @known) }
-  claim result is 0 | 1 | 3
+  claim (result == 0)
+    == (not misses_the_tray(@codes, @selected, @known)
+      and every code in @codes { is_delivery_in_order(code, @selected, @known, @shop, @today) })
+  claim (result == 2)
+    == (misses_the_tray(@codes, @selected, @known)
+      and every code in @codes { @known.delivery(code) is :found(_) })
+  claim (result == 3) == any code in @codes { is_delivery_incomplete(code, @selected, @known) }
+  claim result is 0..=3
 
+  if @entries.is_empty() and @selected is :labelled(_) { return 2 }
   if @entries.all(entry => entry.verdict() is :verified) { return 0 }
   if @entries.any(entry => entry.is_incomplete()) { 3 } else { 1 }
 }
