@@ -91,11 +91,11 @@ fn main() -> u8 {
       }
   }
 
-  // It exits with 3 exactly when a lookup behind one of the cards failed.
+  // It exits with 3 exactly when a lookup that one of the cards depends on failed.
   claim if cli.read<Options> returned _ {
     (result == 3)
-      == any Report.new(codes, selected, known, _, _) returned _ {
-        any code in codes { is_delivery_incomplete(code, selected, known) }
+      == any Report.new(codes, selected, known, shop, _) returned _ {
+        any code in codes { is_delivery_incomplete(code, selected, known, shop) }
       }
   }
 

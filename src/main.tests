@@ -1083,6 +1083,16 @@ test "what the trays that aren't shown took from a batch still counts, and so do
   })
 }
 
+test "incomplete totals give 3, though the lookup that failed was behind a tray that isn't shown" {
+  serve_weighed()
+  in_the_shop(() => {
+    set_peer_behavior("supplier", Behavior { path: "/batches/M-30", response: :status(503) })
+    run = run_weighed("--tray T1 D-101 D-102")
+    expect cards_in(run) == [t1_unverified] and run.stdout.contains(incomplete)
+    expect run.exit_code == 3 and questions_in(run).is_empty()
+  })
+}
+
 // ## The whole command against a model
 
 // Runs the command on a delivery that has a tray of each of these parts.

@@ -3,7 +3,7 @@ import time { Date }
 import ./policy { Policy }
 import ./records { Absence, Records, Tray }
 import ./selection { Selection }
-import ./totals { Totals }
+import ./totals { Totals, may_be_short }
 import ./trace { Trail, has_failed_lookup, is_all_in_order, is_true_trail, trace }
 
 pub data TracedTray { tray: Tray, delivered: Date, trail: Trail }
@@ -84,11 +84,18 @@ pub spec fn is_delivery_in_order(
     }
 }
 
-// We failed to get at the delivery's record, or at one that's behind a selected tray of it.
-pub spec fn is_delivery_incomplete(code: Text, selected: Selection, known: Records) -> Bool {
+// We failed to get at the delivery's record, or at one that's behind a selected tray of it. Or
+// weights are on, and the totals for such a tray may be short.
+pub spec fn is_delivery_incomplete(
+  code: Text,
+  selected: Selection,
+  known: Records,
+  shop: Policy,
+) -> Bool {
   match known.delivery(code) {
     :found(delivery) => any tray in delivery.trays {
-      selected.includes(tray) and has_failed_lookup(tray, known)
+      selected.includes(tray)
+        and (has_failed_lookup(tray, known) or (shop.checks_weights() and may_be_short(known)))
     }
     :absent(why) => why is :unavailable(_)
   }
@@ -167,10 +174,10 @@ pub fn Entry.verdict(self) -> trace.Verdict {
   if @subject is :tray(traced) { traced.trail.verdict() } else { :unverified }
 }
 
-// Whether a lookup failed, so that another run might give a different answer.
+// Whether the card reports a failed lookup, so that another run might give a different answer.
 fn Entry.is_incomplete(self) -> Bool {
   match @subject {
-    :tray(traced) => traced.trail.is_incomplete()
+    :tray(traced) => traced.trail.is_incomplete() or traced.trail.findings.has(:totals_incomplete)
     :no_trays => false
     :no_delivery(why) => why is :unavailable(_)
   }
@@ -183,7 +190,8 @@ pub fn Report.exit_code(self) -> u8 {
   claim (result == 2)
     == (misses_the_tray(@codes, @selected, @known)
       and every code in @codes { @known.delivery(code) is :found(_) })
-  claim (result == 3) == any code in @codes { is_delivery_incomplete(code, @selected, @known) }
+  claim (result == 3)
+    == any code in @codes { is_delivery_incomplete(code, @selected, @known, @shop) }
   claim result is 0..=3
 
   if @entries.is_empty() and @selected is :labelled(_) { return 2 }
