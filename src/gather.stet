@@ -1,6 +1,9 @@
-// Collects all the records behind some deliveries, and asks for each one only once.
+// Collects the records that the selected trays depend on, and asks for each one only once.
 import tasks
+import ./lineage { batches_in }
+import ./policy { Policy }
 import ./records { Batch, Delivery, Lookup, Records }
+import ./selection { Selection }
 import ./services { Services }
 
 // These are small firms' servers, so we don't send them everything at once.
@@ -8,28 +11,40 @@ const max_calls = 8
 
 type Lookups<T> = Map<Text, Lookup<T>>
 
-pub fn records_behind(codes: [Text], servers: Services) -> Records {
-  // Every record that a tray depends on is looked up. No other delivery is, to swell the totals.
+pub fn records_behind(
+  codes: [Text],
+  selected: Selection,
+  shop: Policy,
+  servers: Services,
+) -> Records {
+  // Every record that a selected tray depends on is looked up. No other delivery is, to swell the
+  // totals.
   claim every code: Text { result.deliveries.has(code) == codes.has(code) }
   claim every _, lookup in result.deliveries {
     if lookup is :found(delivery) {
       every tray in delivery.trays {
-        if tray.batch is some(id) { result.batches.has(id) }
+        if selected.includes(tray) and tray.batch is some(id) { result.batches.has(id) }
       }
     }
   }
 
   claim every _, lookup in result.batches {
     if lookup is :found(batch) {
-      (batch.site is not some(id) or result.sites.has(id))
+      (selected is :labelled(_) or batch.site is not some(id) or result.sites.has(id))
         and every source in batch.sources { result.batches.has(source) }
     }
   }
 
   deliveries = look_up(codes, code => servers.delivery(code))
-  batches = batches_behind(batches_named(deliveries), servers)
-  sites = look_up(sites_named(batches).keys(), id => servers.site(id))
-  Records { deliveries, batches, sites }
+
+  // Another tray's batch may have taken from one of ours, and only its own record would say so.
+  needs_totals = shop.checks_weights() and selected.is_found_in(deliveries)
+  followed: Selection = if needs_totals { :every_tray } else { selected }
+  batches = batches_behind(batches_named(deliveries, followed), servers)
+
+  var known = Records { deliveries, batches }
+  known.sites = look_up(sites_behind(selected, known).keys(), id => servers.site(id))
+  known
 }
 
 fn look_up<T: Owned>(ids: [Text], ask: concurrent fn(Text) -> Lookup<T>) -> Lookups<T> {
@@ -76,11 +91,11 @@ fn add_all(edit batches: Lookups<Batch>, more: Lookups<Batch>) {
   for id, lookup in more { batches[id] = lookup }
 }
 
-fn batches_named(deliveries: Lookups<Delivery>) -> Set<Text> {
+fn batches_named(deliveries: Lookups<Delivery>, selected: Selection) -> Set<Text> {
   claim every _, lookup in deliveries {
     if lookup is :found(delivery) {
       every tray in delivery.trays {
-        if tray.batch is some(id) { result.has(id) }
+        if selected.includes(tray) and tray.batch is some(id) { result.has(id) }
       }
     }
   }
@@ -89,7 +104,7 @@ fn batches_named(deliveries: Lookups<Delivery>) -> Set<Text> {
   for _, lookup in deliveries {
     :found(delivery) = lookup else continue
     for tray in delivery.trays {
-      if tray.batch is some(id) { ids.add(id) }
+      if selected.includes(tray) and tray.batch is some(id) { ids.add(id) }
     }
   }
 
@@ -110,6 +125,19 @@ fn new_sources(generation: Lookups<Batch>, so_far: Lookups<Batch>) -> Set<Text> 
     :found(batch) = lookup else continue
     for source in batch.sources {
       if not so_far.has(source) { ids.add(source) }
+    }
+  }
+
+  ids
+}
+
+fn sites_behind(selected: Selection, known: Records) -> Set<Text> {
+  if selected is :every_tray { return sites_named(known.batches) }
+
+  var ids = Set<Text>()
+  for first in batches_named(known.deliveries, selected) {
+    for step in batches_in(first, known) {
+      if known.batch(step) is :found(batch) and batch.site is some(id) { ids.add(id) }
     }
   }
 

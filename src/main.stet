@@ -65,8 +65,8 @@ fn main() -> u8 {
           codes.has(code) == any given in options.codes { given == code }
         }
     })
-      and (any gather.records_behind(asked, _) returned fetched {
-        asked == codes and identical(fetched, known)
+      and (any gather.records_behind(asked, trays, rules, _) returned fetched {
+        asked == codes and trays == selected and rules == shop and identical(fetched, known)
       })
       and (any policy.parse(_) returned parsed { parsed == shop })
       and (any Clock.now() returned now { day_in_britain(now) == today })
@@ -109,7 +109,8 @@ fn main() -> u8 {
   codes = Set.of(options.codes.map(code => Text(code))).keys()
   selected: Selection = if options.tray is some(label) { :labelled(label) } else { :every_tray }
   today = day_in_britain(Clock.now())
-  found = Report(codes, selected, gather.records_behind(codes, servers), shop, today)
+  found =
+    Report(codes, selected, gather.records_behind(codes, selected, shop, servers), shop, today)
   if selected is :labelled(label) and not selected.is_found_in(found.known.deliveries) {
     Log.line("provenance: no tray is labelled {label} in the deliveries that were read")
   }

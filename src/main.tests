@@ -1,8 +1,8 @@
 // These tests run the real main against a fake supplier and a fake register.
 import json { Json }
 import server/scenarios {
-  Behavior, CommandResult, FakeResponse, PeerRequest, Peers, checkpoint, move_clock, peer_address,
-  run_command, set_peer, set_peer_behavior, write_file,
+  Behavior, Checkpoint, CommandResult, FakeResponse, PeerRequest, Peers, checkpoint, move_clock,
+  peer_address, run_command, set_peer, set_peer_behavior, write_file,
 }
 import ./demo
 import ./flaws { Flaw, Flaws, Part, exit_code_for, flaws_behind, records_with, verdict_for }
@@ -1090,6 +1090,44 @@ test "incomplete totals give 3, though the lookup that failed was behind a tray 
     run = run_weighed("--tray T1 D-101 D-102")
     expect cards_in(run) == [t1_unverified] and run.stdout.contains(incomplete)
     expect run.exit_code == 3 and questions_in(run).is_empty()
+  })
+}
+
+// The code in each request since then, sorted.
+fn looked_up(since: Checkpoint) -> Text {
+  paths = since.outgoing_calls("GET").map(call => Text(call.text.words().list()[1]))
+  paths.map(path => Text(path.cut_last('/').1 else "")).sorted().join(" ")
+}
+
+test "the other trays' batches and sites aren't looked up" {
+  (label, expected) = each(
+    ("T1", "C-20 D-101 D-102 GB-2041 GB-4417 S-10"),
+    ("T2", "C-20 C-21 D-101 D-102 GB-2041 GB-4417 M-30 S-10"),
+    ("T9", "D-101 D-102"),
+    ("t1", "D-101 D-102"),
+    ("T", "D-101 D-102"),
+  )
+  serve_demo()
+  in_the_shop(() => {
+    since = checkpoint()
+    _ = run_tray(label)
+    expect looked_up(since) == expected
+  })
+}
+
+test "the other trays' batches are looked up just for a tray's totals, and their sites never are" {
+  (label, is_weighed, expected) = each(
+    ("T1", true, "C-20 C-21 C-22 D-101 D-102 GB-2041 GB-4417 M-30 S-10 S-11 S-12"),
+    ("T1", false, "C-20 D-101 D-102 GB-2041 GB-4417 S-10"),
+    ("T9", true, "D-101 D-102"),
+  )
+  serve_weighed()
+  set_field("M-30/site", `"GB-9"`)
+  if not is_weighed { set_field("policy/weight_tolerance_percent", none) }
+  in_the_shop(() => {
+    since = checkpoint()
+    _ = run_weighed("--tray {label} D-101 D-102")
+    expect looked_up(since) == expected
   })
 }
 
