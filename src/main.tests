@@ -1201,6 +1201,11 @@ fn asked_in(run: CommandResult) -> List<Text> {
     .map(line => Text(line.cut(' ').1 else ""))
 }
 
+fn set_tolerance(percent: policy.Tolerance?) {
+  shop = policy.Policy { ..shop_policy(), weight_tolerance_percent: percent }
+  write_file("policy.json", json.encode(shop))
+}
+
 fn expect_weighed(changes: [Change], flawed: Flaws, percent: policy.Tolerance) {
   weighed = scales_after(changes)
   Peers.known = records_with(flawed)
@@ -1211,11 +1216,7 @@ fn expect_weighed(changes: [Change], flawed: Flaws, percent: policy.Tolerance) {
 
   in_the_shop(() => {
     off = run_command("early late")
-    write_file("policy.json", json.encode(policy.Policy {
-      ..shop_policy(),
-      weight_tolerance_percent: percent,
-    }))
-
+    set_tolerance(percent)
     on = run_command("early late")
     reordered = run_command("late early late")
 
@@ -1260,4 +1261,55 @@ test "weights and other flaws together have the effect that the model says" (
 
 test "with weights that balance, any one flaw has the effect that the model says" {
   expect_weighed([], Map.of_pairs([(each(Part.all), each(Flaw.all))]), 0)
+}
+
+// ## One tray against the whole run
+
+// The tray has the same card and questions as in a run without --tray, and the exit code goes by
+// that card.
+fn expect_same_alone(label: Str, codes: Str) {
+  whole = run_command(codes)
+  alone = run_command("--tray {label} {codes}")
+  shown = card_of(label, alone)
+  expect cards_in(alone).size == 1 and alone.stderr == ""
+  expect shown.trim_end() == card_of(label, whole).trim_end()
+
+  var expected = List<Text>()
+  for pair in questions_in(whole).chunks(2) {
+    if pair[1].contains("tray {label} ") { expected.push(pair[0].cut(' ').1 else "") }
+  }
+
+  expect asked_in(alone).sorted() == expected.sorted()
+  for pair in questions_in(alone).chunks(2) {
+    expect pair[1].starts_with("   Affects tray {label} ") and pair[1].count("tray ") == 1
+  }
+
+  reports_failure =
+    ["couldn't be looked up", "The register's entry for site"].any(words => shown.contains(words))
+  is_verified = verdict_of(label, alone) == "VERIFIED"
+  expect alone.exit_code == if is_verified { 0 } else if reports_failure { 3 } else { 1 }
+}
+
+test "a tray reads the same alone, wherever one flaw is" {
+  Peers.known = records_with(Map.of_pairs([(each(Part.all), each(Flaw.all))]))
+  Peers.files = scales_after([]).files(Peers.known)
+  in_the_shop(() => {
+    set_tolerance(each(none, 0))
+    for label in ["0", "1"] { expect_same_alone(label, "early late") }
+  })
+}
+
+test "a tray reads the same alone, whatever the weights and the flaws" (
+  changes: List<Change>,
+  flawed: Flaws,
+  percent: policy.Tolerance?,
+  pick: Size,
+) {
+  weighed = scales_after(changes)
+  Peers.known = records_with(flawed)
+  Peers.files = weighed.files(Peers.known)
+  in_the_shop(() => {
+    set_tolerance(percent)
+    expect_same_alone("{pick % weighed.trays.size}", "early late")
+  })
 }

@@ -1,7 +1,7 @@
 #!/usr/bin/env python3
 # Runs the built program on records far larger than a shop's: a long chain, a wide mixture, batches
 # that are split and mixed again and again, a delivery of many trays, and some very long records.
-# Each is run with weights off, and then on.
+# Each is run with weights off, and then on. Most are also run for just one tray.
 import collections
 import http.server
 import json
@@ -90,19 +90,18 @@ url = f"http://127.0.0.1:{server.server_port}"
 settings = {**os.environ, "SUPPLIER_URL": url, "REGISTER_URL": url}
 
 
-def check(code, exit_code, verified, steps, **options):
+def check(line, exit_code, verified, steps, **options):
     with open("policy.json", "w") as policy:
         json.dump(dict(certifier="P", accepted_methods=["unstunned"], **options), policy)
 
     requests.clear()
     start = time.monotonic()
-    done = subprocess.run(
-        [os.environ["PROGRAM"], code], env=settings, capture_output=True, text=True, timeout=120
-    )
-    print(f"{code} {options}: {time.monotonic() - start:.1f} s")
+    command = [os.environ["PROGRAM"], *line.split()]
+    done = subprocess.run(command, env=settings, capture_output=True, text=True, timeout=120)
+    print(f"{line} {options}: {time.monotonic() - start:.1f} s")
     found = (done.returncode, done.stdout.count("\nVERIFIED: "), done.stdout.count("\n  Batch "))
-    assert found == (exit_code, verified, steps), (code, found, done.stderr)
-    assert set(requests.values()) == {1}, code
+    assert found == (exit_code, verified, steps), (line, found, done.stderr)
+    assert set(requests.values()) == {1}, line
     return done.stdout
 
 
@@ -119,3 +118,12 @@ for case in [
 
 check("one-lamb", 0, size, size)
 assert check("one-lamb", 1, 0, size, weight_tolerance_percent=0).count(" took 10 kg") == size
+
+for options in [{}, {"weight_tolerance_percent": 0}]:
+    check("--tray T0 chain wide", 0, 2, 2 * (size + 1), **options)
+    check("--tray T0 remixed", 0, 1, 400, **options)
+    check("--tray T0 repeats", 0, 1, 3, **options)
+    check("--tray T7 trays", 0, 1, 1, **options)
+    assert len(requests) == (size + 2 if options else 3), len(requests)
+
+assert check("--tray T7 one-lamb", 1, 0, 1, weight_tolerance_percent=0).count(" took 10 kg") == size
