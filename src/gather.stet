@@ -1,8 +1,8 @@
 // Collects the records that the selected trays depend on, and asks for each one only once.
 import tasks
-import ./lineage { batches_in }
+import ./lineage { batches_in, more_records_keep_lineages, went_into }
 import ./policy { Policy }
-import ./records { Batch, Delivery, Lookup, Records }
+import ./records { Batch, Delivery, Lookup, Records, Tray }
 import ./selection { Selection }
 import ./services { Services }
 
@@ -10,6 +10,41 @@ import ./services { Services }
 const max_calls = 8
 
 type Lookups<T> = Map<Text, Lookup<T>>
+
+// ## The terms that the claims use
+
+// A selected tray names this batch as its own.
+spec fn is_named(id: Text, selected: Selection, deliveries: Lookups<Delivery>) -> Bool {
+  any _, lookup in deliveries {
+    lookup is :found(delivery) and names(delivery.trays, id, selected)
+  }
+}
+
+spec fn names(trays: [Tray], id: Text, selected: Selection) -> Bool {
+  any tray in trays {
+    selected.includes(tray) and tray.batch is some(own) and own == id
+  }
+}
+
+// This batch went into a selected tray.
+spec fn is_behind(id: Text, selected: Selection, known: Records) -> Bool {
+  any first: Text {
+    is_named(first, selected, known.deliveries) and went_into(id, first, known)
+  }
+}
+
+// A batch that went into a selected tray was made at this site.
+spec fn is_site_behind(site: Text, selected: Selection, known: Records) -> Bool {
+  any id: Text {
+    is_behind(id, selected, known) and was_made_at(site, id, known)
+  }
+}
+
+spec fn was_made_at(site: Text, id: Text, known: Records) -> Bool {
+  known.batch(id) is :found(batch) and batch.site is some(own) and own == site
+}
+
+// ## The lookups
 
 pub fn records_behind(
   codes: [Text],
@@ -35,6 +70,18 @@ pub fn records_behind(
     }
   }
 
+  // If we're looking for a label, the register is asked about that tray's sites, and no others.
+  claim if selected is :labelled(_) {
+    every id: Text { result.sites.has(id) == is_site_behind(id, selected, result) }
+  }
+
+  // With weights on, showing just one tray leaves no other tray's batches out of the totals.
+  claim if shop.checks_weights() and selected.is_found_in(result.deliveries) {
+    every id: Text {
+      if is_named(id, :every_tray, result.deliveries) { result.batches.has(id) }
+    }
+  }
+
   deliveries = look_up(codes, code => servers.delivery(code))
 
   // Another tray's batch may have taken from one of ours, and only its own record would say so.
@@ -43,7 +90,10 @@ pub fn records_behind(
   batches = batches_behind(batches_named(deliveries, followed), servers)
 
   var known = Records { deliveries, batches }
+  spec without_sites = known
   known.sites = look_up(sites_behind(selected, known).keys(), id => servers.site(id))
+  proof more_records_keep_lineages(without_sites, known)
+  proof more_records_keep_lineages(known, without_sites)
   known
 }
 
@@ -92,18 +142,23 @@ fn add_all(edit batches: Lookups<Batch>, more: Lookups<Batch>) {
 }
 
 fn batches_named(deliveries: Lookups<Delivery>, selected: Selection) -> Set<Text> {
-  claim every _, lookup in deliveries {
-    if lookup is :found(delivery) {
-      every tray in delivery.trays {
-        if selected.includes(tray) and tray.batch is some(id) { result.has(id) }
-      }
-    }
-  }
+  claim every id: Text { result.has(id) == is_named(id, selected, deliveries) }
 
   var ids = Set<Text>()
   for _, lookup in deliveries {
+    invariant every id: Text {
+      ids.has(id) == any code, earlier in deliveries {
+        not _rest.has(code) and earlier is :found(record) and names(record.trays, id, selected)
+      }
+    }
+
     :found(delivery) = lookup else continue
-    for tray in delivery.trays {
+    spec had = ids
+    for done, tray in delivery.trays {
+      invariant every id: Text {
+        ids.has(id) == (had.has(id) or names(delivery.trays[..done], id, selected))
+      }
+
       if selected.includes(tray) and tray.batch is some(id) { ids.add(id) }
     }
   }
@@ -132,13 +187,30 @@ fn new_sources(generation: Lookups<Batch>, so_far: Lookups<Batch>) -> Set<Text> 
 }
 
 fn sites_behind(selected: Selection, known: Records) -> Set<Text> {
+  claim if selected is :labelled(_) {
+    every id: Text { result.has(id) == is_site_behind(id, selected, known) }
+  }
+
   if selected is :every_tray { return sites_named(known.batches) }
 
-  var ids = Set<Text>()
-  for first in batches_named(known.deliveries, selected) {
-    for step in batches_in(first, known) {
-      if known.batch(step) is :found(batch) and batch.site is some(id) { ids.add(id) }
+  named = batches_named(known.deliveries, selected)
+  var behind = Set<Text>()
+  for first in named {
+    invariant every id: Text {
+      behind.has(id) == any done in named { not _rest.has(done) and went_into(id, done, known) }
     }
+
+    behind.extend(batches_in(first, known))
+  }
+
+  prove every id: Text { behind.has(id) == is_behind(id, selected, known) }
+  var ids = Set<Text>()
+  for step in behind {
+    invariant every site: Text {
+      ids.has(site) == any id in behind { not _rest.has(id) and was_made_at(site, id, known) }
+    }
+
+    if known.batch(step) is :found(batch) and batch.site is some(id) { ids.add(id) }
   }
 
   ids

@@ -155,3 +155,15 @@ proof fn lineage_goes_earlier(order: [Text], line: [Text], first: Text, known: R
     lineage_goes_earlier(order, line[..line.size - 1], first, known)
   }
 }
+
+pub proof fn more_records_keep_lineages(known: Records, more: Records) {
+  require every id, lookup in known.batches { identical(more.batch(id), lookup) }
+
+  claim every id: Text, first: Text {
+    if went_into(id, first, known) { went_into(id, first, more) }
+  }
+
+  prove every line: [Text], first: Text {
+    if is_lineage(line, first, known) { is_lineage(line, first, more) }
+  }
+}

@@ -61,6 +61,87 @@ pub proof fn order_changes_no_verdict(
   if tray.batch is some(first) { order_changes_no_lineage(first, known, reordered) }
 }
 
+// `--tray` skips lookups, and that changes no verdict. It keeps the batches that went into the
+// tray, and their sites. With weights on, it keeps every batch.
+pub proof fn skipping_changes_no_verdict(
+  alone: Trail,
+  among_all: Trail,
+  tray: Tray,
+  delivered: Date,
+  kept: Records,
+  known: Records,
+  shop: Policy,
+  today: Date,
+) {
+  require identical(kept.deliveries, known.deliveries)
+  require not shop.checks_weights() or identical(kept.batches, known.batches)
+  require tray.batch is not some(first) or agree_behind(first, kept, known)
+  require is_true_trail(alone, tray, delivered, kept, shop, today)
+  require is_true_trail(among_all, tray, delivered, known, shop, today)
+
+  claim alone.verdict() == among_all.verdict()
+
+  prove if shop.checks_weights() { may_be_short(kept) == may_be_short(known) }
+
+  if tray.batch is some(first) {
+    skipping_changes_no_lineage(first, kept, known)
+    prove every id: Text {
+      if went_into(id, first, kept) {
+        is_in_order(id, kept, shop, today) == is_in_order(id, known, shop, today)
+          and shows_breach(id, kept, shop) == shows_breach(id, known, shop)
+      }
+    } by {
+      skipping_changes_no_batch(id, kept, known, shop, today)
+    }
+  }
+}
+
+// Both runs got the same answers for this batch, its sources and its site.
+spec fn agree_on(id: Text, a: Records, b: Records) -> Bool {
+  identical(a.batch(id), b.batch(id))
+    and (a.batch(id) is not :found(batch)
+      or ((batch.site is not some(site) or identical(a.site(site), b.site(site)))
+        and every source in batch.sources { identical(a.batch(source), b.batch(source)) }))
+}
+
+spec fn agree_behind(first: Text, a: Records, b: Records) -> Bool {
+  every id: Text {
+    if went_into(id, first, a) { agree_on(id, a, b) }
+  }
+}
+
+proof fn skipping_changes_no_batch(id: Text, a: Records, b: Records, shop: Policy, today: Date) {
+  require agree_on(id, a, b) and identical(a.deliveries, b.deliveries)
+  require not shop.checks_weights() or identical(a.batches, b.batches)
+
+  claim is_in_order(id, a, shop, today) == is_in_order(id, b, shop, today)
+  claim shows_breach(id, a, shop) == shows_breach(id, b, shop)
+}
+
+proof fn skipping_changes_no_lineage(first: Text, a: Records, b: Records) {
+  require agree_behind(first, a, b)
+
+  claim went_into(first, first, a) by { prove is_lineage([first], first, a) }
+  claim every id: Text { went_into(id, first, a) == went_into(id, first, b) }
+  claim has_loop(first, a) == has_loop(first, b)
+
+  prove every line: [Text] { is_lineage(line, first, a) == is_lineage(line, first, b) } by {
+    skipping_changes_no_line(line, first, a, b)
+  }
+}
+
+proof fn skipping_changes_no_line(line: [Text], first: Text, a: Records, b: Records) {
+  require agree_behind(first, a, b), line.size <= Size.max_items()
+
+  claim is_lineage(line, first, a) == is_lineage(line, first, b)
+
+  if line.size > 1 {
+    start = line[..line.size - 1]
+    skipping_changes_no_line(start, first, a, b)
+    prove if is_lineage(start, first, a) { went_into(start[start.size - 1], first, a) }
+  }
+}
+
 proof fn order_changes_no_batch(id: Text, a: Records, b: Records, shop: Policy, today: Date) {
   require has_same_answers(a, b)
 
