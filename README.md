@@ -104,6 +104,32 @@ Each of these gaps shows on the card of every tray that it's behind, and gets a 
 lookup of any delivery or batch fails, no tray in that run is verified, and each tray's card says that
 the totals are incomplete.
 
+## Showing one tray
+
+When a customer asks about one tray, give its exact label after `--tray`, and the codes as usual. If
+you give the option twice, the last counts.
+
+    stet build
+    python3 -m http.server 8000 --bind 127.0.0.1 --directory demo 2> /dev/null &
+    sleep 1
+    export SUPPLIER_URL=http://127.0.0.1:8000/supplier
+    export REGISTER_URL=http://127.0.0.1:8000/register
+    tmp/main --policy demo/policy.json --tray T2 D-101 D-102
+    kill $!
+
+This prints just T2's card and its two questions, which are in test/tray.out. If several deliveries
+have that label, each such tray gets its card, in the order of the codes. A delivery that's missing,
+unreadable or couldn't be looked up keeps its card and any question, since the tray may be in it. One
+with no trays gets neither.
+
+The exit code goes by the cards that are printed: 0 if all are verified, 3 if any reports a failed
+lookup, and otherwise 1. If no tray is found with that label, standard error says so, and if there's
+then no card at all, the exit code is 2.
+
+Every delivery is looked up, and then only that tray's batches and sites. **But with weights on, the
+other trays' batches are looked up too,** once the tray is found, since any of them may have taken from
+this tray's batches. So the card is the same as without `--tray`.
+
 ## What's proved, and what's tested
 
 The proofs start from the records as they were read, and end at the lines of each card and of the
@@ -145,9 +171,21 @@ Weights:
 - Two runs that looked up the same records give each tray the same verdict, in whatever order the
   records came. That reordering or repeating the codes leads to the same records is only tested.
 
+With `--tray`:
+- Every tray with that label in the deliveries that were read gets a card, and so does each delivery
+  that wasn't read. Nothing else gets one.
+- A run that doesn't find the tray never exits with 0.
+- Each batch that went into the tray is looked up, and so are their sites, and no other site. With
+  weights on, if the tray is found, so is every batch behind the other trays. That no other batch is
+  looked up is only tested.
+- The tray's verdict is the same as without `--tray`, if both runs have the same records of the
+  deliveries and of its batches and sites, and with weights on, of every batch. That they do, and that
+  the rest of its card and its questions are the same, is only tested.
+
 Cards:
-- Every tray of every delivery that you name gets a card, and so does a delivery that's unknown or
-  empty. The command prints the cards and then the questions, by the policy that it read.
+- Without `--tray`, every tray of every delivery that you name gets a card, and so does a delivery
+  that's unknown or empty.
+- The command prints the cards and then the questions, by the policy that it read.
 - A card has the headline for its verdict. A line starts with VERIFIED only if it's the headline of a
   tray whose records are all in order.
 - A card has a line for each problem that was found, and at least one if it isn't verified.
@@ -156,17 +194,17 @@ Cards:
   if some of the meat has none, and are "not known" if none of it has.
 
 Questions and failed lookups:
-- Each batch whose records fall short has a problem found with it. Each problem that was found gets
-  its question, unless it's a failed lookup.
+- Each batch on a card whose records fall short has a problem found with it. Each problem that was
+  found gets its question, unless it's a failed lookup.
 - If nothing is wrong but failed lookups, there are no questions.
-- No record that a tray depends on is passed over: each has a lookup's result. That the result came
+- No record that a card depends on is passed over: each has a lookup's result. That the result came
   from asking the right server is only tested.
 - A reply is read as a missing record only if it's a 404 or a 410. A request that gets no reply, or any
   other status but 200, is a failed lookup, and is read as refused access exactly when it's a 401 or a
   403. A code is blamed exactly when its request can't be sent.
 - A record is accepted only if it has the code that was asked for.
-- Apart from `--help`, the exit code is 0 exactly when every delivery has trays and they're all
-  verified, and 3 exactly when a lookup behind one of them failed.
+- Apart from `--help`, the exit code is 0 exactly when there are cards and they're all verified. It's 3
+  exactly when a lookup behind one of them failed, or a tray's card says that the totals are incomplete.
 
 ### Only tested
 
@@ -186,7 +224,7 @@ Questions and failed lookups:
 - Calling the servers over HTTP and HTTPS, including ones that fail or hang, reading their JSON and the
   policy, and passing each answer on, unchanged, under the code that it was for.
 - Telling a faulty record from a reply that was cut off, or from a page that came in its place.
-- Working out today's date in Britain, and exit code 2.
+- Working out today's date in Britain, exit code 2, and the message that no tray has the label.
 - That a run finishes, on chains and mixtures of 5,000 batches, with weights off and on, and that a
   long record isn't copied each time that it's referred to.
 
