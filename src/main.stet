@@ -54,20 +54,27 @@ fn print_report(found: Report) {
 fn main() -> u8 {
   // The report is on the codes and the label that were given, the records that were fetched for
   // them, the shop's policy and today's date.
+  claim before Report.new(codes, _, _, _, _) {
+    any cli.read<Options>(_, _, _, _, _) returned options {
+      every code: Text {
+        codes.has(code) == any given in options.codes { given == code }
+      }
+    }
+  }
+
+  claim before Report.new(_, selected, _, _, _) {
+    any cli.read<Options>(_, _, _, _, _) returned options {
+      match selected {
+        :labelled(label) => options.tray == label
+        :every_tray => options.tray is none
+      }
+    }
+  }
+
   claim before Report.new(codes, selected, known, shop, today) {
-    (any cli.read<Options>(_, _, _, _, _) returned options {
-      (if options.tray is some(label) {
-        selected == :labelled(label)
-      } else {
-        selected is :every_tray
-      })
-        and every code: Text {
-          codes.has(code) == any given in options.codes { given == code }
-        }
+    (any gather.records_behind(asked, trays, rules, _) returned fetched {
+      asked == codes and trays == selected and rules == shop and identical(fetched, known)
     })
-      and (any gather.records_behind(asked, trays, rules, _) returned fetched {
-        asked == codes and trays == selected and rules == shop and identical(fetched, known)
-      })
       and (any policy.parse(_) returned parsed { parsed == shop })
       and (any Clock.now() returned now { day_in_britain(now) == today })
   }
