@@ -133,7 +133,8 @@ this tray's batches. So the card is the same as without `--tray`.
 ## What's proved, and what's tested
 
 The proofs start from the records as they were read, and end at the lines of each card and of the
-questions. They hold for any records, in a run that finishes.
+questions. They hold for any records, in a run that finishes. The batches that "went into" a tray are
+its own, and those reached from it through `sources`. One that's named only in `used` isn't among them.
 
 ### Proved
 
@@ -151,22 +152,24 @@ Verdicts:
   - If it states a method, the shop accepts that method.
   - A slaughter was by a method that the register records and the shop accepts. If the supplier
     doesn't name it, the shop accepts every method that's recorded for that site and day.
-  - With weights on, it has none of the four gaps above.
-- A tray is outside the policy exactly when a batch that went into it has a dated record and an entry
-  from the shop's certifier, and was made during a suspension or slaughtered by a refused method. That
-  means that for that site and day, the register records some methods and the shop accepts none of
-  them, or it records the one that the supplier states and the shop doesn't accept that one. Neither
-  a missing record nor the supplier's word alone is ever enough.
-- The approval or suspension that's found for a batch is one of its site's, and covers that activity
-  on that day.
-- A tray's trail has each batch that went into it once, and no other.
+  - With weights on, it has none of the four gaps under "Balancing the weights".
+- A tray is outside the policy exactly when, for the site and day of a batch that went into it, the
+  shop's certifier records one of these:
+  - A suspension that covers the work.
+  - For a slaughter, one or more methods, none of which the shop accepts.
+  - For a slaughter, the method that the supplier states, if the shop doesn't accept it.
+- So neither a missing record nor the supplier's word alone puts a tray outside the policy.
+- Each batch that went into a tray is checked once, and no other is checked for that tray.
 
 Weights:
 - With weights on, each batch that went into a verified tray has a weight. Within the tolerance, no
-  more than that was taken from it, and unless it's a slaughter, it used at least that much.
-- What was taken from a batch is the exact sum over the deliveries and batches that were looked up,
-  each once. Those deliveries are just the ones that you name. That no batch is looked up but those
-  behind them is only tested.
+  more than that is known to have been taken from it, and unless it's a slaughter, it used at least
+  that much.
+- What's known to have been taken is the exact sum of the weights that were read, with each delivery
+  and batch counted once. **A record or a weight that's missing or unreadable adds nothing,** so if it's
+  another tray's, this tray can still be verified. With `--tray`, you may see no sign of the fault.
+- The sum covers just the deliveries that you name. That it takes in no batches but those behind them
+  is only tested.
 - Checking weights can turn VERIFIED into UNVERIFIED, and changes no other verdict.
 - Two runs that looked up the same records give each tray the same verdict, in whatever order the
   records came. That reordering or repeating the codes leads to the same records is only tested.
@@ -178,20 +181,20 @@ With `--tray`:
 - Each batch that went into the tray is looked up, and so are their sites, and no other site. With
   weights on, if the tray is found, so is every batch behind the other trays. That no other batch is
   looked up is only tested.
-- The tray's verdict is the same as without `--tray`, if both runs have the same records of the
-  deliveries and of its batches and sites, and with weights on, of every batch. That they do, and that
-  the rest of its card and its questions are the same, is only tested.
+- Given the same answers to those lookups, the tray's verdict is the same as without `--tray`. That
+  both runs get the same answers, and print the same card and questions, is only tested.
 
 Cards:
 - Without `--tray`, every tray of every delivery that you name gets a card, and so does a delivery
   that's unknown or empty.
 - The command prints the cards and then the questions, by the policy that it read.
-- A card has the headline for its verdict. A line starts with VERIFIED only if it's the headline of a
-  tray whose records are all in order.
+- A card's headline starts with VERIFIED exactly when its tray is verified, and no other line of it
+  ever does. That the other two verdicts get the right headline is only tested.
 - A card has a line for each problem that was found, and at least one if it isn't verified.
-- A card has a line for each method that a batch in its trail states.
-- The slaughter dates run from the earliest that was traced to the latest. They're marked as partial
-  if some of the meat has none, and are "not known" if none of it has.
+- A card has a line for each method that's stated by a batch that went into the tray.
+- The earliest and latest slaughter dates are found for the card, which says "not known" if there are
+  none. They're marked as partial if following the sources doesn't always end at a dated slaughter.
+  Writing the two dates out, and marking them as partial for an unlisted source, are only tested.
 
 Questions and failed lookups:
 - Each batch on a card whose records fall short has a problem found with it. Each problem that was
@@ -201,7 +204,8 @@ Questions and failed lookups:
   from asking the right server is only tested.
 - A reply is read as a missing record only if it's a 404 or a 410. A request that gets no reply, or any
   other status but 200, is a failed lookup, and is read as refused access exactly when it's a 401 or a
-  403. A code is blamed exactly when its request can't be sent.
+  403. A code is called unusable exactly when no valid request can be made with it. That each of
+  these reasons reaches the card unchanged is only tested.
 - A record is accepted only if it has the code that was asked for.
 - Apart from `--help`, the exit code is 0 exactly when there are cards and they're all verified. It's 3
   exactly when a lookup behind one of them failed, or a tray's card says that the totals are incomplete.
@@ -218,6 +222,7 @@ Questions and failed lookups:
 - Reading the weights, and adding up a batch's entries for one source.
 - The figures that a card or a question gives for a gap in the weights, and the list of who took how
   much.
+- That a card lists each of its batches, and quotes the right approval or suspension for it.
 - The rest of a card: the headlines' words, its weights, its batches' details, the order of cards, and
   how a date is written.
 - Joining the lines into the text that's printed, where a server's text can't start a line of its own.
