@@ -759,6 +759,37 @@ test "a source that's used but not listed is a gap, and isn't followed" {
   })
 }
 
+test "an unlisted source is a gap with weights off too, whatever its weight" {
+  serve_weighed()
+  set_field("policy/weight_tolerance_percent", none)
+  set_field("M-30/sources", `["C-21"]`)
+  set_field(
+    "M-30/used",
+    each(
+      `[{"batch": "C-22", "kg": 6}, {"batch": "C-21", "kg": 4}]`,
+      `[{"batch": "C-22"}, {"batch": "C-21"}]`,
+    ),
+  )
+  in_the_shop(() => {
+    since = checkpoint()
+    run = run_weighed("--tray T2 D-102")
+    expect run.exit_code == 1 and verdict_of("T2", run) == "UNVERIFIED"
+    expect run.stdout.contains("\nSlaughtered: 14 Dec 2026, for the part that could be traced\n")
+    expect run.stdout.contains(
+      "\n    ! The record says that it used batch C-22, but doesn't list that as a source.\n"
+    )
+    expect not run.stdout.contains("Weight") and not run.stdout.contains(" kg")
+    expect asked_in(run) == [
+      "Did batch C-22 go into batch M-30? Its record says that it was used, but doesn't list it as a source.",
+    ]
+    expect since.outgoing_calls("GET /batches/C-22").is_empty()
+
+    set_field("M-30/used", each(`[{"batch": "C-21", "kg": 4}]`, `"none"`))
+    mended = run_weighed("--tray T2 D-102")
+    expect mended.exit_code == 0 and verdict_of("T2", mended) == "VERIFIED"
+  })
+}
+
 test "a batch may weigh more than it used by the tolerance, and not a gram more" {
   serve_weighed()
   in_the_shop(() => {
