@@ -1251,13 +1251,23 @@ fn expect_weighed(changes: [Change], flawed: Flaws, percent: policy.Tolerance) {
     on = run_command("early late")
     reordered = run_command("late early late")
 
-    var all_gaps = Set<Text>()
+    var all_gaps = Set<Text>(), all_unlisted = Set<Text>()
     for at, tray in weighed.trays {
       label = "{at}"
       gaps = weighed.gaps_behind(at, flawed, percent)
       all_gaps.extend(gaps)
 
-      before = verdict_for(flaws_behind(tray.part, flawed), false)
+      unlisted = weighed.unlisted_behind(at, flawed)
+      all_unlisted.add_all(unlisted)
+      expect card_of(label, off).count("but doesn't list that as a source") == unlisted.size
+
+      by_flaws = verdict_for(flaws_behind(tray.part, flawed), false)
+      before = if by_flaws == "VERIFIED" and not unlisted.is_empty() {
+        "UNVERIFIED"
+      } else {
+        by_flaws
+      }
+
       is_held_back = before == "VERIFIED" and (is_short or not gaps.is_empty())
       expect verdict_of(label, off) == before
       expect verdict_of(label, on) == if is_held_back { "UNVERIFIED" } else { before }
@@ -1268,6 +1278,11 @@ fn expect_weighed(changes: [Change], flawed: Flaws, percent: policy.Tolerance) {
 
     expect asked_in(on).size == asked_in(off).size + all_gaps.size
     for gap in all_gaps { expect asked_in(on).any(asked => asked.starts_with(gap)) }
+    for gap in all_unlisted {
+      for run in [off, on] {
+        expect asked_in(run).count(asked => asked.starts_with(gap)) == 1
+      }
+    }
 
     expect on.exit_code
       == if off.exit_code == 0 and not all_gaps.is_empty() { 1 } else { off.exit_code }

@@ -95,6 +95,17 @@ fn is_over(figure: Int, other: Int, percent: Int) -> Bool {
   figure > other and 100 * (figure - other) > percent * min(figure, other)
 }
 
+// How each question about an unlisted source that's behind this tray should begin. These are asked
+// with weights on or off.
+pub fn Scales.unlisted_behind(self, label: Int, flaws: Flaws) -> Set<Text> {
+  behind = readable_behind(@trays[label].part, flaws)
+  Set.of(
+    @entries
+      .filter(entry => behind.has(entry.user) and not sources(entry.user).has(entry.source))
+      .map(entry => "Did batch {entry.source.name} go into batch {entry.user.name}?")
+  )
+}
+
 // How each question about a weight that's behind this tray should begin.
 pub fn Scales.gaps_behind(self, label: Int, flaws: Flaws, percent: Int) -> List<Text> {
   tray = @trays[label]
@@ -112,13 +123,9 @@ fn Scales.gaps_in(self, part: Part, flaws: Flaws, percent: Int) -> List<Text> {
   var gaps = List<Text>()
   own = @entries.filter(entry => entry.user == part)
   var is_whole = own.all(entry => entry.halves is not none)
-  for other in Part.all {
+  for other in sources(part) {
     entries = own.filter(entry => entry.source == other)
-    if not sources(part).has(other) {
-      if not entries.is_empty() {
-        gaps.push("Did batch {other.name} go into batch {part.name}?")
-      }
-    } else if entries.is_empty() or entries.any(entry => entry.halves is none) {
+    if entries.is_empty() or entries.any(entry => entry.halves is none) {
       gaps.push("What weight of batch {other.name} went into batch {part.name}?")
       is_whole = false
     }

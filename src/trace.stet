@@ -6,8 +6,8 @@ import ./checks {
 }
 import ./findings { Finding }
 import ./lineage {
-  batches_in, follows_its_sources, has_loop, has_no_repeats, is_lineage, order_rules_out_loops,
-  went_into,
+  batches_in, follows_its_sources, has_loop, has_no_repeats, is_lineage, is_source,
+  order_rules_out_loops, went_into,
 }
 import ./policy { Policy }
 import ./records { Delivery, Records, Tray }
@@ -186,6 +186,16 @@ pub fn trace(
     every id: Text {
       if went_into(id, first, known) and known.batch(id) is :found(batch) {
         batch.method is not some(method) or shop.accepts(method)
+      }
+    }
+  }
+
+  // With weights on or off, whatever was used by a batch that went into a verified tray is one of
+  // its sources, and so was checked too.
+  claim if result.verdict() is :verified and tray.batch is some(first) {
+    every id: Text {
+      if went_into(id, first, known) and known.batch(id) is :found(batch) {
+        every used, _ in batch.used { is_source(used, id, known) }
       }
     }
   }
