@@ -1,10 +1,7 @@
 # Notes
 
 ## Open questions about the spec
-- **With weights on, is it all right that `--tray` still looks up the other trays' batches?** The ticket
-  says to skip them. But any of them may have taken from this tray's batches, and only its record can
-  tell us, so skipping them could verify a tray against rule 11. Here they're looked up if the tray is
-  found, and just their sites are skipped. With weights off, both are skipped.
+None.
 
 ## Rules that must always hold
 1. A tray is verified only if every batch that went into it is, all the way back to slaughter.
@@ -29,10 +26,10 @@
 14. With `--tray`, every tray with that label in the deliveries that were read gets its card, and no
     other tray does.
 15. A run that doesn't find the tray never exits with 0.
+16. With weights on or off, a tray is never verified if a batch that went into it has an unlisted source.
 
 ## Other rules
 - A tray with both a gap and a breach of the policy is outside the policy, and its card shows both.
-- With weights off, the supplier's list of sources is taken on trust.
 - Approvals don't depend on the species, for now.
 - Only the day of the work counts, so a later suspension changes nothing.
 - A lapsed approval is a gap and not a breach, since the register may only lack the renewal.

@@ -62,6 +62,9 @@ An activity is slaughter, cutting, mixing or packing. Dates are written as 2026-
 includes both its ends. A suspension with no activity covers the whole site. On any batch, `method`
 means how the animals were slaughtered, and the card shows it.
 
+If a batch's `used` names a batch that isn't in its `sources`, that's an unlisted source. It's a gap
+with weights on or off, and it isn't followed.
+
 A run has no limit on batches or time, and prints nothing until it has every record. So a faulty
 server that keeps making up new sources keeps the command running, and using more memory, until you
 stop it. One that hangs costs about 30 seconds for every eight lookups.
@@ -69,7 +72,8 @@ stop it. One that hangs costs about 30 seconds for every eight lookups.
 ## Balancing the weights
 
 To check weights too, add `"weight_tolerance_percent"` to the policy, as a whole number from 0 to 10.
-Without it, `kg` and `used` are ignored. The records in demo/weighed/ have weights.
+Without it, every `kg` is ignored, and `used` is read only for unlisted sources. The records in
+demo/weighed/ have weights.
 
     stet build
     python3 -m http.server 8000 --bind 127.0.0.1 --directory demo/weighed 2> /dev/null &
@@ -147,12 +151,13 @@ Verdicts:
 - A batch is in order exactly when all of these hold:
   - It has a record, dated no later than today and no earlier than its sources. A slaughter lists
     no sources, and any other batch lists some.
+  - It has no unlisted source, with weights on or off. A `used` list that counts as missing names none.
   - The shop's certifier had approved that site for that activity on that day, and hadn't
     suspended it.
   - If it states a method, the shop accepts that method.
   - A slaughter was by a method that the register records and the shop accepts. If the supplier
     doesn't name it, the shop accepts every method that's recorded for that site and day.
-  - With weights on, it has none of the four gaps under "Balancing the weights".
+  - With weights on, it has none of the other gaps under "Balancing the weights".
 - A tray is outside the policy exactly when, for the site and day of a batch that went into it, the
   shop's certifier records one of these:
   - A suspension that covers the work.

@@ -1,17 +1,19 @@
-// Checks a batch's weights, if the shop's policy has a tolerance for them.
+// Checks that a batch lists all that it used. Its weights are checked too, if the shop's policy has
+// a tolerance for them.
 import ./findings { Finding }
 import ./policy { Policy, Tolerance }
 import ./records { Batch, Kg }
 
 // ## The terms that the claims use
 
-// The batch has all its weights, lists all that it used, and neither made nor gave too much.
+// The batch lists all that it used. With weights on, it has all its weights, and neither made nor
+// gave too much.
 pub spec fn is_balanced(batch: Batch, grams_taken: Int, shop: Policy) -> Bool {
-  shop.weight_tolerance_percent is not some(tolerance)
-    or (has_every_weight(batch)
-      and lists_all_it_used(batch)
-      and not made_too_much(batch, tolerance)
-      and not gave_too_much(batch, grams_taken, tolerance))
+  lists_all_it_used(batch)
+    and (shop.weight_tolerance_percent is not some(tolerance)
+      or (has_every_weight(batch)
+        and not made_too_much(batch, tolerance)
+        and not gave_too_much(batch, grams_taken, tolerance)))
 }
 
 // The first figure is over the second by more than that percentage of the second.
@@ -52,8 +54,8 @@ pub fn check_weights(batch: Batch, taken: Kg, shop: Policy) -> List<Finding> {
     not (finding.is_breach() or finding.is_failed_lookup() or finding is :loops_through(_))
   }
 
-  tolerance = shop.weight_tolerance_percent else return []
-  var found = check_entries(batch)
+  tolerance = shop.weight_tolerance_percent else return unlisted_sources(batch)
+  var found = missing_weights(batch) + unlisted_sources(batch)
   if batch.activity is not :slaughter
       and batch.kg is some(made)
       and total_used(batch) is some(used)
@@ -68,12 +70,10 @@ pub fn check_weights(batch: Batch, taken: Kg, shop: Policy) -> List<Finding> {
   found
 }
 
-// Finds the weights that are missing, and the sources that aren't listed.
-fn check_entries(batch: Batch) -> List<Finding> {
-  claim result.is_empty() == (has_every_weight(batch) and lists_all_it_used(batch))
-  claim every finding in result {
-    finding is :no_weight | :no_weight_used(_) | :unlisted_source(_)
-  }
+// An unlisted source isn't also asked for its weight.
+fn missing_weights(batch: Batch) -> List<Finding> {
+  claim if lists_all_it_used(batch) { result.is_empty() == has_every_weight(batch) }
+  claim every finding in result { finding is :no_weight | :no_weight_used(_) }
 
   var found = List<Finding>()
   if batch.kg is none { found.push(:no_weight) }
@@ -92,10 +92,18 @@ fn check_entries(batch: Batch) -> List<Finding> {
     }
   }
 
-  spec had_none = found.is_empty()
+  found
+}
+
+fn unlisted_sources(batch: Batch) -> List<Finding> {
+  claim result.is_empty() == lists_all_it_used(batch)
+  claim every finding in result { finding is :unlisted_source(_) }
+
+  listed = Set.of(batch.sources)
+  var found = List<Finding>()
   for id, _ in batch.used {
     invariant found.is_empty()
-      == (had_none and every other, _ in batch.used { _rest.has(other) or listed.has(other) })
+      == every other, _ in batch.used { _rest.has(other) or listed.has(other) }
 
     if not listed.has(id) { found.push(:unlisted_source(id)) }
   }

@@ -19,6 +19,7 @@ pub type Finding =
   | in_future(Date)
   | before_source(day: Date, source: Text, source_day: Date)
   | loops_through(source: Text)
+  | unlisted_source(Text)
   // Against the register and the policy
   | no_entry(site: Text, Absence)
   | other_certifier(site: Text, certifier: Text)
@@ -32,7 +33,6 @@ pub type Finding =
   | no_tray_weight
   | no_weight
   | no_weight_used(source: Text)
-  | unlisted_source(Text)
   | too_much_made(made: Kg, used: Kg)
   | too_much_taken(batch: Text, made: Kg, taken: Kg)
   | totals_incomplete

@@ -693,7 +693,7 @@ test "without a tolerance, weights are ignored" {
     serve_weighed()
     set_field("policy/weight_tolerance_percent", none)
     set_field(t1_kg, "9999")
-    set_field("C-20/used", each(`"lots"`, `[{"batch": "S-11", "kg": 1}]`))
+    set_field("C-20/used", each(`"lots"`, `[{"batch": "S-10", "kg": 1}]`, `[{"batch": "S-10"}]`))
     expect run_weighed("D-101") == unweighed and unweighed.exit_code == 0
   })
 }
