@@ -1,5 +1,8 @@
 // These tests run the real main against a fake supplier and a fake register.
 import json { Json }
+import net
+import streams
+import tasks
 import server/scenarios {
   Behavior, Checkpoint, CommandResult, FakeResponse, PeerRequest, Peers, checkpoint, move_clock,
   peer_address, run_command, set_peer, set_peer_behavior, write_file,
@@ -109,6 +112,10 @@ fn servers() -> Servers {
 with Peers = servers()
 
 fn in_the_shop(scene: fn()) {
+  in_the_shop_with(() => {}, scene)
+}
+
+fn in_the_shop_with(other_server: concurrent fn(), scene: fn()) {
   variables: [Str] = [
     "SUPPLIER_URL={peer_address("supplier")}",
     "SUPPLIER_TOKEN=placeholder-token",
@@ -120,6 +127,7 @@ fn in_the_shop(scene: fn()) {
     autostart: false,
     settings: variables,
     files: [("policy.json", accepted)],
+    beside: other_server,
     scene,
   )
 }
@@ -1159,6 +1167,106 @@ test "the other trays' batches are looked up just for a tray's totals, and their
     since = checkpoint()
     _ = run_weighed("--tray {label} D-101 D-102")
     expect looked_up(since) == expected
+  })
+}
+
+// ## A server that takes one request at a time
+
+const one_thread_url = "http://127.0.0.1:7000"
+
+type ReplyMs = Int where 0 <= it <= 3000
+type TrayCount = Int where 1 <= it <= 30
+
+// It has the supplier's records and the register's. Its replies take each of `delays` in turn, and
+// it accepts no caller until the last one's connection is closed.
+fn serve_one_at_a_time(delays: [ReplyMs], keeps_open: Bool) {
+  listener = net.listen("127.0.0.1", 7000) catch _ { panic("that port is free") }
+  var served = 0
+  while listener.next_client() is :ok(caller) {
+    while next_path(caller) is some(path) {
+      _ = tasks.sleep(Duration.from_ms(delays[served % delays.size]))
+      served += 1
+      caller.add(reply_to(path, keeps_open)) catch _ { break }
+      if not keeps_open { break }
+    }
+  }
+}
+
+// Returns none once the caller has gone.
+fn next_path(caller: net.Conn) -> Text? {
+  var lines = streams.LineReader.new(1000), path: Text? = none
+  while caller.next_line(edit lines) catch _ { false } {
+    if lines.line().is_empty() { return path }
+    if path is none {
+      path = lines.line().utf8_lossy().words().get(1).map(word => Text(word))
+    }
+  }
+
+  none
+}
+
+fn reply_to(path: Str, keeps_open: Bool) -> Text {
+  code = path.cut_last('/').1 else ""
+  response = if path.starts_with("/deliveries/") {
+    FakeResponse { body: json.encode(Peers.deliveries[0]) }
+  } else if path.starts_with("/batches/") {
+    response_for(Peers.known.batches.get(code))
+  } else {
+    response_for(Peers.known.sites.get(code))
+  }
+
+  closing = if keeps_open { "" } else { "connection: close\r\n" }
+  "HTTP/1.1 {response.status} \r\n{closing}content-length: {response.body.size}\r\n\r\n{response.body}"
+}
+
+// Delivery D has the parts of the model, and this many more trays that each have an abattoir.
+fn serve_many(count: Int) {
+  Peers.known = records_with(Map.of_pairs([(Part.ram, Flaw.record_missing)]))
+  var trays = Part.all.map(part => ("Lamb", Text(part.name)))
+  for number in 0..count {
+    id = "S{number}"
+    Peers.known.batches[id] = :found(Batch { ..batch(id, :slaughter, 11), site: Code("of-{id}") })
+    Peers.known.sites["of-{id}"] = :found(samples.approved_site("of-{id}", :slaughter))
+    trays.push(("Lamb", id))
+  }
+
+  Peers.deliveries = [delivery("D", trays.map(((product, id)) => (product, id[..])))]
+}
+
+fn expect_same_as_quick(count: TrayCount, delays: [ReplyMs], keeps_open: Bool, names: [Str]) {
+  serve_many(count)
+  in_the_shop_with(
+    () => serve_one_at_a_time(delays, keeps_open),
+    () => {
+      slow = names.map(name => "{name}={one_thread_url}").join(" ")
+      expect run_command("{slow} D") == run_command("D")
+    },
+  )
+}
+
+test "a server that takes one request at a time, each in 3 seconds, gives the same cards" {
+  expect_same_as_quick(24, [each(50, 1500, 3000)], each(false, true), [
+    each("SUPPLIER_URL", "REGISTER_URL"),
+  ])
+}
+
+test "such a server gives the same cards, however its replies are timed" (
+  count: TrayCount,
+  first: ReplyMs,
+  others: List<ReplyMs>,
+  keeps_open: Bool,
+) {
+  expect_same_as_quick(count, [first] + others, keeps_open, ["SUPPLIER_URL", "REGISTER_URL"])
+}
+
+test "a server that hangs costs about 30 seconds for every eight lookups" {
+  serve_many(11)
+  in_the_shop(() => {
+    set_peer_behavior("supplier", Behavior { path: "/batches", delay: 1h })
+    start = Clock.now()
+    run = run_command("D")
+    expect run.exit_code == 3 and run.stdout.count("(no response in time). Try again later.") == 16
+    expect 60s <= Clock.now() - start <= 62s
   })
 }
 
