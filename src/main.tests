@@ -23,11 +23,17 @@ with scenarios
 shared type Servers {
   known: Records,
   deliveries: List<Delivery>,
+  busy_for: Int = 0,  // This many requests get a 503.
   files: Map<Text, json.Tree> = Map(),
 }
 
 Servers is Peers {
   fn respond(edit self, request: PeerRequest) -> FakeResponse {
+    if @busy_for > 0 {
+      @busy_for -= 1
+      return FakeResponse { status: 503 }
+    }
+
     token = request.header("authorization")
     if request.peer == "register" {
       expect token is none  // The supplier's token goes nowhere else.
@@ -174,6 +180,31 @@ test "a server that fails, hangs or turns us away gives 3, and no questions" {
     expect run.exit_code == 3
     expect not run.stdout.contains("\nVERIFIED") and not run.stdout.contains("Questions")
     expect not "{run.stdout}{run.stderr}".contains("placeholder-token")
+  })
+}
+
+test "a busy server is asked again, up to three times in all" {
+  in_the_shop(() => {
+    set_peer_behavior("supplier", Behavior { path: "/batches/S1", response: :status(503) })
+    since = checkpoint()
+    expect run_command("Good").stdout
+      .contains("Batch S1\n    ! This batch couldn't be looked up (status 503).")
+    expect since.outgoing_calls("GET /batches/S1").size == 3
+
+    set_peer("supplier", :ok)
+    Peers.busy_for = 2
+    expect run_command("Good").exit_code == 0 and Peers.busy_for == 0
+  })
+}
+
+test "a code can't lead to another address" {
+  made = batch("C", :cutting, 13, [Code(each(".", "..", "../admin"))])
+  Peers.known.batches["C"] = :found(made)
+  in_the_shop(() => {
+    since = checkpoint()
+    expect run_command("Good").stdout
+      .contains("! This batch's code isn't one that can be looked up.")
+    expect looked_up(since) == "C Good M S%2F2 cutting-site mixing-site slaughter-site"
   })
 }
 

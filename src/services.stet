@@ -29,13 +29,34 @@ fn client_for(url: Url) -> web.Client {
 const record_request = web.Request { allow_close_delimited: true }
 
 pub fn Services.delivery(self, code: Str) -> Lookup<Delivery> {
-  claim if result is :found(delivery) {
-    delivery.code == code and every later, tray in delivery.trays {
-      every earlier in 0..later { delivery.trays[earlier].label != tray.label }
-    }
-  }
+  claim if result is :found(delivery) { delivery.code == code and has_distinct_labels(delivery) }
 
-  reply = @supplier.send("/deliveries/{code}", record_request)
+  read_delivery(@supplier.send("/deliveries/{code}", record_request), code)
+}
+
+pub fn Services.batch(self, id: Str) -> Lookup<Batch> {
+  claim if result is :found(batch) { batch.id == id }
+
+  read_batch(@supplier.send("/batches/{id}", record_request), id)
+}
+
+pub fn Services.site(self, id: Str) -> Lookup<Site> {
+  claim if result is :found(site) { site.id == id }
+
+  read_site(@register.send("/sites/{id}", record_request), id)
+}
+
+// ## Reading a reply
+
+spec fn has_distinct_labels(delivery: Delivery) -> Bool {
+  every later, tray in delivery.trays {
+    every earlier in 0..later { delivery.trays[earlier].label != tray.label }
+  }
+}
+
+fn read_delivery(reply: web.SendResult, code: Str) -> Lookup<Delivery> {
+  claim if result is :found(delivery) { delivery.code == code and has_distinct_labels(delivery) }
+
   var lookup = read_reply<Delivery>(reply, code, it => it.code)
   if edit lookup is :found(delivery) and reply is :response(response) {
     weights.add_to_delivery(edit delivery, response.body)
@@ -54,10 +75,7 @@ pub fn Services.delivery(self, code: Str) -> Lookup<Delivery> {
   lookup
 }
 
-pub fn Services.batch(self, id: Str) -> Lookup<Batch> {
-  claim if result is :found(batch) { batch.id == id }
-
-  reply = @supplier.send("/batches/{id}", record_request)
+fn read_batch(reply: web.SendResult, id: Str) -> Lookup<Batch> {
   var lookup = read_reply<Batch>(reply, id, batch => batch.id)
   if edit lookup is :found(batch) and reply is :response(response) {
     weights.add_to_batch(edit batch, response.body)
@@ -66,10 +84,8 @@ pub fn Services.batch(self, id: Str) -> Lookup<Batch> {
   lookup
 }
 
-pub fn Services.site(self, id: Str) -> Lookup<Site> {
-  claim if result is :found(site) { site.id == id }
-
-  read_reply<Site>(@register.send("/sites/{id}", record_request), id, site => site.id)
+fn read_site(reply: web.SendResult, id: Str) -> Lookup<Site> {
+  read_reply<Site>(reply, id, site => site.id)
 }
 
 // `code_of` gives a record's own code, so that one record can't stand in for another.

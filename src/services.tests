@@ -1,21 +1,12 @@
 import ./records { Absence, Kg, Usage, Weight }
 import ./wording { absence_text, statement }
 
-fn samples() -> Services {
-  Services {
-    supplier: client_for("https://supplier.example"),
-    register: client_for("https://register.example"),
-  }
-}
-
-fn batch_from(replies: List<web.SendResult>, id: Str = "S") -> Lookup<Batch> {
-  with Http = web.FakeHttp { replies } { samples().batch(id) }
-}
+fn batch_from(reply: web.SendResult) -> Lookup<Batch> { read_batch(reply, "S") }
 
 const carcass = `{"id": "S", "activity": "slaughter", "weight_kg": 20}`
 
 test "a record is read, though it lacks details and has others that we don't know" {
-  expect batch_from([web.reply(200, carcass)])
+  expect batch_from(web.reply(200, carcass))
     == :found(Batch { id: "S", activity: :slaughter, site: none, date: none, method: none })
 }
 
@@ -24,12 +15,12 @@ test "a field that we don't know may be repeated, or cut inside an emoji" {
     `{"id": "S", "activity": "slaughter", "weight_kg": 20, "weight_kg": 21}`,
     `{"id": "S", "activity": "slaughter", "note": "\ud83d"}`,
   )
-  expect batch_from([web.reply(200, body)]) is :found(_)
+  expect batch_from(web.reply(200, body)) is :found(_)
 }
 
 test "a slaughter may have null for its sources" {
   with_null = `{"id": "S", "activity": "slaughter", "sources": null}`
-  expect batch_from([web.reply(200, with_null)]) == batch_from([web.reply(200, carcass)])
+  expect batch_from(web.reply(200, with_null)) == batch_from(web.reply(200, carcass))
 }
 
 // Both ways of saying nothing in a record's optional fields, which stand where its `@` is.
@@ -40,17 +31,12 @@ fn left_out_and_null(record: Str, fields: [Str]) -> List<web.SendResult> {
 
 test "each field of a delivery or a batch that may be left out may be null" {
   delivery = `{"code": "D", "date": "2027-01-15", "trays": [{"label": "1", "product": "Mince"@}]}`
-  with Http = web.FakeHttp { replies: left_out_and_null(delivery, ["batch"]) } {
-    left_out = samples().delivery("D")
-    expect left_out is :found(_) and samples().delivery("D") == left_out
-  }
+  deliveries = left_out_and_null(delivery, ["batch"]).map(reply => read_delivery(reply, "D"))
+  expect deliveries[0] is :found(_) and deliveries[1] == deliveries[0]
 
   made = `{"id": "S", "activity": "slaughter"@}`
-  replies = left_out_and_null(made, ["site", "date", "sources", "method"])
-  with Http = web.FakeHttp { replies } {
-    left_out = samples().batch("S")
-    expect left_out is :found(_) and samples().batch("S") == left_out
-  }
+  batches = left_out_and_null(made, ["site", "date", "sources", "method"]).map(batch_from)
+  expect batches[0] is :found(_) and batches[1] == batches[0]
 }
 
 fn entry_with(details: Str) -> Text {
@@ -68,10 +54,8 @@ test "each field of a register entry that may be left out may be null" {
       ["until"],
     ),
   )
-  with Http = web.FakeHttp { replies } {
-    left_out = samples().site("A")
-    expect left_out is :found(_) and samples().site("A") == left_out
-  }
+  sites = replies.map(reply => read_site(reply, "A"))
+  expect sites[0] is :found(_) and sites[1] == sites[0]
 }
 
 test "an entry that doesn't say whether there are suspensions is unreadable" {
@@ -81,19 +65,13 @@ test "an entry that doesn't say whether there are suspensions is unreadable" {
     `"suspensions": [null]`,
     `"suspensions": [{"from": "2027-01-01"}], "suspensions": []`,
   )
-  with Http = web.FakeHttp { replies: [web.reply(200, entry_with(details))] } {
-    expect samples().site("A") is :absent(:unreadable(_))
-  }
-}
-
-test "a busy server is asked again" {
-  expect batch_from([web.reply(503), web.reply(200, carcass)]) is :found(_)
-  expect batch_from(List.filled(3, web.reply(503))) == :absent(:unavailable(:other("status 503")))
+  expect read_site(web.reply(200, entry_with(details)), "A") is :absent(:unreadable(_))
 }
 
 test "a record is missing only if the server says so" {
-  expect batch_from([web.reply(each(404, 410))]) == :absent(:missing)
-  expect batch_from([web.reply(each(206, 302, 401, 403, 500), carcass)]) is :absent(:unavailable(_))
+  expect batch_from(web.reply(each(404, 410))) == :absent(:missing)
+  expect batch_from(web.reply(each(206, 302, 401, 403, 500, 503), carcass))
+    is :absent(:unavailable(_))
 }
 
 test "a reply that isn't the record is unreadable" {
@@ -108,29 +86,26 @@ test "a reply that isn't the record is unreadable" {
     `{"id": "S", "activity": "mixing", "sources": ["A"], "sources": null}`,
     `{"id": "S", "activity": "mixing", "sources": ["A", "B"], "sources": ["A"]}`,
   )
-  expect batch_from([web.reply(200, body)]) is :absent(:unreadable(_))
+  expect batch_from(web.reply(200, body)) is :absent(:unreadable(_))
 }
 
 // Why each kind of record is absent, if at all, when a server gives this response.
 fn absences_after(response: web.Response) -> List<Absence?> {
-  with Http = web.FakeHttp { replies: List.filled(3, :response(response)) } {
-    [
-      if samples().delivery("S") is :absent(why) { why } else { none },
-      if samples().batch("S") is :absent(why) { why } else { none },
-      if samples().site("S") is :absent(why) { why } else { none },
-    ]
-  }
+  reply = web.SendResult.response(response)
+  [
+    if read_delivery(reply, "S") is :absent(why) { why } else { none },
+    if read_batch(reply, "S") is :absent(why) { why } else { none },
+    if read_site(reply, "S") is :absent(why) { why } else { none },
+  ]
 }
 
-// What a card says of a delivery, a batch and a site, when their server keeps giving this reply.
+// What a card says of a delivery, a batch and a site, when this is the last reply.
 fn reasons_after(reply: web.SendResult) -> List<Text> {
-  with Http = web.FakeHttp { replies: List.filled(9, reply) } {
-    [
-      if samples().delivery("S") is :absent(why) { absence_text("delivery", why) } else { "" },
-      if samples().batch("S") is :absent(why) { statement(:no_record(why)) } else { "" },
-      if samples().site("S") is :absent(why) { statement(:no_entry("S", why)) } else { "" },
-    ]
-  }
+  [
+    if read_delivery(reply, "S") is :absent(why) { absence_text("delivery", why) } else { "" },
+    if read_batch(reply, "S") is :absent(why) { statement(:no_record(why)) } else { "" },
+    if read_site(reply, "S") is :absent(why) { statement(:no_entry("S", why)) } else { "" },
+  ]
 }
 
 test "the advice after an error goes by its status, whatever became of its body" {
@@ -178,7 +153,7 @@ test "any page in place of any record is a failed lookup" (page: Page, maybe_tru
 
 test "a reply that may have been cut off isn't blamed on the record" {
   cut = web.Response { status: 200, body: copy carcass.bytes[..20], maybe_truncated: true }
-  expect batch_from([:response(cut)])
+  expect batch_from(:response(cut))
     == :absent(:unavailable(:other("the reply may have been cut off")))
 }
 
@@ -186,7 +161,7 @@ test "a faulty record is unreadable, even from a server that gives no length" {
   latin_1 = concat([`{"id": "S", "activity": "slaughter", "price": "`, [u8(0xa3)], `4"}`])
   body = each(concat([`{"id": "S", "activity": "slaughter",}`]), concat([carcass, "<br>"]), latin_1)
   whole = web.Response { status: 200, body, maybe_truncated: true }
-  expect batch_from([:response(whole)]) is :absent(:unreadable(_))
+  expect batch_from(:response(whole)) is :absent(:unreadable(_))
 }
 
 // A record that has each kind of token in JSON, and characters of several bytes.
@@ -214,16 +189,11 @@ test "a record with a stray byte anywhere is unreadable" (note: Text, maybe_trun
   }
 }
 
-test "a code can't lead to another address" {
-  expect batch_from([], each(".", "..", "../admin")) == :absent(:unusable_code)
-}
-
 test "a delivery that has one label on two trays is unreadable" {
   tray = `{"label": "1", "product": "Mince"}`
   body = "\{\"code\": \"D\", \"date\": \"2027-01-15\", \"trays\": [{tray}, {tray}]\}"
-  with Http = web.FakeHttp { replies: [web.reply(200, body)] } {
-    expect samples().delivery("D") == :absent(:unreadable("more than one tray is labelled 1"))
-  }
+  reply = web.reply(200, body)
+  expect read_delivery(reply, "D") == :absent(:unreadable("more than one tray is labelled 1"))
 }
 
 // ## Weights
@@ -231,7 +201,7 @@ test "a delivery that has one label on two trays is unreadable" {
 // A mixture of A and B that has these fields too. They mustn't spoil the rest of it.
 fn mixture_with(fields: Str) -> Batch {
   body = `{"id": "S", "activity": "mixing", ` + fields + `, "sources": ["A", "B"]}`
-  :found(mixture) = batch_from([web.reply(200, body)]) else panic("the record should stand")
+  :found(mixture) = batch_from(web.reply(200, body)) else panic("the record should stand")
   expect mixture.sources == ["A", "B"]
   mixture
 }
@@ -242,11 +212,10 @@ fn tray_weight_with(fields: Str) -> Weight? {
     tray => `{"product": "Mince", ` + tray + "}"
   )
   body = `{"code": "D", "date": "2027-01-15", "trays": [` + trays.join(", ") + "]}"
-  with Http = web.FakeHttp { replies: [web.reply(200, body)] } {
-    :found(delivery) = samples().delivery("D") else panic("the record should stand")
-    expect delivery.trays[0].kg == 1 and delivery.trays[2].kg == 3
-    delivery.trays[1].kg
-  }
+  reply = web.reply(200, body)
+  :found(delivery) = read_delivery(reply, "D") else panic("the record should stand")
+  expect delivery.trays[0].kg == 1 and delivery.trays[2].kg == 3
+  delivery.trays[1].kg
 }
 
 fn used_from(entries: Str) -> Map<Text, Usage> { mixture_with("\"used\": [{entries}]").used }
@@ -338,9 +307,7 @@ test "reading the weights never spoils a delivery, whichever byte of it is damag
       changed = concat([body.bytes[..at], [byte], body.bytes[at + 1..]])
       reply = web.SendResult.response(web.Response { status: 200, body: changed })
       unweighed = read_reply<Delivery>(reply, "S", delivery => delivery.code)
-      with Http = web.FakeHttp { replies: [reply] } {
-        expect (samples().delivery("S") is :found(_)) == (unweighed is :found(_))
-      }
+      expect (read_delivery(reply, "S") is :found(_)) == (unweighed is :found(_))
     }
   }
 }
