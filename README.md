@@ -65,9 +65,14 @@ means how the animals were slaughtered, and the card shows it.
 If a batch's `used` names a batch that isn't in its `sources`, that's an unlisted source. It's a gap
 with weights on or off, and it isn't followed.
 
+Up to eight lookups are sent at once, and each is tried up to three times. **A try is given up once the
+server has answered none of the run's lookups for 10 seconds.** So a server may take one request at a
+time, whether or not it keeps connections open, so long as each reply comes within 10 seconds of the
+last. One that hangs costs about 30 seconds for every eight lookups, and gives exit 3.
+
 A run has no limit on batches or time, and prints nothing until it has every record. So a faulty
 server that keeps making up new sources keeps the command running, and using more memory, until you
-stop it. One that hangs costs about 30 seconds for every eight lookups.
+stop it.
 
 ## Balancing the weights
 
@@ -231,8 +236,8 @@ Questions and failed lookups:
 - The rest of a card: the headlines' words, its weights, its batches' details, the order of cards, and
   how a date is written.
 - Joining the lines into the text that's printed, where a server's text can't start a line of its own.
-- Calling the servers over HTTP and HTTPS, including ones that fail or hang, reading their JSON and the
-  policy, and passing each answer on, unchanged, under the code that it was for.
+- Calling the servers over HTTP and HTTPS, including ones that fail, hang or take one request at a time,
+  reading their JSON and the policy, and passing each answer on, unchanged, under the code that it was for.
 - Telling a faulty record from a reply that was cut off, or from a page that came in its place.
 - Working out today's date in Britain, exit code 2, and the message that no tray has the label.
 - That a run finishes, on chains and mixtures of 5,000 batches, with weights off and on, and that a

@@ -19,12 +19,14 @@ import ./scales { Change, scales_after }
 
 with scenarios
 
-// A code that's in `files` is answered from there.
+// A code that's in `files` is answered from there. A request for one in `dropped` uses up that
+// entry, and its connection is lost after 15 seconds.
 shared type Servers {
   known: Records,
   deliveries: List<Delivery>,
   busy_for: Int = 0,  // This many requests get a 503.
   files: Map<Text, json.Tree> = Map(),
+  dropped: List<Text> = [],
 }
 
 Servers is Peers {
@@ -39,6 +41,11 @@ Servers is Peers {
       expect token is none  // The supplier's token goes nowhere else.
     } else if token != "Bearer placeholder-token" {
       return FakeResponse { status: 401 }
+    }
+
+    if request.route is ["GET", _, code] and @dropped.find(code) is some(at) {
+      _ = @dropped.remove(at)
+      return FakeResponse { status: 0, delay_ms: 15_000 }
     }
 
     if request.route is ["GET", _, code] and @files.get(code) is some(file) {
@@ -1290,6 +1297,16 @@ test "such a server gives the same cards, however its replies are timed" (
   expect_same_as_quick(count, [first] + others, keeps_open, ["SUPPLIER_URL", "REGISTER_URL"])
 }
 
+test "a connection that's lost after waiting behind our other lookups doesn't use up a try" {
+  serve_many(200)
+  in_the_shop(() => {
+    quick = run_command("D")
+    set_peer_behavior("supplier", Behavior { delay: 3s })
+    Peers.dropped = List.filled(4, "ewe")
+    expect run_command("D") == quick and Peers.dropped.is_empty()
+  })
+}
+
 test "a server that hangs costs about 30 seconds for every eight lookups" {
   serve_many(11)
   in_the_shop(() => {
@@ -1298,6 +1315,20 @@ test "a server that hangs costs about 30 seconds for every eight lookups" {
     run = run_command("D")
     expect run.exit_code == 3 and run.stdout.count("(no response in time). Try again later.") == 16
     expect 60s <= Clock.now() - start <= 62s
+  })
+}
+
+test "a server that says when to come back is waited for, but not for long" {
+  in_the_shop(() => {
+    (seconds, least, most) = each(("12", 24s, 25s), ("3600", 0s, 1s))
+    set_peer_behavior("supplier", Behavior {
+      response: :status(429),
+      headers: [("retry-after", seconds)],
+    })
+
+    start = Clock.now()
+    expect run_command("Good").exit_code == 3
+    expect least <= Clock.now() - start <= most
   })
 }
 

@@ -5,6 +5,7 @@ import json { Json }
 import settings
 import web
 import ./records { Absence, Batch, Delivery, Lookup, Site }
+import ./waiting
 import ./weights
 
 pub type Services { supplier: web.Client, register: web.Client }
@@ -21,9 +22,7 @@ pub fn from_env() -> Services {
   Services { supplier, register: client_for(register_url) }
 }
 
-fn client_for(url: Url) -> web.Client {
-  web.Client { site: web.site(url), retry: web.Retry { max_attempts: 3 } }
-}
+fn client_for(url: Url) -> web.Client { web.Client { site: web.site(url) } }
 
 // A reply may end by just closing the connection, since a part of a record is never valid JSON.
 const record_request = web.Request { allow_close_delimited: true }
@@ -31,19 +30,19 @@ const record_request = web.Request { allow_close_delimited: true }
 pub fn Services.delivery(self, code: Str) -> Lookup<Delivery> {
   claim if result is :found(delivery) { delivery.code == code and has_distinct_labels(delivery) }
 
-  read_delivery(@supplier.send("/deliveries/{code}", record_request), code)
+  read_delivery(waiting.send(@supplier, "/deliveries/{code}", record_request), code)
 }
 
 pub fn Services.batch(self, id: Str) -> Lookup<Batch> {
   claim if result is :found(batch) { batch.id == id }
 
-  read_batch(@supplier.send("/batches/{id}", record_request), id)
+  read_batch(waiting.send(@supplier, "/batches/{id}", record_request), id)
 }
 
 pub fn Services.site(self, id: Str) -> Lookup<Site> {
   claim if result is :found(site) { site.id == id }
 
-  read_site(@register.send("/sites/{id}", record_request), id)
+  read_site(waiting.send(@register, "/sites/{id}", record_request), id)
 }
 
 // ## Reading a reply
