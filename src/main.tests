@@ -502,6 +502,8 @@ fn questions_in(run: CommandResult) -> List<Text> {
 const t1_verified = "== Tray T1: Lamb chops ==\nVERIFIED: "
 const t1_unverified = "== Tray T1: Lamb chops ==\nUNVERIFIED: "
 const t1_outside = "== Tray T1: Lamb chops ==\nOUTSIDE SHOP POLICY: "
+const t2_unverified = "== Tray T2: Lamb mince ==\nUNVERIFIED: "
+const t3_outside = "== Tray T3: Mutton shoulder ==\nOUTSIDE SHOP POLICY: "
 const affects_t1 = "   Affects tray T1 of delivery D-101."
 
 test "a cutting batch that states a method which the shop doesn't accept is a gap" {
@@ -665,6 +667,77 @@ test "if the register refuses access, the card says so, and doesn't blame the to
     )
     expect not run.stdout.contains("SUPPLIER_TOKEN") and not run.stdout.contains("Try again")
     expect questions_in(run).is_empty()
+  })
+}
+
+test "a blank method or a null list of sources changes nothing, and hides no suspension" {
+  fields = each(`"method": ""`, `"method": "  "`, `"sources": null, "note": "Good \ud83d"`)
+  (id, day, code, exit_code) = each(("S-11", 10, "D-102", 1), ("S-10", 14, "D-101", 0))
+  serve_demo()
+  in_the_shop(() => {
+    unchanged = run_demo(code)
+    body = """
+      \{"id": "{id}", "activity": "slaughter", "site": "GB-2041", "date": "2026-12-{day}", {fields}\}
+      """
+    set_peer_behavior("supplier", Behavior { path: "/batches/{id}", body })
+    expect run_demo(code) == unchanged and unchanged.exit_code == exit_code
+  })
+}
+
+test "a null list of methods beside half an emoji leaves a site's entry standing" {
+  serve_demo()
+  :found(site) = Peers.known.site("GB-4417") else panic("the demo has that site")
+  body = json.encode(site).replace(`"methods":[]`, `"methods": null, "note": "Good \ud83d"`)
+  expect body.contains("null")
+  in_the_shop(() => {
+    set_peer_behavior("register", Behavior { path: "/sites/GB-4417", body })
+    run = run_demo()
+    expect run.exit_code == 0 and run.stdout.starts_with(t1_verified)
+  })
+}
+
+// Serves the records in demo/, with this one as JSON that `set_field` can change.
+fn serve_demo_with<T: Json>(code: Str, record: T) {
+  serve_demo()
+  Peers.files[code] = json.parse(json.encode(record)).tree()
+}
+
+fn demo_batch(id: Str) -> Batch {
+  :found(made) = demo.batches_and_sites().batch(id) else panic("the demo has no such batch")
+  made
+}
+
+test "a tray with a blank batch is asked about, and the others keep their cards" {
+  serve_demo_with("D-102", demo.d_102())
+  set_field("D-102/trays/0/batch", `""`)
+  in_the_shop(() => {
+    run = run_demo("D-102")
+    expect run.exit_code == 1 and cards_in(run) == [t2_unverified, t3_outside]
+    expect questions_in(run)[0] == "1. Which batch did tray T2 of delivery D-102 come from?"
+  })
+}
+
+test "a blank site or date is asked for, and hides no suspension further back" {
+  (field, asked) = each(
+    ("site", "At which site was batch C-22 produced?"),
+    ("date", "On what day was batch C-22 produced?"),
+  )
+  serve_demo_with("C-22", demo_batch("C-22"))
+  set_field("C-22/{field}", `""`)
+  in_the_shop(() => {
+    run = run_demo("D-102")
+    expect run.exit_code == 1 and cards_in(run) == [t2_unverified, t3_outside]
+    expect asked_in(run).has(asked)
+  })
+}
+
+test "a blank source still makes its record unreadable" {
+  serve_demo_with("M-30", demo_batch("M-30"))
+  set_field("M-30/sources", `["C-20", ""]`)
+  in_the_shop(() => {
+    run = run_demo("D-102")
+    expect run.exit_code == 1 and cards_in(run) == [t2_unverified, t3_outside]
+    expect asked_in(run)[0].starts_with("Can you correct the record for batch M-30? ")
   })
 }
 
