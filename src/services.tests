@@ -58,6 +58,107 @@ test "each field of a register entry that may be left out may be null" {
   expect sites[0] is :found(_) and sites[1] == sites[0]
 }
 
+// Every field that may be left out, with a value that it could have.
+table Optional       | key: Str   | value: Str                           | may_be_blank: Bool {
+  tray_batch         | "batch"    | `"C"`                                | true
+  tray_kg            | "kg"       | "1"                                  | false
+  site               | "site"     | `"A"`                                | true
+  date               | "date"     | `"2027-01-12"`                       | true
+  sources            | "sources"  | `["B"]`                              | false
+  method             | "method"   | `"M"`                                | true
+  kg                 | "kg"       | "2"                                  | false
+  used_kg            | "kg"       | "3"                                  | false
+  used               | "used"     | `[{"batch": "B"<used_kg><unknown>}]` | false
+  suspended_activity | "activity" | `"mixing"`                           | false
+  suspended_until    | "until"    | `"2027-01-02"`                       | false
+  method_until       | "until"    | `"2027-01-03"`                       | false
+  methods            | "methods"  | `[{"method": "M", "from": "2027-01-01"<method_until><unknown>}]` | false
+}
+
+type Spaces = Int where 0 <= it <= 3
+type Emptiness = null | blank(Spaces)
+type Unknown = note(Text) | half_emoji | half_emoji_as_name | repeated | nested_like_ours
+
+fn Unknown.json(self) -> Text {
+  match self {
+    :note(text) => ", \"note\": {json.quote(text)}"
+    :half_emoji => `, "note": "Good \ud83d"`
+    :half_emoji_as_name => `, "\udc11": null`
+    :repeated => `, "price": 1e999, "price": null`
+    :nested_like_ours => `, "extra": {"sources": [""], "date": "", "date": ["\ud83d"]}`
+  }
+}
+
+// Reads a record of each kind. `instead` has the JSON for some fields, or none to leave one out.
+fn records_with(
+  instead: Map<Optional, Text?>,
+  unknown: [Unknown],
+) -> (Lookup<Delivery>, Lookup<Batch>, Lookup<Site>) {
+  templates = [
+    `{"code": "S", "date": "2027-01-15", "trays": [{"label": "1", "product": ""<tray_batch><tray_kg><unknown>}]<unknown>}`,
+    `{"id": "S", "activity": "mixing"<site><date><sources><method><kg><used><unknown>}`,
+    entry_with(
+      `"suspensions": [{"from": "2027-01-01"<suspended_activity><suspended_until><unknown>}]<methods><unknown>`
+    ),
+  ]
+  replies = templates.map(template => {
+    var body = Text(template)
+    for field in reverse Optional.all {
+      value: Text? = if instead.has(field) { instead[field] } else { Text(field.value) }
+      body = body.replace("<{field.name}>", value.map(sent => ", \"{field.key}\": {sent}") else "")
+    }
+
+    web.reply(200, body.replace("<unknown>", unknown.map(field => field.json()).join("")))
+  })
+
+  (read_delivery(replies[0], "S"), read_batch(replies[1], "S"), read_site(replies[2], "A"))
+}
+
+fn expect_as_left_out(empty: Map<Optional, Emptiness>, unknown: [Unknown]) {
+  var sent = Map<Optional, Text?>(), left_out = Map<Optional, Text?>()
+  for field, emptiness in empty {
+    left_out[field] = none
+    sent[field] = if emptiness is :blank(size) and field.may_be_blank {
+      json.quote(" ".repeat(size))
+    } else {
+      "null"
+    }
+  }
+
+  expected = records_with(left_out, [])
+  expect expected is (:found(_), :found(_), :found(_))
+  expect records_with(sent, unknown) == expected
+}
+
+test "an empty field reads as if it were left out, beside half an emoji or not" {
+  emptiness: Emptiness = each(:null, :blank(0), :blank(2))
+  unknown: Unknown = each(:note(""), :half_emoji, :half_emoji_as_name)
+  expect_as_left_out(Map.of_pairs([(each(Optional.all), emptiness)]), [unknown])
+}
+
+test "any empty fields read as if they were left out, whatever the unknown fields hold" (
+  empty: Map<Optional, Emptiness>,
+  unknown: List<Unknown>,
+) {
+  expect_as_left_out(empty, unknown)
+}
+
+test "every other blank makes its record unreadable" {
+  blank = each(`""`, `" "`)
+  (field, sent) = each(
+    (Optional.sources, "@"),
+    (Optional.sources, `["B", @]`),
+    (Optional.suspended_activity, "@"),
+    (Optional.suspended_until, "@"),
+    (Optional.method_until, "@"),
+    (Optional.methods, "@"),
+    (Optional.methods, `[{"method": @, "from": "2027-01-01"}]`),
+  )
+  value: Text? = sent.replace("@", blank)
+  expect records_with(Map.of_pairs([(field, value)]), []) is (_, :absent(:unreadable(_)), _)
+    | (_, _, :absent(:unreadable(_)))
+}
+
 test "an entry that doesn't say whether there are suspensions is unreadable" {
   details = each(
     `"methods": []`,
