@@ -27,6 +27,7 @@ None.
     other tray does.
 15. A run that doesn't find the tray never exits with 0.
 16. With weights on or off, a tray is never verified if a batch that went into it has an unlisted source.
+17. A field that counts as left out gives the same cards and questions as leaving it out.
 
 ## Other rules
 - A tray with both a gap and a breach of the policy is outside the policy, and its card shows both.
@@ -50,6 +51,7 @@ None.
 - A record is unreadable as a whole if it has another's code, an unknown activity, one of our fields
   twice or a period that ends before it starts, or if it's a delivery with one label on two trays. But
   a `kg` or a `used` that's given twice only counts as missing.
+- A blank is empty, or has only spaces of any kind, such as tabs and non-breaking ones.
 - Unknown fields are ignored in a server's record, and refused in the policy.
 - A 200 that isn't JSON and doesn't start with `{`, such as a sign-in page or an empty reply, is a
   failed lookup.

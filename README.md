@@ -62,6 +62,10 @@ An activity is slaughter, cutting, mixing or packing. Dates are written as 2026-
 includes both its ends. A suspension with no activity covers the whole site. On any batch, `method`
 means how the animals were slaughtered, and the card shows it.
 
+A tray's `batch`, and a batch's `site`, `date` or `method`, also count as left out if they're empty or
+all spaces. Any other blank code, date, activity or method, such as an entry in `sources`, makes its
+record unreadable. But a blank in `used` only makes that list count as missing.
+
 If a batch's `used` names a batch that isn't in its `sources`, that's an unlisted source. It's a gap
 with weights on or off, and it isn't followed.
 
@@ -238,6 +242,7 @@ Questions and failed lookups:
 - Joining the lines into the text that's printed, where a server's text can't start a line of its own.
 - Calling the servers over HTTP and HTTPS, including ones that fail, hang or take one request at a time,
   reading their JSON and the policy, and passing each answer on, unchanged, under the code that it was for.
+- That a null or a blank that counts as left out gives the same record as leaving the field out.
 - Telling a faulty record from a reply that was cut off, or from a page that came in its place.
 - Working out today's date in Britain, exit code 2, and the message that no tray has the label.
 - That a run finishes, on chains and mixtures of 5,000 batches, with weights off and on, and that a
@@ -248,7 +253,7 @@ anywhere behind a tray, and with weights that are changed or left out.
 
 ### Checked at run time
 
-A record or a policy is refused as it's read if a code or a method is blank, or a period ends before
-it starts. So is a policy with no certifier, no methods or a tolerance outside 0 to 10.
+A record or a policy is refused as it's read if a period ends before it starts, or if a code or a
+method is blank and doesn't count as left out. So is a policy with no certifier, no methods or a tolerance outside 0 to 10.
 
 Nothing here can show that the supplier's or the certifier's records are true.

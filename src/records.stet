@@ -1,4 +1,6 @@
-// What the supplier and the certifier have on record, in the form that their servers send it.
+// What the supplier and the certifier have on record.
+part record_formats
+
 import json { Json }
 import time { Date }
 
@@ -20,9 +22,6 @@ pub type Weight = Kg where 0.001 <= it <= 1_000_000
 pub data Delivery { code: Code, date: Date, trays: List<Tray> }
 pub data Tray { label: Code, product: Text, batch: Code?, kg: Weight? = none }
 
-pub Delivery is Json
-pub Tray is Json { skip kg }
-
 // One piece of work, and the meat that came out of it. A split is several batches with the same
 // source, and a mixture is one batch with several. Details may be left out, so that the rest of the
 // record can still be followed, and the supplier can be asked for just those.
@@ -35,11 +34,6 @@ pub data Batch {
   method: Method?,  // How the animals were slaughtered, whatever this batch's activity.
   kg: Weight? = none,
   used: Map<Text, Usage> = Map(),  // By the batch that it was taken from.
-}
-
-pub Batch is Json {
-  skip kg
-  skip used
 }
 
 // The sum of a batch's entries for one source. If it's partial, one of them has no weight.
@@ -65,7 +59,6 @@ pub data Suspension { activity: Activity?, from: Date, until: Date? }
 pub data RecordedMethod { method: Method, from: Date, until: Date? }
   where from <= (until else from), "ends before it starts"
 
-// `suspensions` has no default, since an entry that leaves it out hasn't said that there are none.
 pub data Site {
   id: Code,
   name: Text,
@@ -74,8 +67,6 @@ pub data Site {
   suspensions: List<Suspension>,
   methods: List<RecordedMethod> = [],
 }
-
-pub Site is Json
 
 // ## What was looked up
 

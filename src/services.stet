@@ -132,8 +132,8 @@ fn read_reply<T: Json + Owned>(
   :found(record)
 }
 
-// A server may add fields of its own, and send null for one that it could leave out. It may not
-// send one of ours twice, which could hide a source or a suspension.
+// A server may add fields of its own. It may not send one of ours twice, which could hide a source
+// or a suspension.
 fn decode_record<T: Json + Owned>(body: [u8]) -> T {
   // `decode` would read half a surrogate pair as U+FFFD, so two codes could read alike.
   if json.has_lone_surrogate(body) {
