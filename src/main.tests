@@ -741,6 +741,32 @@ test "a blank source still makes its record unreadable" {
   })
 }
 
+test "an approval for storage approves nothing, but a suspension for it is unreadable" {
+  :found(abattoir) = demo.batches_and_sites().site("GB-2041") else panic("the demo has that site")
+  storage =
+    `{"reference": "PHB-119", "activity": "storage", "from": "2026-04-01", "until": "2027-03-31"}`
+  serve_demo_with("GB-2041", abattoir)
+  in_the_shop(() => {
+    unchanged = run_demo()
+    expect Peers.files["GB-2041"].push_at(["approvals"], json.parse(storage).tree())
+    expect run_demo() == unchanged and unchanged.exit_code == 0
+
+    set_field("GB-2041/approvals", "[{storage}]")
+    alone = run_demo()
+    expect alone.exit_code == 1 and cards_in(alone) == [t1_unverified]
+    expect asked_in(alone) == [
+      "Which approval covered the slaughter of batch S-10 at site GB-2041 on 14 Dec 2026? The register shows none.",
+    ]
+
+    serve_demo_with("GB-2041", abattoir)
+    stopped = `{"activity": "storage", "from": "2026-12-01"}`
+    expect Peers.files["GB-2041"].push_at(["suspensions"], json.parse(stopped).tree())
+    suspended = run_demo()
+    expect suspended.exit_code == 3 and cards_in(suspended) == [t1_unverified]
+    expect suspended.stdout.contains("! The register's entry for site GB-2041 couldn't be read ")
+  })
+}
+
 // ## Changes to the records in demo/weighed/
 
 fn serve_weighed() { Peers.files = demo.weighed() }
