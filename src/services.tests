@@ -1,4 +1,5 @@
-import ./records { Absence, Kg, Usage, Weight }
+import ./records { Absence, Activity, Approval, Code, Kg, Usage, Weight }
+import ./samples { jan }
 import ./wording { absence_text, statement }
 
 fn batch_from(reply: web.SendResult) -> Lookup<Batch> { read_batch(reply, "S") }
@@ -167,6 +168,60 @@ test "an entry that doesn't say whether there are suspensions is unreadable" {
     `"suspensions": [{"from": "2027-01-01"}], "suspensions": []`,
   )
   expect read_site(web.reply(200, entry_with(details)), "A") is :absent(:unreadable(_))
+}
+
+fn site_approved_for(approvals: [Text]) -> Lookup<Site> {
+  body = entry_with(`"suspensions": []`)
+    .replace(`"approvals": []`, "\"approvals\": [{approvals.join(", ")}]")
+  read_site(web.reply(200, body), "A")
+}
+
+fn approval_json(activity: Str, period: Approval) -> Text {
+  json.object()
+    .put("reference", period.reference)
+    .put("activity", Text(activity))
+    .put("from", period.from)
+    .put("until", period.until)
+    .finish()
+}
+
+// Each approval is sent either as it is, or with some other activity in place of its own.
+test "an entry reads as if its approvals for other activities weren't there" (
+  listed: List<(Approval, Code?)>,
+) {
+  var sent = List<Text>(), ours = List<Approval>()
+  for (approval, other) in listed {
+    if other is some(name) and Activity.from_name(name) is none {
+      sent.push(approval_json(name, approval))
+    } else {
+      sent.push(approval_json(approval.activity.name, approval))
+      ours.push(approval)
+    }
+  }
+
+  expect site_approved_for(sent)
+    == :found(Site { id: "A", name: "A Ltd", certifier: "P", approvals: ours, suspensions: [] })
+}
+
+test "an activity that's nearly one of ours approves nothing" {
+  period = Approval { reference: "1", activity: :slaughter, from: jan(1), until: jan(2) }
+  near = approval_json(each("Slaughter", "slaughter ", "slaughtering"), period)
+  expect site_approved_for([near]) == site_approved_for([])
+}
+
+test "an approval for another activity still has to be well-formed" {
+  fields = each(
+    `"activity": "storage", "from": "2027-01-10", "until": "2027-01-11"`,
+    `"reference": "1", "activity": "storage", "from": "2027-01-10"`,
+    `"reference": "1", "activity": "storage", "from": "2027-01-10", "until": "2027-01-09"`,
+    `"reference": "1", "activity": "storage", "from": "", "until": "2027-01-11"`,
+    `"reference": "1", "activity": "storage", "activity": "cutting", "from": "2027-01-10", "until": "2027-01-11"`,
+    `"reference": "1", "activity": " ", "from": "2027-01-10", "until": "2027-01-11"`,
+    `"reference": "1", "activity": null, "from": "2027-01-10", "until": "2027-01-11"`,
+    `"reference": "1", "activity": 5, "from": "2027-01-10", "until": "2027-01-11"`,
+    `"reference": "1", "from": "2027-01-10", "until": "2027-01-11"`,
+  )
+  expect site_approved_for(["\{{fields}\}"]) is :absent(:unreadable(_))
 }
 
 test "a record is missing only if the server says so" {
