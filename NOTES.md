@@ -28,10 +28,10 @@ None.
 15. A run that doesn't find the tray never exits with 0.
 16. With weights on or off, a tray is never verified if a batch that went into it has an unlisted source.
 17. A field that counts as left out gives the same cards and questions as leaving it out.
+18. An approval for another activity never changes a card.
 
 ## Other rules
 - A tray with both a gap and a breach of the policy is outside the policy, and its card shows both.
-- Approvals don't depend on the species, for now.
 - Only the day of the work counts, so a later suspension changes nothing.
 - A lapsed approval is a gap and not a breach, since the register may only lack the renewal.
 - A slaughter's method is judged only once the batch has a date and its site has an entry from our
@@ -48,9 +48,11 @@ None.
 - A delivery dated after today in Britain is a gap for each of its trays. They're still traced in full,
   each card says what's wrong, and one question names the delivery and lists them.
 - A slaughter can't have sources, and any other batch needs at least one. A loop is unverified.
-- A record is unreadable as a whole if it has another's code, an unknown activity, one of our fields
-  twice or a period that ends before it starts, or if it's a delivery with one label on two trays. But
-  a `kg` or a `used` that's given twice only counts as missing.
+- A record is unreadable as a whole if it has another's code, one of our fields twice or a period that
+  ends before it starts, or if it's a delivery with one label on two trays. But a `kg` or a `used`
+  that's given twice only counts as missing.
+- An activity's spelling is exact, so an approval for "Slaughter" is for another activity. One whose
+  activity is blank, or that's faulty in any other way, makes its entry unreadable.
 - A blank is empty, or has only spaces of any kind, such as tabs and non-breaking ones.
 - Unknown fields are ignored in a server's record, and refused in the policy.
 - A 200 that isn't JSON and doesn't start with `{`, such as a sign-in page or an empty reply, is a

@@ -58,9 +58,11 @@ the supplier as a bearer token. The servers answer a GET with JSON, or with 404 
 | Supplier | /batches/ID | `id`, `activity`, `site`?, `date`?, `sources`?: [ids], `method`?, `kg`?, `used`?: [`batch`, `kg`] |
 | Register | /sites/ID | `id`, `name`, `certifier`, `approvals`: [`reference`, `activity`, `from`, `until`], `suspensions`: [`activity`?, `from`, `until`?], `methods`?: [`method`, `from`, `until`?] |
 
-An activity is slaughter, cutting, mixing or packing. Dates are written as 2026-12-14, and a period
-includes both its ends. A suspension with no activity covers the whole site. On any batch, `method`
-means how the animals were slaughtered, and the card shows it.
+An activity is slaughter, cutting, mixing or packing. An approval for any other, such as storage,
+approves nothing, and the rest of its entry stands. A suspension or a batch with any other makes its
+record unreadable. Dates are written as 2026-12-14, and a period includes both its ends. A suspension
+with no activity covers the whole site. On any batch, `method` means how the animals were slaughtered,
+and the card shows it.
 
 A tray's `batch`, and a batch's `site`, `date` or `method`, also count as left out if they're empty or
 all spaces. Any other blank code, date, activity or method, such as an entry in `sources`, makes its
@@ -243,6 +245,7 @@ Questions and failed lookups:
 - Calling the servers over HTTP and HTTPS, including ones that fail, hang or take one request at a time,
   reading their JSON and the policy, and passing each answer on, unchanged, under the code that it was for.
 - That a null or a blank that counts as left out gives the same record as leaving the field out.
+- That an entry reads as if its approvals for other activities weren't there.
 - Telling a faulty record from a reply that was cut off, or from a page that came in its place.
 - Working out today's date in Britain, exit code 2, and the message that no tray has the label.
 - That a run finishes, on chains and mixtures of 5,000 batches, with weights off and on, and that a

@@ -80,7 +80,7 @@ pub data SentSite is Json {
   id: Code,
   name: Text,
   certifier: Text,
-  approvals: List<Approval>,
+  approvals: List<SentApproval>,
   suspensions: List<Suspension>,
   methods: List<RecordedMethod>?,
 }
@@ -91,7 +91,7 @@ pub Site is StandIn {
       id: @id,
       name: @name,
       certifier: @certifier,
-      approvals: @approvals,
+      approvals: @approvals.map(as_sent),
       suspensions: @suspensions,
       methods: @methods,
     }
@@ -102,9 +102,40 @@ pub Site is StandIn {
       id: sent.id,
       name: sent.name,
       certifier: sent.certifier,
-      approvals: sent.approvals,
+      approvals: sent.approvals.filter_map(if_ours),
       suspensions: sent.suspensions,
       methods: sent.methods else [],
     }
+  }
+}
+
+// ## Approvals
+
+pub data SentApproval { reference: Text, activity: AnyActivity, from: Date, until: Date }
+  where from <= until, "ends before it starts"
+
+// A certifier may also approve work that we don't check, such as storage.
+pub data AnyActivity { name: Code }
+
+pub AnyActivity is Shown, FromText {
+  misfit = "must be slaughter, cutting, mixing or packing"
+
+  fn text(self) -> Text { @name }
+  fn read(text: Str) -> AnyActivity? { AnyActivity { name: try Code.of(text) } }
+}
+
+// An approval for any other activity approves nothing.
+fn if_ours(sent: SentApproval) -> Approval? {
+  activity = try Activity.from_name(sent.activity.name)
+  Approval { reference: sent.reference, activity, from: sent.from, until: sent.until }
+}
+
+fn as_sent(approval: Approval) -> SentApproval {
+  activity = AnyActivity { name: approval.activity.name }
+  SentApproval {
+    reference: approval.reference,
+    activity,
+    from: approval.from,
+    until: approval.until,
   }
 }
