@@ -1269,6 +1269,27 @@ test "incomplete totals give 3, though the lookup that failed was behind a tray 
   })
 }
 
+test "a failed lookup of a batch that's on no card is explained on standard error" {
+  serve_weighed()
+  _ = Peers.files.swap_remove("S-11")
+  Peers.known.batches["S-11"] = :absent(:unavailable(:other("")))
+  m_30 = "provenance: batch M-30: This batch couldn't be looked up: the supplier's server refused access (status 403). Check SUPPLIER_TOKEN.\n"
+  s_11 = "provenance: batch S-11: This batch couldn't be looked up (status 503). Try again later.\n"
+  in_the_shop(() => {
+    set_peer_behavior("supplier", Behavior { path: "/batches/M-30", response: :status(403) })
+    whole = run_weighed()
+    expect whole.exit_code == 3 and whole.stderr == ""
+
+    t1 = run_weighed("--tray T1 D-101 D-102")
+    expect t1.exit_code == 3 and whole.stdout.starts_with(t1.stdout)
+    expect cards_in(t1) == [t1_unverified] and t1.stdout.contains(incomplete)
+    expect t1.stderr == m_30 + s_11
+
+    t2 = run_weighed("--tray T2 D-101 D-102")
+    expect t2.exit_code == 3 and t2.stderr == s_11
+  })
+}
+
 // The code in each request since then, sorted.
 fn looked_up(since: Checkpoint) -> Text {
   paths = since.outgoing_calls("GET").map(call => Text(call.text.words().list()[1]))
