@@ -1601,14 +1601,38 @@ test "with weights that balance, any one flaw has the effect that the model says
 
 // ## One tray against the whole run
 
+// Each failed lookup of a batch that's on a card, put as it would be on standard error.
+fn failures_on_cards(run: CommandResult) -> Set<Text> {
+  var failures = Set<Text>()
+  lines = run.stdout.lines()
+  for at, line in lines {
+    reason = line.strip_prefix("    ! ") else continue
+    if reason.starts_with("This batch couldn't be looked up") {
+      id = lines[at - 1].strip_prefix("  Batch ") else panic("the reason follows its batch")
+      failures.add("provenance: batch {id}: {reason}")
+    }
+  }
+
+  failures
+}
+
 // The tray has the same card and questions as in a run without --tray, and the exit code goes by
-// that card.
+// that card. With weights on, the same batches are looked up, and no failure goes unexplained or is
+// explained twice.
 fn expect_same_alone(label: Str, codes: Str) {
   whole = run_command(codes)
   alone = run_command("--tray {label} {codes}")
   shown = card_of(label, alone)
-  expect cards_in(alone).size == 1 and alone.stderr == ""
+  expect cards_in(alone).size == 1 and whole.stderr == ""
   expect shown.trim_end() == card_of(label, whole).trim_end()
+
+  if shown.contains("\nWeight: ") {
+    on_stderr = alone.stderr.lines().map(line => Text(line))
+    expect (failures_on_cards(alone).keys() + on_stderr).sorted()
+      == failures_on_cards(whole).keys().sorted()
+  } else {
+    expect alone.stderr == ""
+  }
 
   var expected = List<Text>()
   for pair in questions_in(whole).chunks(2) {
@@ -1647,5 +1671,17 @@ test "a tray reads the same alone, whatever the weights and the flaws" (
   in_the_shop(() => {
     set_tolerance(percent)
     expect_same_alone("{pick % weighed.trays.size}", "early late")
+  })
+}
+
+test "a failed lookup behind another tray gets one line, whatever the batch's code" (id: Code) {
+  lost = Code("Lost {id}")
+  Peers.known.batches[lost] = :absent(:unavailable(:other("")))
+  trays = [Tray { label: "T1", product: "Chops", batch: "C" }]
+  other = Tray { label: "T2", product: "Mince", batch: lost }
+  Peers.deliveries = [Delivery { ..delivery("D", []), trays: trays + [other] }]
+  in_the_shop(() => {
+    set_tolerance(0)
+    expect_same_alone("T1", "D")
   })
 }
