@@ -73,7 +73,8 @@ None.
 - A connection that's lost after more than 10 seconds, while the server was answering our other
   lookups, doesn't use up a try.
 - Redirects aren't followed, and nothing is kept between runs.
-- A failed lookup that's on a card isn't also reported on standard error.
+- A failed lookup that's on a card isn't also reported on standard error. A batch that a card names
+  only as an unlisted source doesn't count as being on it.
 - Control characters in a server's text are printed as U+FFFD.
 - The tolerance is written with no point, so `2.0` is a bad policy, and so is `null`.
 - A weight goes by its value, so `10.3200` and `1.032e1` are both 10.32 kg.

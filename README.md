@@ -38,9 +38,9 @@ The first card is below, and test/demo.out has the others and the questions.
 | OUTSIDE SHOP POLICY | The register shows work during a suspension, or a slaughter method that the shop doesn't accept. |
 
 It exits with 0 if every tray is verified, 1 if some aren't, 2 for a bad argument, policy or setting,
-and 3 if a lookup failed. Then it's worth running again, unless a card says that a server refused
-access. If that's the supplier's, check SUPPLIER_TOKEN. If the cards can't be written, as on a full
-disk, it exits with 101.
+and 3 if a lookup failed. Then it's worth running again, unless a card or standard error says that a
+server refused access. If that's the supplier's, check SUPPLIER_TOKEN. If the cards can't be written,
+as on a full disk, it exits with 101.
 
 ## Setting it up
 
@@ -143,7 +143,10 @@ then no card at all, the exit code is 2.
 
 Every delivery is looked up, and then only that tray's batches and sites. **But with weights on, the
 other trays' batches are looked up too,** once the tray is found, since any of them may have taken from
-this tray's batches. So the card is the same as without `--tray`.
+this tray's batches. So the card is the same as without `--tray`. If a lookup fails for a batch that's
+on no printed card, a line on standard error gives the reason and advice that its card would.
+
+    provenance: batch S-11: This batch couldn't be looked up (status 503). Try again later.
 
 ## What's proved, and what's tested
 
@@ -199,6 +202,8 @@ With `--tray`:
   looked up is only tested.
 - Given the same answers to those lookups, the tray's verdict is the same as without `--tray`. That
   both runs get the same answers, and print the same card and questions, is only tested.
+- The batches that are picked for standard error are exactly those whose lookup failed and that went
+  into no tray that's shown, each with its own reason. Printing their lines is only tested.
 
 Cards:
 - Without `--tray`, every tray of every delivery that you name gets a card, and so does a delivery

@@ -3,6 +3,7 @@
 // SUPPLIER_URL and REGISTER_URL say where the two servers are. README.md has their formats.
 import cli
 import io
+import printf
 import time { Date }
 import tzdata
 import ./card
@@ -13,6 +14,7 @@ import ./records { Code }
 import ./report { Report, is_delivery_in_order, is_delivery_incomplete, misses_the_tray }
 import ./selection { Selection }
 import ./services
+import ./wording { absence_text }
 
 // Traces each tray of these deliveries back to slaughter, and checks every step against the
 // certifier's register.
@@ -120,6 +122,12 @@ fn main() -> u8 {
     Report(codes, selected, gather.records_behind(codes, selected, shop, servers), shop, today)
   if selected is :labelled(label) and not selected.is_found_in(found.known.deliveries) {
     Log.line("provenance: no tray is labelled {label} in the deliveries that were read")
+  }
+
+  for id, why in found.failures_on_no_card() {
+    io.print_error(
+      printf.replace_control_chars("provenance: batch {id}: {absence_text("batch", why)}")
+    )
   }
 
   print_report(found)

@@ -109,6 +109,10 @@ pub spec fn misses_the_tray(codes: [Text], selected: Selection, known: Records) 
   }
 }
 
+spec fn is_on_card(id: Text, entry: Entry) -> Bool {
+  entry.subject is :tray(traced) and any step in traced.trail.steps { step.batch == id }
+}
+
 // ## Making a report
 
 pub fn Report.new(
@@ -181,6 +185,52 @@ fn Entry.is_incomplete(self) -> Bool {
     :no_trays => false
     :no_delivery(why) => why is :unavailable(_)
   }
+}
+
+// The batches whose lookup failed, and that are on no card. With weights on, they may be behind a
+// tray that isn't selected.
+pub fn Report.failures_on_no_card(self) -> Map<Text, Absence> {
+  claim every id: Text {
+    result.has(id)
+      == (@known.batches.get(id) is some(:absent(:unavailable(_)))
+        and not any entry in @entries { is_on_card(id, entry) })
+  }
+
+  claim every id, why in result { @known.batch(id) is :absent(real) and why == real }
+
+  var shown = Set<Text>()
+  for done, entry in @entries {
+    invariant every id: Text {
+      shown.has(id) == any earlier in @entries[..done] { is_on_card(id, earlier) }
+    }
+
+    :tray(traced) = entry.subject else continue
+    spec had = shown
+    for at, step in traced.trail.steps {
+      invariant every id: Text {
+        shown.has(id)
+          == (had.has(id) or any earlier in traced.trail.steps[..at] { earlier.batch == id })
+      }
+
+      shown.add(step.batch)
+    }
+  }
+
+  var failures = Map<Text, Absence>()
+  for id, lookup in @known.batches {
+    invariant every done: Text {
+      failures.has(done)
+        == (@known.batches.get(done) is some(:absent(:unavailable(_)))
+          and not _rest.has(done)
+          and not shown.has(done))
+    }
+
+    if lookup is :absent(why) and why is :unavailable(_) and not shown.has(id) {
+      failures[id] = why
+    }
+  }
+
+  failures
 }
 
 pub fn Report.exit_code(self) -> u8 {

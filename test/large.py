@@ -63,6 +63,10 @@ add_delivery("repeats", [add_batch("repeats", [long_list] * (40 * size), kg=10, 
 # One lamb vouches for every tray, so one question lists them all, and affects them all.
 add_delivery("one-lamb", [add_batch("lamb", kg=20)] * size)
 
+# Access is refused for all the batches behind one tray.
+refused = [f"refused{n}" for n in range(size)]
+add_delivery("refused", ["start", add_batch("mostly-refused", refused)])
+
 
 class Handler(http.server.BaseHTTPRequestHandler):
     protocol_version = "HTTP/1.1"
@@ -71,7 +75,8 @@ class Handler(http.server.BaseHTTPRequestHandler):
     def do_GET(self):
         requests[self.path] += 1
         body = json.dumps(records.get(self.path)).encode()
-        self.send_response(200 if self.path in records else 404)
+        is_refused = self.path.startswith("/batches/refused")
+        self.send_response(403 if is_refused else 200 if self.path in records else 404)
         self.send_header("Content-Length", str(len(body)))
         self.end_headers()
         self.wfile.write(body)
@@ -90,7 +95,7 @@ url = f"http://127.0.0.1:{server.server_port}"
 settings = {**os.environ, "SUPPLIER_URL": url, "REGISTER_URL": url}
 
 
-def check(line, exit_code, verified, steps, **options):
+def check(line, exit_code, verified, steps, unshown=0, **options):
     with open("policy.json", "w") as policy:
         json.dump(dict(certifier="P", accepted_methods=["unstunned"], **options), policy)
 
@@ -101,6 +106,7 @@ def check(line, exit_code, verified, steps, **options):
     print(f"{line} {options}: {time.monotonic() - start:.1f} s")
     found = (done.returncode, done.stdout.count("\nVERIFIED: "), done.stdout.count("\n  Batch "))
     assert found == (exit_code, verified, steps), (line, found, done.stderr)
+    assert done.stderr.count("Check SUPPLIER_TOKEN.\n") == unshown, line
     assert set(requests.values()) == {1}, line
     return done.stdout
 
@@ -127,3 +133,6 @@ for options in [{}, {"weight_tolerance_percent": 0}]:
     assert len(requests) == (size + 2 if options else 3), len(requests)
 
 assert check("--tray T7 one-lamb", 1, 0, 1, weight_tolerance_percent=0).count(" took 10 kg") == size
+
+check("--tray T0 refused", 3, 0, 1, unshown=size, weight_tolerance_percent=0)
+check("--tray T1 refused", 3, 0, size + 1, weight_tolerance_percent=0)
