@@ -42,6 +42,10 @@ and 3 if a lookup failed. Then it's worth running again, unless a card or standa
 server refused access. If that's the supplier's, check SUPPLIER_TOKEN. If the cards can't be written,
 as on a full disk, it exits with 101.
 
+Species isn't checked, so an approval covers any animal, and a tray's product isn't compared with what
+was slaughtered. An approval is ended only by its `until` or a suspension, so any other field in the
+register, such as a status that says it was withdrawn, is ignored.
+
 ## Setting it up
 
 The policy is read from policy.json, or the file after `--policy`. It names the certifier and the
@@ -115,9 +119,10 @@ Each of these gaps shows on the card of every tray that it's behind, and gets a 
 | Too much made | A batch other than a slaughter weighs more than all that it used. This is judged only if it lists sources, and has all its weights. |
 | Too much taken | The run's trays, and the batches behind them, took more from a batch than it weighed. Every known weight counts, whatever its tray's verdict. |
 
-"More" means by more than the tolerance, as a percentage of the smaller figure. Sums are exact. If a
-lookup of any delivery or batch fails, no tray in that run is verified, and each tray's card says that
-the totals are incomplete.
+"More" means by more than the tolerance, as a percentage of the smaller figure. **The tolerance is
+allowed afresh at each step,** so small gains can add up along a chain to more than the tolerance. Sums
+are exact. If a lookup of any delivery or batch fails, no tray in that run is verified, and each tray's
+card says that the totals are incomplete.
 
 ## Showing one tray
 
@@ -247,8 +252,10 @@ Questions and failed lookups:
 - The rest of a card: the headlines' words, its weights, its batches' details, the order of cards, and
   how a date is written.
 - Joining the lines into the text that's printed, where a server's text can't start a line of its own.
-- Calling the servers over HTTP and HTTPS, including ones that fail, hang or take one request at a time,
-  reading their JSON and the policy, and passing each answer on, unchanged, under the code that it was for.
+- Calling the servers over HTTP and HTTPS, including ones that fail, hang or take one request at a
+  time. slow/one_at_a_time.py, which the gate doesn't run, does that with replies of up to 3 seconds.
+- Reading the servers' JSON and the policy, and passing each answer on, unchanged, under the code that
+  it was for.
 - That a null or a blank that counts as left out gives the same record as leaving the field out.
 - That an entry reads as if its approvals for other activities weren't there.
 - Telling a faulty record from a reply that was cut off, or from a page that came in its place.
@@ -262,6 +269,7 @@ anywhere behind a tray, and with weights that are changed or left out.
 ### Checked at run time
 
 A record or a policy is refused as it's read if a period ends before it starts, or if a code or a
-method is blank and doesn't count as left out. So is a policy with no certifier, no methods or a tolerance outside 0 to 10.
+method is blank and doesn't count as left out. So is a policy with no certifier, no methods or a
+tolerance outside 0 to 10.
 
 Nothing here can show that the supplier's or the certifier's records are true.
