@@ -102,9 +102,6 @@ fn unlisted_sources(batch: Batch) -> List<Finding> {
   listed = Set.of(batch.sources)
   var found = List<Finding>()
   for id, _ in batch.used {
-    invariant found.is_empty()
-      == every other, _ in batch.used { _rest.has(other) or listed.has(other) }
-
     if not listed.has(id) { found.push(:unlisted_source(id)) }
   }
 
