@@ -495,7 +495,7 @@ fn run_demo(line: Str = "D-101") -> CommandResult {
 
 // The lines below the heading of the questions.
 fn questions_in(run: CommandResult) -> List<Text> {
-  (_, asked) = run.stdout.cut_text("== Questions for the supplier ==\n")
+  (_, asked) = run.stdout.cut_text("\n== Questions for the supplier ==\n")
   (asked else "").trim_end().lines().map(line => Text(line))
 }
 
