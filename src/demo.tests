@@ -24,15 +24,14 @@ pub fn batches_and_sites() -> Records {
 
 // ## The records in demo/weighed/
 
-const weighed_policy: [u8] = embed "../demo/weighed/policy.json"
+pub const weighed_policy: [u8] = embed "../demo/weighed/policy.json"
 const weighed_deliveries = embed "../demo/weighed/supplier/deliveries/"
 const weighed_batches = embed "../demo/weighed/supplier/batches/"
 const weighed_sites = embed "../demo/weighed/register/sites/"
 
-// Each record by its code, and the policy as "policy". They stay as JSON, so that a test can put
-// any value in them.
+// Each record by its code. They stay as JSON, so that a test can put any value in them.
 pub fn weighed() -> Map<Text, json.Tree> {
-  var files: Map<Text, json.Tree> = Map.of_pairs([("policy", json.parse(weighed_policy).tree())])
+  var files = Map<Text, json.Tree>()
   folders: [[(Str, [u8])]] = [weighed_deliveries, weighed_batches, weighed_sites]
   for folder in folders {
     for (code, file) in folder { files[code] = json.parse(file).tree() }

@@ -5,7 +5,7 @@ import streams
 import tasks
 import server/scenarios {
   Behavior, Checkpoint, CommandResult, FakeResponse, PeerRequest, Peers, checkpoint, move_clock,
-  peer_address, run_command, set_peer, set_peer_behavior, write_file,
+  peer_address, read_file, run_command, set_peer, set_peer_behavior, write_file,
 }
 import ./demo
 import ./flaws { Flaw, Flaws, Part, exit_code_for, flaws_behind, records_with, verdict_for }
@@ -143,6 +143,14 @@ fn in_the_shop_with(other_server: concurrent fn(), scene: fn()) {
     beside: other_server,
     scene,
   )
+}
+
+fn set_tolerance(percent: policy.Tolerance?) {
+  shop = policy.parse(read_file("policy.json") else panic("the shop has a policy"))
+  write_file("policy.json", json.encode(policy.Policy {
+    ..shop,
+    weight_tolerance_percent: percent,
+  }))
 }
 
 test "the exit code is 0 only if every delivery is verified" {
@@ -475,9 +483,13 @@ test "a site code that can't be looked up is the supplier's to correct" {
 
 fn date(text: Str) -> Date { Date.parse(text) else panic("that's a date") }
 
-fn serve_demo() {
+fn in_the_demo(scene: fn()) {
   Peers.known = demo.batches_and_sites()
   Peers.deliveries = [demo.d_101(), demo.d_102()]
+  in_the_shop(() => {
+    write_file("policy.json", demo.policy)
+    scene()
+  })
 }
 
 // Has the register record just these methods for the abattoir.
@@ -486,11 +498,6 @@ fn record_methods(methods: [Str]) {
   change_site(edit Peers.known, "GB-2041", site => {
     site.methods = methods.map(method => RecordedMethod { method, from, until: none })
   })
-}
-
-fn run_demo(line: Str = "D-101") -> CommandResult {
-  write_file("policy.json", demo.policy)
-  run_command(line)
 }
 
 // The lines below the heading of the questions.
@@ -507,10 +514,9 @@ const t3_outside = "== Tray T3: Mutton shoulder ==\nOUTSIDE SHOP POLICY: "
 const affects_t1 = "   Affects tray T1 of delivery D-101."
 
 test "a cutting batch that states a method which the shop doesn't accept is a gap" {
-  serve_demo()
-  state_method(edit Peers.known, "C-20", "stunned")
-  in_the_shop(() => {
-    run = run_demo()
+  in_the_demo(() => {
+    state_method(edit Peers.known, "C-20", "stunned")
+    run = run_command("D-101")
     expect run.exit_code == 1 and run.stdout.starts_with(t1_unverified)
     under_c_20 = """
           Approval: PHB-204, 1 Jul 2026 to 30 Jun 2027
@@ -526,10 +532,9 @@ test "a cutting batch that states a method which the shop doesn't accept is a ga
 }
 
 test "an accepted method on a cutting batch is shown, and changes no verdict" {
-  serve_demo()
-  state_method(edit Peers.known, "C-20", "hand-cut unstunned")
-  in_the_shop(() => {
-    run = run_demo()
+  in_the_demo(() => {
+    state_method(edit Peers.known, "C-20", "hand-cut unstunned")
+    run = run_command("D-101")
     expect run.exit_code == 0 and run.stdout.starts_with(t1_verified)
     expect run.stdout.contains(
       "30 Jun 2027\n    Method stated by the supplier: hand-cut unstunned\n"
@@ -538,11 +543,10 @@ test "an accepted method on a cutting batch is shown, and changes no verdict" {
 }
 
 test "a cutting batch's method doesn't stand in for the slaughter's" {
-  serve_demo()
-  state_method(edit Peers.known, "C-20", "hand-cut unstunned")
-  record_methods(["hand-cut unstunned", "stunned"])
-  in_the_shop(() => {
-    run = run_demo()
+  in_the_demo(() => {
+    state_method(edit Peers.known, "C-20", "hand-cut unstunned")
+    record_methods(["hand-cut unstunned", "stunned"])
+    run = run_command("D-101")
     expect run.exit_code == 1 and run.stdout.starts_with(t1_unverified)
     expect questions_in(run) == [
       "1. Which method was used for batch S-10, slaughtered at site GB-2041 on 14 Dec 2026: hand-cut unstunned or stunned?",
@@ -552,12 +556,11 @@ test "a cutting batch's method doesn't stand in for the slaughter's" {
 }
 
 test "a delivery dated in the future is a gap for each of its trays, with one question" {
-  serve_demo()
-  Peers.deliveries[0].date = date("2062-12-18")
-  Peers.deliveries[0].trays.push(Tray { label: "T8", product: "Lamb neck", batch: "C-20" })
-  Peers.deliveries[0].trays.push(Tray { label: "T9", product: "Mutton", batch: "C-22" })
-  in_the_shop(() => {
-    run = run_demo()
+  in_the_demo(() => {
+    Peers.deliveries[0].date = date("2062-12-18")
+    Peers.deliveries[0].trays.push(Tray { label: "T8", product: "Lamb neck", batch: "C-20" })
+    Peers.deliveries[0].trays.push(Tray { label: "T9", product: "Mutton", batch: "C-22" })
+    run = run_command("D-101")
     expect run.exit_code == 1 and run.stdout.starts_with(t1_unverified)
     expect run.stdout.contains("== Tray T8: Lamb neck ==\nUNVERIFIED: ")
     expect run.stdout.contains("== Tray T9: Mutton ==\nOUTSIDE SHOP POLICY: ")
@@ -577,15 +580,14 @@ test "a delivery may be dated today in Britain, but not tomorrow" {
     ("2027-03-01T23:30:00Z", "2027-03-01", "2027-03-02"),
     ("2027-06-01T23:30:00Z", "2027-06-02", "2027-06-03"),
   )
-  serve_demo()
-  in_the_shop(() => {
+  in_the_demo(() => {
     move_clock((time.parse(now) else panic("that's a time")) - Clock.now())
     Peers.deliveries[0].date = date(today)
-    on_the_day = run_demo()
+    on_the_day = run_command("D-101")
     expect on_the_day.exit_code == 0 and on_the_day.stdout.starts_with(t1_verified)
 
     Peers.deliveries[0].date = date(tomorrow)
-    too_soon = run_demo()
+    too_soon = run_command("D-101")
     expect too_soon.exit_code == 1 and too_soon.stdout.starts_with(t1_unverified)
     expect questions_in(too_soon) is [asked, affected]
       and asked.starts_with("1. On what day did delivery D-101 come? ")
@@ -596,11 +598,10 @@ test "a delivery may be dated today in Britain, but not tomorrow" {
 test "a stated method that the register doesn't record is only a gap" {
   (stated, is_any_recorded) =
     each(("unknown", true), ("Hand-cut unstunned", true), ("stunned", true), ("stunned", false))
-  serve_demo()
-  state_method(edit Peers.known, "S-10", Method(stated))
-  if not is_any_recorded { record_methods([]) }
-  in_the_shop(() => {
-    run = run_demo()
+  in_the_demo(() => {
+    state_method(edit Peers.known, "S-10", Method(stated))
+    if not is_any_recorded { record_methods([]) }
+    run = run_command("D-101")
     expect run.exit_code == 1 and run.stdout.starts_with(t1_unverified)
     expect run.stdout.contains("\n    Method stated by the supplier: {stated}\n")
     expect questions_in(run) == [
@@ -611,11 +612,10 @@ test "a stated method that the register doesn't record is only a gap" {
 }
 
 test "stating the shop's method doesn't soften a register that has only refused ones" {
-  serve_demo()
-  record_methods(["stunned"])
-  state_method(edit Peers.known, "S-10", "hand-cut unstunned")
-  in_the_shop(() => {
-    run = run_demo()
+  in_the_demo(() => {
+    record_methods(["stunned"])
+    state_method(edit Peers.known, "S-10", "hand-cut unstunned")
+    run = run_command("D-101")
     expect run.exit_code == 1 and run.stdout.starts_with(t1_outside)
     under_s_10 = """
           Method in the register: stunned
@@ -634,33 +634,30 @@ test "stating the shop's method doesn't soften a register that has only refused 
 test "the supplier may say which of a site's recorded methods was used" {
   (stated, card_start, exit_code) =
     each(("stunned", t1_outside, 1), ("hand-cut unstunned", t1_verified, 0))
-  serve_demo()
-  record_methods(["stunned", "hand-cut unstunned"])
-  state_method(edit Peers.known, "S-10", Method(stated))
-  in_the_shop(() => {
-    run = run_demo()
+  in_the_demo(() => {
+    record_methods(["stunned", "hand-cut unstunned"])
+    state_method(edit Peers.known, "S-10", Method(stated))
+    run = run_command("D-101")
     expect run.exit_code == exit_code and run.stdout.starts_with(card_start)
   })
 }
 
 test "if the supplier refuses access, the card says to check the token" {
-  serve_demo()
-  in_the_shop(() => {
+  in_the_demo(() => {
     set_peer_behavior("supplier", Behavior { path: "/deliveries/D-101", response: :status(401) })
     expected = """
       == Delivery D-101 ==
       UNVERIFIED: some steps couldn't be confirmed. That is not a finding about the meat.
         ! This delivery couldn't be looked up: the supplier's server refused access (status 401). Check SUPPLIER_TOKEN.
       """
-    expect run_demo() == CommandResult { exit_code: 3, stdout: "{expected}\n\n" }
+    expect run_command("D-101") == CommandResult { exit_code: 3, stdout: "{expected}\n\n" }
   })
 }
 
 test "if the register refuses access, the card says so, and doesn't blame the token" {
-  serve_demo()
-  in_the_shop(() => {
+  in_the_demo(() => {
     set_peer_behavior("register", Behavior { path: "/sites/GB-2041", response: :status(403) })
-    run = run_demo()
+    run = run_command("D-101")
     expect run.exit_code == 3 and run.stdout.starts_with(t1_unverified)
     expect run.stdout.contains(
       "! Site GB-2041 couldn't be looked up: the register's server refused access (status 403).\n"
@@ -673,32 +670,29 @@ test "if the register refuses access, the card says so, and doesn't blame the to
 test "a blank method or a null list of sources changes nothing, and hides no suspension" {
   fields = each(`"method": ""`, `"method": "  "`, `"sources": null, "note": "Good \ud83d"`)
   (id, day, code, exit_code) = each(("S-11", 10, "D-102", 1), ("S-10", 14, "D-101", 0))
-  serve_demo()
-  in_the_shop(() => {
-    unchanged = run_demo(code)
+  in_the_demo(() => {
+    unchanged = run_command(code)
     body = """
       \{"id": "{id}", "activity": "slaughter", "site": "GB-2041", "date": "2026-12-{day}", {fields}\}
       """
     set_peer_behavior("supplier", Behavior { path: "/batches/{id}", body })
-    expect run_demo(code) == unchanged and unchanged.exit_code == exit_code
+    expect run_command(code) == unchanged and unchanged.exit_code == exit_code
   })
 }
 
 test "a null list of methods beside half an emoji leaves a site's entry standing" {
-  serve_demo()
-  :found(site) = Peers.known.site("GB-4417") else panic("the demo has that site")
-  body = json.encode(site).replace(`"methods":[]`, `"methods": null, "note": "Good \ud83d"`)
-  expect body.contains("null")
-  in_the_shop(() => {
+  in_the_demo(() => {
+    :found(site) = Peers.known.site("GB-4417") else panic("the demo has that site")
+    body = json.encode(site).replace(`"methods":[]`, `"methods": null, "note": "Good \ud83d"`)
+    expect body.contains("null")
     set_peer_behavior("register", Behavior { path: "/sites/GB-4417", body })
-    run = run_demo()
+    run = run_command("D-101")
     expect run.exit_code == 0 and run.stdout.starts_with(t1_verified)
   })
 }
 
-// Serves the records in demo/, with this one as JSON that `set_field` can change.
-fn serve_demo_with<T: Json>(code: Str, record: T) {
-  serve_demo()
+// Serves this record as JSON that `set_field` can change.
+fn serve_as_json<T: Json>(code: Str, record: T) {
   Peers.files[code] = json.parse(json.encode(record)).tree()
 }
 
@@ -708,10 +702,10 @@ fn demo_batch(id: Str) -> Batch {
 }
 
 test "a tray with a blank batch is asked about, and the others keep their cards" {
-  serve_demo_with("D-102", demo.d_102())
-  set_field("D-102/trays/0/batch", `""`)
-  in_the_shop(() => {
-    run = run_demo("D-102")
+  in_the_demo(() => {
+    serve_as_json("D-102", demo.d_102())
+    set_field("D-102/trays/0/batch", `""`)
+    run = run_command("D-102")
     expect run.exit_code == 1 and cards_in(run) == [t2_unverified, t3_outside]
     expect questions_in(run)[0] == "1. Which batch did tray T2 of delivery D-102 come from?"
   })
@@ -722,20 +716,20 @@ test "a blank site or date is asked for, and hides no suspension further back" {
     ("site", "At which site was batch C-22 produced?"),
     ("date", "On what day was batch C-22 produced?"),
   )
-  serve_demo_with("C-22", demo_batch("C-22"))
-  set_field("C-22/{field}", `""`)
-  in_the_shop(() => {
-    run = run_demo("D-102")
+  in_the_demo(() => {
+    serve_as_json("C-22", demo_batch("C-22"))
+    set_field("C-22/{field}", `""`)
+    run = run_command("D-102")
     expect run.exit_code == 1 and cards_in(run) == [t2_unverified, t3_outside]
     expect asked_in(run).has(asked)
   })
 }
 
 test "a blank source still makes its record unreadable" {
-  serve_demo_with("M-30", demo_batch("M-30"))
-  set_field("M-30/sources", `["C-20", ""]`)
-  in_the_shop(() => {
-    run = run_demo("D-102")
+  in_the_demo(() => {
+    serve_as_json("M-30", demo_batch("M-30"))
+    set_field("M-30/sources", `["C-20", ""]`)
+    run = run_command("D-102")
     expect run.exit_code == 1 and cards_in(run) == [t2_unverified, t3_outside]
     expect asked_in(run)[0].starts_with("Can you correct the record for batch M-30? ")
   })
@@ -745,23 +739,23 @@ test "an approval for storage approves nothing, but a suspension for it is unrea
   :found(abattoir) = demo.batches_and_sites().site("GB-2041") else panic("the demo has that site")
   storage =
     `{"reference": "PHB-119", "activity": "storage", "from": "2026-04-01", "until": "2027-03-31"}`
-  serve_demo_with("GB-2041", abattoir)
-  in_the_shop(() => {
-    unchanged = run_demo()
+  in_the_demo(() => {
+    serve_as_json("GB-2041", abattoir)
+    unchanged = run_command("D-101")
     expect Peers.files["GB-2041"].push_at(["approvals"], json.parse(storage).tree())
-    expect run_demo() == unchanged and unchanged.exit_code == 0
+    expect run_command("D-101") == unchanged and unchanged.exit_code == 0
 
     set_field("GB-2041/approvals", "[{storage}]")
-    alone = run_demo()
+    alone = run_command("D-101")
     expect alone.exit_code == 1 and cards_in(alone) == [t1_unverified]
     expect asked_in(alone) == [
       "Which approval covered the slaughter of batch S-10 at site GB-2041 on 14 Dec 2026? The register shows none.",
     ]
 
-    serve_demo_with("GB-2041", abattoir)
+    serve_as_json("GB-2041", abattoir)
     stopped = `{"activity": "storage", "from": "2026-12-01"}`
     expect Peers.files["GB-2041"].push_at(["suspensions"], json.parse(stopped).tree())
-    suspended = run_demo()
+    suspended = run_command("D-101")
     expect suspended.exit_code == 3 and cards_in(suspended) == [t1_unverified]
     expect suspended.stdout.contains("! The register's entry for site GB-2041 couldn't be read ")
   })
@@ -769,7 +763,13 @@ test "an approval for storage approves nothing, but a suspension for it is unrea
 
 // ## Changes to the records in demo/weighed/
 
-fn serve_weighed() { Peers.files = demo.weighed() }
+fn in_the_weighed_demo(scene: fn()) {
+  Peers.files = demo.weighed()
+  in_the_shop(() => {
+    write_file("policy.json", demo.weighed_policy)
+    scene()
+  })
+}
 
 // Sets a field to this JSON, or leaves it out. `path` starts with a code, as in "D-101/trays/0/kg".
 fn set_field(path: Str, value: Str?) {
@@ -779,11 +779,6 @@ fn set_field(path: Str, value: Str?) {
     some(text) => expect file.put_at(steps[1..], json.parse(text).tree())
     none => expect file.remove_at(steps[1..]) is not none
   }
-}
-
-fn run_weighed(codes: Str = "D-101 D-102") -> CommandResult {
-  write_file("policy.json", Peers.files["policy"].json())
-  run_command(codes)
 }
 
 fn card_of(label: Str, run: CommandResult) -> Text {
@@ -817,37 +812,34 @@ const t1_kg = "D-101/trays/0/kg"
 const t2_kg = "D-102/trays/0/kg"
 
 test "trays whose weights balance are verified, and their cards show the weights" {
-  serve_weighed()
-  in_the_shop(() => {
-    run = run_weighed()
+  in_the_weighed_demo(() => {
+    run = run_command("D-101 D-102")
     expect_run(run, "VERIFIED", "VERIFIED", [])
     expect card_of("T2", run).contains("in delivery D-102\nWeight:      10 kg\nChecked: ")
     expect card_of("T2", run).contains("Wharfe Abattoir\n    Weight: 20 kg\n    Approval: ")
     expect card_of("T2", run).contains("\n    Weight: 10 kg\n    From: C-20 (6 kg), C-21 (4 kg)\n")
-    expect run_weighed("D-101 D-102 D-101") == run
+    expect run_command("D-101 D-102 D-101") == run
 
     set_field("M-30/sources", `["C-20", "C-21", "C-20"]`)
-    expect run_weighed() == run
+    expect run_command("D-101 D-102") == run
   })
 }
 
 test "without a tolerance, weights are ignored" {
-  serve_demo()
-  in_the_shop(() => {
-    unweighed = run_demo()
-    serve_weighed()
-    set_field("policy/weight_tolerance_percent", none)
+  in_the_demo(() => {
+    unweighed = run_command("D-101")
+    Peers.files = demo.weighed()
     set_field(t1_kg, "9999")
     set_field("C-20/used", each(`"lots"`, `[{"batch": "S-10", "kg": 1}]`, `[{"batch": "S-10"}]`))
-    expect run_weighed("D-101") == unweighed and unweighed.exit_code == 0
+    expect run_command("D-101") == unweighed and unweighed.exit_code == 0
   })
 }
 
 test "a bad tolerance gives 2, and no cards" {
-  serve_weighed()
-  set_field("policy/weight_tolerance_percent", each("11", "-1", "2.5", `"2"`))
-  in_the_shop(() => {
-    run = run_weighed()
+  in_the_weighed_demo(() => {
+    tolerance = each("11", "-1", "2.5", `"2"`)
+    write_file("policy.json", demo.weighed_policy.replace(": 2", ": {tolerance}"))
+    run = run_command("D-101 D-102")
     expect run.exit_code == 2
       and run.stdout == ""
       and run.stderr.contains("weight_tolerance_percent")
@@ -855,10 +847,9 @@ test "a bad tolerance gives 2, and no cards" {
 }
 
 test "a tray with no usable weight is traced in full, and its weight is asked for" {
-  serve_weighed()
-  set_field(t2_kg, each(none, `"10"`, "0", "-1", "9.9995"))
-  in_the_shop(() => {
-    run = run_weighed()
+  in_the_weighed_demo(() => {
+    set_field(t2_kg, each(none, `"10"`, "0", "-1", "9.9995"))
+    run = run_command("D-101 D-102")
     asked = "What was the weight of the meat in tray T2 of delivery D-102?"
     expect_run(run, "VERIFIED", "UNVERIFIED", [(asked, "T2")])
     expect card_of("T2", run).contains("\nWeight:      not known\n")
@@ -867,10 +858,9 @@ test "a tray with no usable weight is traced in full, and its weight is asked fo
 }
 
 test "a batch with no usable weight keeps the rest of its record" {
-  serve_weighed()
-  set_field("S-10/kg", `"heavy"`)
-  in_the_shop(() => {
-    run = run_weighed()
+  in_the_weighed_demo(() => {
+    set_field("S-10/kg", `"heavy"`)
+    run = run_command("D-101 D-102")
     asked = "What weight of meat did batch S-10 yield?"
     expect_run(run, "UNVERIFIED", "UNVERIFIED", [(asked, "T1 T2")])
     expect run.stdout.count("\nSlaughtered: 14 Dec 2026\n") == 2
@@ -878,12 +868,11 @@ test "a batch with no usable weight keeps the rest of its record" {
 }
 
 test "a batch is asked how much it used of the source that has no weight" {
-  serve_weighed()
-  entries =
-    each("", `, {"batch": "C-21"}`, `, {"batch": "C-21", "kg": 1}, {"batch": "C-21", "kg": 0}`)
-  set_field("M-30/used", `[{"batch": "C-20", "kg": 6}` + entries + "]")
-  in_the_shop(() => {
-    run = run_weighed()
+  in_the_weighed_demo(() => {
+    entries =
+      each("", `, {"batch": "C-21"}`, `, {"batch": "C-21", "kg": 1}, {"batch": "C-21", "kg": 0}`)
+    set_field("M-30/used", `[{"batch": "C-20", "kg": 6}` + entries + "]")
+    run = run_command("D-101 D-102")
     asked = "What weight of batch C-21 went into batch M-30?"
     expect_run(run, "VERIFIED", "UNVERIFIED", [(asked, "T2")])
     expect card_of("T2", run).contains("\n    From: C-20 (6 kg), C-21\n")
@@ -891,12 +880,11 @@ test "a batch is asked how much it used of the source that has no weight" {
 }
 
 test "a source that's used but not listed is a gap, and isn't followed" {
-  serve_weighed()
-  set_field("M-30/sources", `["C-20"]`)
-  set_field("M-30/used/1/kg", each("4", none))
-  in_the_shop(() => {
+  in_the_weighed_demo(() => {
+    set_field("M-30/sources", `["C-20"]`)
+    set_field("M-30/used/1/kg", each("4", none))
     since = checkpoint()
-    run = run_weighed()
+    run = run_command("D-101 D-102")
     asked = "Did batch C-21 go into batch M-30? Its record says that it was used, but doesn't list it as a source."
     expect_run(run, "VERIFIED", "UNVERIFIED", [(asked, "T2")])
     expect not run.stdout.contains("S-12") and since.outgoing_calls("GET /batches/C-21").is_empty()
@@ -905,19 +893,18 @@ test "a source that's used but not listed is a gap, and isn't followed" {
 }
 
 test "an unlisted source is a gap with weights off too, whatever its weight" {
-  serve_weighed()
-  set_field("policy/weight_tolerance_percent", none)
-  set_field("M-30/sources", `["C-21"]`)
-  set_field(
-    "M-30/used",
-    each(
-      `[{"batch": "C-22", "kg": 6}, {"batch": "C-21", "kg": 4}]`,
-      `[{"batch": "C-22"}, {"batch": "C-21"}]`,
-    ),
-  )
-  in_the_shop(() => {
+  in_the_weighed_demo(() => {
+    set_tolerance(none)
+    set_field("M-30/sources", `["C-21"]`)
+    set_field(
+      "M-30/used",
+      each(
+        `[{"batch": "C-22", "kg": 6}, {"batch": "C-21", "kg": 4}]`,
+        `[{"batch": "C-22"}, {"batch": "C-21"}]`,
+      ),
+    )
     since = checkpoint()
-    run = run_weighed("--tray T2 D-102")
+    run = run_command("--tray T2 D-102")
     expect run.exit_code == 1 and verdict_of("T2", run) == "UNVERIFIED"
     expect run.stdout.contains("\nSlaughtered: 14 Dec 2026, for the part that could be traced\n")
     expect run.stdout.contains(
@@ -930,19 +917,18 @@ test "an unlisted source is a gap with weights off too, whatever its weight" {
     expect since.outgoing_calls("GET /batches/C-22").is_empty()
 
     set_field("M-30/used", each(`[{"batch": "C-21", "kg": 4}]`, `"none"`))
-    mended = run_weighed("--tray T2 D-102")
+    mended = run_command("--tray T2 D-102")
     expect mended.exit_code == 0 and verdict_of("T2", mended) == "VERIFIED"
   })
 }
 
 test "a batch may weigh more than it used by the tolerance, and not a gram more" {
-  serve_weighed()
-  in_the_shop(() => {
+  in_the_weighed_demo(() => {
     set_field("M-30/kg", "10.2")
-    expect_run(run_weighed(), "VERIFIED", "VERIFIED", [])
+    expect_run(run_command("D-101 D-102"), "VERIFIED", "VERIFIED", [])
 
     set_field("M-30/kg", "10.201")
-    run = run_weighed()
+    run = run_command("D-101 D-102")
     asked = "What else went into batch M-30? It weighed 10.201 kg, but used only 10 kg."
     expect_run(run, "VERIFIED", "UNVERIFIED", [(asked, "T2")])
     expect card_of("T2", run).contains("! The record shows 10.201 kg made from only 10 kg.\n")
@@ -950,40 +936,37 @@ test "a batch may weigh more than it used by the tolerance, and not a gram more"
 }
 
 test "a source that's left out of both lists shows in the weights" {
-  serve_weighed()
-  set_field("M-30/sources", `["C-20"]`)
-  set_field("M-30/used/1", none)
-  in_the_shop(() => {
+  in_the_weighed_demo(() => {
+    set_field("M-30/sources", `["C-20"]`)
+    set_field("M-30/used/1", none)
     asked = "What else went into batch M-30? It weighed 10 kg, but used only 6 kg."
-    expect_run(run_weighed(), "VERIFIED", "UNVERIFIED", [(asked, "T2")])
+    expect_run(run_command("D-101 D-102"), "VERIFIED", "UNVERIFIED", [(asked, "T2")])
   })
 }
 
 test "more may be taken from a batch than it weighed by the tolerance, and not a gram more" {
-  serve_weighed()
-  in_the_shop(() => {
+  in_the_weighed_demo(() => {
     codes = each("D-101 D-102", "D-102 D-101", "D-101 D-102 D-101")
     set_field(t1_kg, "10.32")
-    expect_run(run_weighed(codes), "VERIFIED", "VERIFIED", [])
+    expect_run(run_command(codes), "VERIFIED", "VERIFIED", [])
 
     set_field(t1_kg, "10.321")
-    run = run_weighed(codes)
+    run = run_command(codes)
     asked = "Can you check the weights for batch C-20? It weighed 16 kg, but 16.321 kg was taken from it. Of that, tray T1 of delivery D-101 took 10.321 kg, batch M-30 took 6 kg."
     expect_run(run, "UNVERIFIED", "UNVERIFIED", [(asked, "T1 T2")])
     expect run.stdout.count(
       "! The records show that 16.321 kg was taken from this batch's 16 kg.\n"
     ) == 2
 
-    alone = run_weighed("D-101")
+    alone = run_command("D-101")
     expect alone.exit_code == 0 and alone.stdout.starts_with(t1_verified)
   })
 }
 
 test "a tray that's outside the policy shows too much taken as well" {
-  serve_weighed()
-  set_field("D-102/trays/1/kg", "26")
-  in_the_shop(() => {
-    run = run_weighed()
+  in_the_weighed_demo(() => {
+    set_field("D-102/trays/1/kg", "26")
+    run = run_command("D-101 D-102")
     asked = "Can you check the weights for batch C-22? It weighed 25 kg, but 26 kg was taken from it. Of that, tray T3 of delivery D-102 took 26 kg."
     expect_run(run, "VERIFIED", "VERIFIED", [(asked, "T3")])
     expect card_of("T3", run).contains("! The register shows a suspension: ")
@@ -992,11 +975,10 @@ test "a tray that's outside the policy shows too much taken as well" {
 }
 
 test "the weights that are known add up, though another is missing" {
-  serve_weighed()
-  set_field(t1_kg, none)
-  set_field("M-30/used/0/kg", "17")
-  in_the_shop(() => {
-    expect_run(run_weighed(), "UNVERIFIED", "UNVERIFIED", [
+  in_the_weighed_demo(() => {
+    set_field(t1_kg, none)
+    set_field("M-30/used/0/kg", "17")
+    expect_run(run_command("D-101 D-102"), "UNVERIFIED", "UNVERIFIED", [
       ("What was the weight of the meat in tray T1 of delivery D-101?", "T1"),
       (
         "Can you check the weights for batch C-20? It weighed 16 kg, but 17 kg was taken from it. Of that, batch M-30 took 17 kg.",
@@ -1007,83 +989,80 @@ test "the weights that are known add up, though another is missing" {
 }
 
 test "sums are exact, with a tolerance of 0" {
-  serve_weighed()
-  set_field("policy/weight_tolerance_percent", "0")
-  set_field("M-30/kg", "0.8")
-  of_c_21 = each(
-    `{"batch": "C-21", "kg": 0.7}`,
-    `{"batch": "C-21", "kg": 0.3}, {"batch": "C-21", "kg": 0.4}`,
-  )
-  set_field("M-30/used", `[{"batch": "C-20", "kg": 0.1}, ` + of_c_21 + "]")
-  in_the_shop(() => {
+  in_the_weighed_demo(() => {
+    set_tolerance(0)
+    set_field("M-30/kg", "0.8")
+    of_c_21 = each(
+      `{"batch": "C-21", "kg": 0.7}`,
+      `{"batch": "C-21", "kg": 0.3}, {"batch": "C-21", "kg": 0.4}`,
+    )
+    set_field("M-30/used", `[{"batch": "C-20", "kg": 0.1}, ` + of_c_21 + "]")
     set_field(t2_kg, "0.8")
-    expect_run(run_weighed(), "VERIFIED", "VERIFIED", [])
+    expect_run(run_command("D-101 D-102"), "VERIFIED", "VERIFIED", [])
 
     set_field(t2_kg, "0.801")
     asked = "Can you check the weights for batch M-30? It weighed 0.8 kg, but 0.801 kg was taken from it. Of that, tray T2 of delivery D-102 took 0.801 kg."
-    expect_run(run_weighed(), "VERIFIED", "UNVERIFIED", [(asked, "T2")])
+    expect_run(run_command("D-101 D-102"), "VERIFIED", "UNVERIFIED", [(asked, "T2")])
   })
 }
 
 const incomplete = "\n  ! The totals are incomplete, "
 
 test "if a lookup of a delivery or a batch fails, no tray is verified, and nothing more is asked" {
-  serve_weighed()
-  in_the_shop(() => {
+  in_the_weighed_demo(() => {
     (path, codes) =
       each(("/batches/M-30", "D-101 D-102"), ("/deliveries/D-103", "D-101 D-102 D-103"))
     set_peer_behavior("supplier", Behavior { path, response: :status(each(503, 403)) })
-    run = run_weighed(codes)
+    run = run_command(codes)
     expect_run(run, "UNVERIFIED", "UNVERIFIED", [], exit_code: 3)
     for label in ["T1", "T2", "T3"] { expect card_of(label, run).contains(incomplete) }
 
-    set_field("policy/weight_tolerance_percent", none)
-    unweighed = run_weighed(codes)
+    set_tolerance(none)
+    unweighed = run_command(codes)
     expect unweighed.stdout.starts_with(t1_verified) and not unweighed.stdout.contains(incomplete)
   })
 }
 
 test "too much taken is still reported when the totals are incomplete" {
-  serve_weighed()
-  set_field(t1_kg, "17")
-  in_the_shop(() => {
+  in_the_weighed_demo(() => {
+    set_field(t1_kg, "17")
     set_peer_behavior("supplier", Behavior { path: "/batches/M-30", response: :status(503) })
     asked = "Can you check the weights for batch C-20? It weighed 16 kg, but 17 kg was taken from it. Of that, tray T1 of delivery D-101 took 17 kg."
-    expect_run(run_weighed(), "UNVERIFIED", "UNVERIFIED", [(asked, "T1")], exit_code: 3)
+    expect_run(
+      run_command("D-101 D-102"),
+      "UNVERIFIED",
+      "UNVERIFIED",
+      [(asked, "T1")],
+      exit_code: 3,
+    )
   })
 }
 
 test "a missing or unreadable record adds nothing to the totals" {
-  serve_weighed()
-  set_field(t1_kg, each("10", "16"))
-  in_the_shop(() => {
+  in_the_weighed_demo(() => {
+    set_field(t1_kg, each("10", "16"))
     set_field("M-30/id", `"M-31"`)
     unreadable =
       "Can you correct the record for batch M-30? We couldn't read it (it's the record for M-31)."
-    expect_run(run_weighed(), "VERIFIED", "UNVERIFIED", [(unreadable, "T2")])
+    expect_run(run_command("D-101 D-102"), "VERIFIED", "UNVERIFIED", [(unreadable, "T2")])
 
     set_peer_behavior("supplier", Behavior { path: "/batches/M-30", response: :status(404) })
     missing = "Can you send the record for batch M-30? Your server doesn't have it."
-    expect_run(run_weighed(), "VERIFIED", "UNVERIFIED", [(missing, "T2")])
+    expect_run(run_command("D-101 D-102"), "VERIFIED", "UNVERIFIED", [(missing, "T2")])
   })
 }
 
 test "a failed lookup in the register leaves the totals complete" {
-  serve_weighed()
-  set_field("S-12/site", `"GB-9"`)
-  in_the_shop(() => {
+  in_the_weighed_demo(() => {
+    set_field("S-12/site", `"GB-9"`)
     set_peer_behavior("register", Behavior { path: "/sites/GB-9", response: :status(503) })
-    run = run_weighed()
+    run = run_command("D-101 D-102")
     expect_run(run, "VERIFIED", "UNVERIFIED", [], exit_code: 3)
     expect not run.stdout.contains(incomplete)
   })
 }
 
 // ## One tray
-
-fn run_tray(label: Str, codes: Str = "D-101 D-102") -> CommandResult {
-  run_demo("--tray {label} {codes}")
-}
 
 // Each card's title and verdict, in order.
 fn cards_in(run: CommandResult) -> List<Text> {
@@ -1111,25 +1090,23 @@ test "--help has --tray" {
 }
 
 test "a verified tray is shown alone, whatever is wrong with the others" {
-  serve_demo()
-  if each(false, true) {
-    Peers.known.batches["C-22"] = :absent(:unavailable(:other("")))
-  }
+  in_the_demo(() => {
+    if each(false, true) {
+      Peers.known.batches["C-22"] = :absent(:unavailable(:other("")))
+    }
 
-  in_the_shop(() => {
-    run = run_tray("T1")
-    expect run == run_demo("D-101") and run.exit_code == 0
+    run = run_command("--tray T1 D-101 D-102")
+    expect run == run_command("D-101") and run.exit_code == 0
   })
 }
 
 test "only the shown tray's questions are asked, numbered from 1" {
-  serve_demo()
-  in_the_shop(() => {
-    shoulder = run_tray("T3")
+  in_the_demo(() => {
+    shoulder = run_command("--tray T3 D-101 D-102")
     expect cards_in(shoulder) == ["== Tray T3: Mutton shoulder ==\nOUTSIDE SHOP POLICY: "]
     expect questions_in(shoulder) == [about_s_11, "   Affects tray T3 of delivery D-102."]
 
-    mince = run_tray("T2")
+    mince = run_command("--tray T2 D-101 D-102")
     expect cards_in(mince) == ["== Tray T2: Lamb mince ==\nUNVERIFIED: "]
     expect questions_in(mince) == [
       "1. Can you send the record for batch C-21? Your server doesn't have it.",
@@ -1142,34 +1119,31 @@ test "only the shown tray's questions are asked, numbered from 1" {
 }
 
 test "the last --tray counts" {
-  serve_demo()
-  in_the_shop(() => {
-    expect run_demo("--tray T2 --tray T3 D-101 D-102") == run_tray("T3")
+  in_the_demo(() => {
+    expect run_command("--tray T2 --tray T3 D-101 D-102") == run_command("--tray T3 D-101 D-102")
   })
 }
 
 test "a gap or an outage that two trays share is reported for just the one that's shown" {
-  serve_demo()
-  in_the_shop(() => {
+  in_the_demo(() => {
     set_peer_behavior("supplier", Behavior { path: "/batches/S-10", response: :status(404) })
-    gap = run_tray("T1")
+    gap = run_command("--tray T1 D-101 D-102")
     expect gap.exit_code == 1 and cards_in(gap) == [t1_unverified]
     expect questions_in(gap)
       == ["1. Can you send the record for batch S-10? Your server doesn't have it.", affects_t1]
     expect not "{gap.stdout}{gap.stderr}".contains("T2")
 
     set_peer_behavior("supplier", Behavior { path: "/batches/S-10", response: :status(503) })
-    outage = run_tray("T1")
+    outage = run_command("--tray T1 D-101 D-102")
     expect outage.exit_code == 3 and cards_in(outage) == [t1_unverified]
     expect questions_in(outage).is_empty()
   })
 }
 
 test "each tray with the label gets its card, in the order of the codes" {
-  serve_demo()
-  Peers.deliveries[1].trays[1].label = "T1"
-  in_the_shop(() => {
-    run = run_tray("T1", "D-102 D-101 D-102")
+  in_the_demo(() => {
+    Peers.deliveries[1].trays[1].label = "T1"
+    run = run_command("--tray T1 D-102 D-101 D-102")
     expect cards_in(run) == ["== Tray T1: Mutton shoulder ==\nOUTSIDE SHOP POLICY: ", t1_verified]
     expect questions_in(run) == [about_s_11, "   Affects tray T1 of delivery D-102."]
     expect run.exit_code == 1
@@ -1177,16 +1151,15 @@ test "each tray with the label gets its card, in the order of the codes" {
 }
 
 test "a label that no tray has exactly is named, and gives 2" {
-  serve_demo()
-  in_the_shop(() => {
+  in_the_demo(() => {
     label = each("T9", "t1", "T", "T11")
-    expect run_tray(label) == CommandResult { exit_code: 2, stderr: not_found(label) }
+    expect run_command("--tray {label} D-101 D-102")
+      == CommandResult { exit_code: 2, stderr: not_found(label) }
   })
 }
 
 test "a delivery that wasn't read keeps its card, since the tray may be in it" {
-  serve_demo()
-  in_the_shop(() => {
+  in_the_demo(() => {
     path = "/deliveries/D-999"
     Peers.files["D-999"] = json.parse(json.encode(demo.d_101())).tree()
     (behavior, exit_code, asked) = each(
@@ -1205,10 +1178,10 @@ test "a delivery that wasn't read keeps its card, since the tray may be in it" {
     set_peer_behavior("supplier", behavior)
     d_999 = "== Delivery D-999 ==\nUNVERIFIED: "
 
-    hit = run_tray("T1", "D-101 D-999")
+    hit = run_command("--tray T1 D-101 D-999")
     expect cards_in(hit) == [t1_verified, d_999] and hit.stderr == ""
 
-    miss = run_tray("T9", "D-101 D-999")
+    miss = run_command("--tray T9 D-101 D-999")
     expect cards_in(miss) == [d_999] and miss.stderr == not_found("T9")
 
     for run in [hit, miss] {
@@ -1218,26 +1191,25 @@ test "a delivery that wasn't read keeps its card, since the tray may be in it" {
 }
 
 test "a delivery whose code can't be looked up keeps its card too" {
-  in_the_shop(() => {
-    expect run_tray("T1", "..") == CommandResult { ..run_demo(".."), stderr: not_found("T1") }
+  in_the_demo(() => {
+    expect run_command("--tray T1 ..")
+      == CommandResult { ..run_command(".."), stderr: not_found("T1") }
   })
 }
 
 test "a delivery with no trays gets no card when we're looking for one tray" {
-  serve_demo()
-  Peers.deliveries[1].trays.clear()
-  in_the_shop(() => {
-    run = run_tray("T1")
-    expect run == run_demo("D-101") and run.exit_code == 0
-    expect run_tray("T1", "D-102") == CommandResult { exit_code: 2, stderr: not_found("T1") }
+  in_the_demo(() => {
+    Peers.deliveries[1].trays.clear()
+    run = run_command("--tray T1 D-101 D-102")
+    expect run == run_command("D-101") and run.exit_code == 0
+    expect run_command("--tray T1 D-102") == CommandResult { exit_code: 2, stderr: not_found("T1") }
   })
 }
 
 test "one tray is shown with its weight" {
-  serve_weighed()
-  in_the_shop(() => {
-    run = run_weighed("--tray T1 D-101")
-    expect run == run_weighed("D-101") and run.exit_code == 0
+  in_the_weighed_demo(() => {
+    run = run_command("--tray T1 D-101")
+    expect run == run_command("D-101") and run.exit_code == 0
     expect cards_in(run) == [t1_verified] and run.stdout.contains("\nWeight:      10 kg\n")
   })
 }
@@ -1247,10 +1219,9 @@ test "what the trays that aren't shown took from a batch still counts, and so do
     ("D-101 D-103", "10", "17.5", "tray T4 of delivery D-103 took 7.5"),
     ("D-101 D-102", "11", "17", "batch M-30 took 6"),
   )
-  serve_weighed()
-  set_field(t1_kg, kg)
-  in_the_shop(() => {
-    run = run_weighed("--tray T1 {codes}")
+  in_the_weighed_demo(() => {
+    set_field(t1_kg, kg)
+    run = run_command("--tray T1 {codes}")
     expect run.exit_code == 1 and cards_in(run) == [t1_unverified]
     expect questions_in(run) == [
       "1. Can you check the weights for batch C-20? It weighed 16 kg, but {taken} kg was taken from it. Of that, tray T1 of delivery D-101 took {kg} kg, {other} kg.",
@@ -1260,32 +1231,31 @@ test "what the trays that aren't shown took from a batch still counts, and so do
 }
 
 test "incomplete totals give 3, though the lookup that failed was behind a tray that isn't shown" {
-  serve_weighed()
-  in_the_shop(() => {
+  in_the_weighed_demo(() => {
     set_peer_behavior("supplier", Behavior { path: "/batches/M-30", response: :status(503) })
-    run = run_weighed("--tray T1 D-101 D-102")
+    run = run_command("--tray T1 D-101 D-102")
     expect cards_in(run) == [t1_unverified] and run.stdout.contains(incomplete)
     expect run.exit_code == 3 and questions_in(run).is_empty()
   })
 }
 
 test "a failed lookup of a batch that's on no card is explained on standard error" {
-  serve_weighed()
-  _ = Peers.files.swap_remove("S-11")
-  Peers.known.batches["S-11"] = :absent(:unavailable(:other("")))
-  m_30 = "provenance: batch M-30: This batch couldn't be looked up: the supplier's server refused access (status 403). Check SUPPLIER_TOKEN.\n"
-  s_11 = "provenance: batch S-11: This batch couldn't be looked up (status 503). Try again later.\n"
-  in_the_shop(() => {
+  in_the_weighed_demo(() => {
+    _ = Peers.files.swap_remove("S-11")
+    Peers.known.batches["S-11"] = :absent(:unavailable(:other("")))
+    m_30 = "provenance: batch M-30: This batch couldn't be looked up: the supplier's server refused access (status 403). Check SUPPLIER_TOKEN.\n"
+    s_11 =
+      "provenance: batch S-11: This batch couldn't be looked up (status 503). Try again later.\n"
     set_peer_behavior("supplier", Behavior { path: "/batches/M-30", response: :status(403) })
-    whole = run_weighed()
+    whole = run_command("D-101 D-102")
     expect whole.exit_code == 3 and whole.stderr == ""
 
-    t1 = run_weighed("--tray T1 D-101 D-102")
+    t1 = run_command("--tray T1 D-101 D-102")
     expect t1.exit_code == 3 and whole.stdout.starts_with(t1.stdout)
     expect cards_in(t1) == [t1_unverified] and t1.stdout.contains(incomplete)
     expect t1.stderr == m_30 + s_11
 
-    t2 = run_weighed("--tray T2 D-101 D-102")
+    t2 = run_command("--tray T2 D-101 D-102")
     expect t2.exit_code == 3 and t2.stderr == s_11
   })
 }
@@ -1304,10 +1274,9 @@ test "the other trays' batches and sites aren't looked up" {
     ("t1", "D-101 D-102"),
     ("T", "D-101 D-102"),
   )
-  serve_demo()
-  in_the_shop(() => {
+  in_the_demo(() => {
     since = checkpoint()
-    _ = run_tray(label)
+    _ = run_command("--tray {label} D-101 D-102")
     expect looked_up(since) == expected
   })
 }
@@ -1318,12 +1287,11 @@ test "the other trays' batches are looked up just for a tray's totals, and their
     ("T1", false, "C-20 D-101 D-102 GB-2041 GB-4417 S-10"),
     ("T9", true, "D-101 D-102"),
   )
-  serve_weighed()
-  set_field("M-30/site", `"GB-9"`)
-  if not is_weighed { set_field("policy/weight_tolerance_percent", none) }
-  in_the_shop(() => {
+  in_the_weighed_demo(() => {
+    set_field("M-30/site", `"GB-9"`)
+    if not is_weighed { set_tolerance(none) }
     since = checkpoint()
-    _ = run_weighed("--tray {label} D-101 D-102")
+    _ = run_command("--tray {label} D-101 D-102")
     expect looked_up(since) == expected
   })
 }
@@ -1520,11 +1488,6 @@ fn asked_in(run: CommandResult) -> List<Text> {
   questions_in(run)
     .filter(line => not line.starts_with(" "))
     .map(line => Text(line.cut(' ').1 else ""))
-}
-
-fn set_tolerance(percent: policy.Tolerance?) {
-  shop = policy.Policy { ..shop_policy(), weight_tolerance_percent: percent }
-  write_file("policy.json", json.encode(shop))
 }
 
 fn expect_weighed(changes: [Change], flawed: Flaws, percent: policy.Tolerance) {
