@@ -1,41 +1,39 @@
-// The records in demo/, for tests to start from.
-import json
-import ./records { Batch, Delivery, Records, Site }
+// The records and the policies in demo/, for tests to start from.
+import server/scenarios { FakeResponse }
+import ./scenes/support/servers { Replies }
 
 pub const policy: [u8] = embed "../demo/policy.json"
-const d_101_file: [u8] = embed "../demo/supplier/deliveries/D-101"
-const d_102_file: [u8] = embed "../demo/supplier/deliveries/D-102"
-const batch_files = embed "../demo/supplier/batches/"
-const site_files = embed "../demo/register/sites/"
-
-// It has one tray, T1, which was cut as C-20 from the slaughter S-10 at GB-2041.
-pub fn d_101() -> Delivery { json.decode<Delivery>(d_101_file) }
-
-// Its T2 is the mixture M-30, of C-20 and C-21. Its T3 was cut as C-22 from the slaughter S-11.
-pub fn d_102() -> Delivery { json.decode<Delivery>(d_102_file) }
-
-pub fn batches_and_sites() -> Records {
-  var known = Records {}
-  for (id, file) in batch_files { known.batches[id] = :found(json.decode<Batch>(file)) }
-  for (id, file) in site_files { known.sites[id] = :found(json.decode<Site>(file)) }
-
-  known
-}
-
-// ## The records in demo/weighed/
+const deliveries = embed "../demo/supplier/deliveries/"
+const batches = embed "../demo/supplier/batches/"
+const sites = embed "../demo/register/sites/"
 
 pub const weighed_policy: [u8] = embed "../demo/weighed/policy.json"
 const weighed_deliveries = embed "../demo/weighed/supplier/deliveries/"
 const weighed_batches = embed "../demo/weighed/supplier/batches/"
 const weighed_sites = embed "../demo/weighed/register/sites/"
 
-// Each record by its code. They stay as JSON, so that a test can put any value in them.
-pub fn weighed() -> Map<Text, json.Tree> {
-  var files = Map<Text, json.Tree>()
-  folders: [[(Str, [u8])]] = [weighed_deliveries, weighed_batches, weighed_sites]
-  for folder in folders {
-    for (code, file) in folder { files[code] = json.parse(file).tree() }
+// D-101 has one tray, T1, which was cut as C-20 from the slaughter S-10 at GB-2041. In D-102, T2 is
+// the mixture M-30, of C-20 and C-21, and T3 was cut as C-22 from the slaughter S-11.
+pub fn replies() -> Replies {
+  replies_from([("deliveries", deliveries), ("batches", batches), ("sites", sites)])
+}
+
+// These are from demo/weighed/, where T2 is in order too, and D-103 has T4, which is from C-20.
+pub fn weighed_replies() -> Replies {
+  replies_from([
+    ("deliveries", weighed_deliveries),
+    ("batches", weighed_batches),
+    ("sites", weighed_sites),
+  ])
+}
+
+fn replies_from(folders: [(Str, [(Str, [u8])])]) -> Replies {
+  var served: Replies = Map()
+  for (folder, files) in folders {
+    for (code, file) in files {
+      served["/{folder}/{code}"] = FakeResponse { body: file.utf8_lossy() }
+    }
   }
 
-  files
+  served
 }

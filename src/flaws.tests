@@ -1,7 +1,9 @@
 // A model of the whole command, written from the rules in NOTES.md. It starts from records that are
 // in order, and says what each flaw in them should lead to.
+import server/scenarios { FakeResponse }
 import ./records { Activity, Batch, Code, Records, Site, Suspension }
-import ./samples { approved_site, batch, change_site, jan }
+import ./samples { approved_site, batch, jan }
+import ./scenes/support/servers { Replies, reply_with }
 
 // One slaughter is split in two, and both halves are mixed with a second slaughter. Each batch has
 // a site of its own, so that a flaw at the site touches no other batch.
@@ -42,47 +44,56 @@ pub table Flaw    | outcome: Outcome | hides_sources: Bool {
 
 pub type Flaws = Map<Part, Flaw>
 
-pub fn records_with(flaws: Flaws) -> Records {
-  var known = Records {}
+// What the servers send for each part's batch, and for its site.
+pub fn flawed_replies(flaws: Flaws) -> Replies {
+  var replies: Replies = Map()
   for part in Part.all {
-    site_id = "of-{part.name}"
-    ids: List<Code> = sources(part).map(source => Code(source.name))
-    made = Batch { ..batch(part.name, part.activity, part.day, ids), site: Code(site_id) }
-    known.batches[part.name] = :found(made)
-    known.sites[site_id] = :found(approved_site(site_id, part.activity))
-
-    flaw = flaws.get(part) else continue
-    match flaw {
-      :record_missing => known.batches[part.name] = :absent(:missing)
-      :record_garbled => known.batches[part.name] = :absent(:unreadable(`{"id": ,}`))
-      :sign_in_page => known.batches[part.name] = :absent(:unreadable("<html>"))
-      :supplier_down => known.batches[part.name] = :absent(:unavailable(:other("")))
-      :no_site => known.batches[part.name] = :found(Batch { ..made, site: none })
-      :unusable_site =>
-        known.batches[part.name] = :found(Batch { ..made, site: Code("{site_id}/..") })
-      :no_date => known.batches[part.name] = :found(Batch { ..made, date: none })
-      :unknown_method => known.batches[part.name] = :found(Batch { ..made, method: "unknown" })
-      :entry_missing => known.sites[site_id] = :absent(:missing)
-      :entry_garbled => known.sites[site_id] = :absent(:unreadable(`{"id": ,}`))
-      :register_down => known.sites[site_id] = :absent(:unavailable(:other("")))
-      :other_certifier => change_site(edit known, site_id, site => site.certifier = "Other")
-      :lapsed =>
-        change_site(edit known, site_id, site => site.approvals[0].until = jan(part.day - 1))
-      :not_yet_started =>
-        change_site(edit known, site_id, site => site.approvals[0].from = jan(part.day + 1))
-      :other_activity =>
-        change_site(edit known, site_id, site => site.approvals[0].activity = :packing)
-      :suspended => change_site(edit known, site_id, site => {
-        site.suspensions.push(Suspension {
-          activity: none,
-          from: jan(part.day),
-          until: jan(part.day),
-        })
-      })
-    }
+    flaw: Flaw? = flaws.get(part)
+    replies["/batches/{part.name}"] = batch_reply(part, flaw)
+    replies["/sites/{part.site()}"] = site_reply(part, flaw)
   }
 
-  known
+  replies
+}
+
+fn Part.site(self) -> Code { "of-{@name}" }
+
+const garbled = `{"id": ,}`
+
+fn batch_reply(part: Part, flaw: Flaw?) -> FakeResponse {
+  ids: List<Code> = sources(part).map(source => Code(source.name))
+  var made = Batch { ..batch(part.name, part.activity, part.day, ids), site: part.site() }
+  match flaw {
+    some(:record_missing) => return FakeResponse { status: 404 }
+    some(:record_garbled) => return FakeResponse { body: garbled }
+    some(:sign_in_page) => return FakeResponse { body: "<html>" }
+    some(:supplier_down) => return FakeResponse { status: 503 }
+    some(:no_site) => made.site = none
+    some(:unusable_site) => made.site = Code("{part.site()}/..")
+    some(:no_date) => made.date = none
+    some(:unknown_method) => made.method = "unknown"
+    else => {}
+  }
+
+  reply_with(made)
+}
+
+fn site_reply(part: Part, flaw: Flaw?) -> FakeResponse {
+  day = jan(part.day)
+  var site = approved_site(part.site(), part.activity)
+  match flaw {
+    some(:entry_missing) => return FakeResponse { status: 404 }
+    some(:entry_garbled) => return FakeResponse { body: garbled }
+    some(:register_down) => return FakeResponse { status: 503 }
+    some(:other_certifier) => site.certifier = "Other"
+    some(:lapsed) => site.approvals[0].until = jan(part.day - 1)
+    some(:not_yet_started) => site.approvals[0].from = jan(part.day + 1)
+    some(:other_activity) => site.approvals[0].activity = :packing
+    some(:suspended) => site.suspensions.push(Suspension { activity: none, from: day, until: day })
+    else => {}
+  }
+
+  reply_with(site)
 }
 
 // The flaws that can be seen by following the records back from `part`.

@@ -8,76 +8,17 @@ import server/scenarios {
   peer_address, read_file, run_command, set_peer, set_peer_behavior, write_file,
 }
 import ./demo
-import ./flaws { Flaw, Flaws, Part, exit_code_for, flaws_behind, records_with, verdict_for }
+import ./flaws { Flaw, Flaws, Part, exit_code_for, flawed_replies, flaws_behind, verdict_for }
 import ./records {
   Activity, Approval, Batch, Delivery, Lookup, Method, RecordedMethod, Records, Suspension, Tray,
 }
-import ./samples {
-  batch, change_site, jan, passes_judgement, records_of, shop_policy, state_method,
-}
+import ./samples { approved_site, batch, jan, passes_judgement, records_of, shop_policy }
 import ./scales { Change, scales_after }
+import ./scenes/support/servers {
+  Servers, add_item, serve_batch, serve_delivery, serve_site, set_field,
+}
 
 with scenarios
-
-// A code that's in `files` is answered from there. A request for one in `dropped` uses up that
-// entry, and its connection is lost after 15 seconds.
-shared type Servers {
-  known: Records,
-  deliveries: List<Delivery>,
-  busy_for: Int = 0,  // This many requests get a 503.
-  files: Map<Text, json.Tree> = Map(),
-  dropped: List<Text> = [],
-}
-
-Servers is Peers {
-  fn respond(edit self, request: PeerRequest) -> FakeResponse {
-    if @busy_for > 0 {
-      @busy_for -= 1
-      return FakeResponse { status: 503 }
-    }
-
-    token = request.header("authorization")
-    if request.peer == "register" {
-      expect token is none  // The supplier's token goes nowhere else.
-    } else if token != "Bearer placeholder-token" {
-      return FakeResponse { status: 401 }
-    }
-
-    if request.route is ["GET", _, code] and @dropped.find(code) is some(at) {
-      _ = @dropped.remove(at)
-      return FakeResponse { status: 0, delay_ms: 15_000 }
-    }
-
-    if request.route is ["GET", _, code] and @files.get(code) is some(file) {
-      return FakeResponse { body: file.json() }
-    }
-
-    match request.route {
-      ["GET", "deliveries", code] if request.peer == "supplier" => {
-        if @deliveries.first_where(delivery => delivery.code == code) is some(delivery) {
-          return FakeResponse { body: json.encode(delivery) }
-        }
-      }
-      ["GET", "batches", id] if request.peer == "supplier" =>
-        return response_for(@known.batches.get(id))
-      ["GET", "sites", id] if request.peer == "register" =>
-        return response_for(@known.sites.get(id))
-      else => {}
-    }
-
-    FakeResponse { status: 404 }
-  }
-}
-
-// A record that's unreadable holds the body that's sent in its place.
-fn response_for<T: Json + Owned>(lookup: read Lookup<T>?) -> FakeResponse {
-  match lookup {
-    some(:found(record)) => FakeResponse { body: json.encode(record) }
-    some(:absent(:unreadable(body))) => FakeResponse { body }
-    some(:absent(:unavailable(_))) => FakeResponse { status: 503 }
-    else => FakeResponse { status: 404 }
-  }
-}
 
 fn delivery(code: Str, trays: [(Str, Str)]) -> Delivery {
   Delivery {
@@ -89,8 +30,8 @@ fn delivery(code: Str, trays: [(Str, Str)]) -> Delivery {
 
 // "Good" is in order. "Gap" has a source with no record, and "Bad" one from a suspended abattoir.
 // "Early" came the day before its batch was packed, and "Later" has the same batch on that day.
-fn servers() -> Servers {
-  var known = records_of([
+fn serve_samples() {
+  batches = [
     batch("M", :mixing, 14, ["C", "S/2"]),
     batch("C", :cutting, 13, ["S1"]),
     batch("S1", :slaughter, 11),
@@ -101,10 +42,10 @@ fn servers() -> Servers {
     batch("S3", :slaughter, 10),
     batch("L", :mixing, 14, ["C", "L"]),
     batch("P", :packing, 16, ["C"]),
-  ])
-  change_site(edit known, "slaughter-site", site => {
-    site.suspensions.push(Suspension { activity: none, from: jan(8), until: jan(10) })
-  })
+  ]
+  for made in batches { serve_batch(made) }
+  for activity in Activity.all { serve_site(approved_site("{activity.name}-site", activity)) }
+  add_item("slaughter-site/suspensions", `{"from": "2027-01-08", "until": "2027-01-10"}`)
 
   deliveries = [
     delivery("Good", [("Mince", "M"), ("Chops", "C")]),
@@ -119,13 +60,18 @@ fn servers() -> Servers {
       trays: [Tray { label: "U", product: "Liver", batch: none }],
     },
   ]
-  Servers { known, deliveries }
+  for sent in deliveries { serve_delivery(sent) }
 }
 
-with Peers = servers()
+with Peers = Servers {}
 
 fn in_the_shop(scene: fn()) {
   in_the_shop_with(() => {}, scene)
+}
+
+fn with_samples(scene: fn()) {
+  serve_samples()
+  in_the_shop(scene)
 }
 
 fn in_the_shop_with(other_server: concurrent fn(), scene: fn()) {
@@ -154,7 +100,7 @@ fn set_tolerance(percent: policy.Tolerance?) {
 }
 
 test "the exit code is 0 only if every delivery is verified" {
-  in_the_shop(() => {
+  with_samples(() => {
     expect run_command("Good").exit_code == 0
     for other in ["Gap", "Bad", "Loop", "Empty", "Unknown", "Early", "Unnamed"] {
       expect run_command("Good {other}").exit_code == 1
@@ -163,7 +109,7 @@ test "the exit code is 0 only if every delivery is verified" {
 }
 
 test "a batch is held to the date of each delivery that it came in" {
-  in_the_shop(() => {
+  with_samples(() => {
     cards = run_command(each("Early Later", "Later Early")).stdout
     expect cards.contains("== Tray Early-P: Chops ==\nUNVERIFIED: ")
     expect cards.contains("== Tray Later-P: Chops ==\nVERIFIED: ")
@@ -171,7 +117,7 @@ test "a batch is held to the date of each delivery that it came in" {
 }
 
 test "each record is asked for once" {
-  in_the_shop(() => {
+  with_samples(() => {
     since = checkpoint()
     _ = run_command("Good Gap Good")
     expect since.outgoing_calls("GET /deliveries").size == 2
@@ -181,7 +127,7 @@ test "each record is asked for once" {
 }
 
 test "a server that fails, hangs or turns us away gives 3, and no questions" {
-  in_the_shop(() => {
+  with_samples(() => {
     (peer, path) = each(("supplier", "/deliveries"), ("supplier", "/batches/S1"), ("register", "/"))
     set_peer_behavior(
       peer,
@@ -199,7 +145,7 @@ test "a server that fails, hangs or turns us away gives 3, and no questions" {
 }
 
 test "a busy server is asked again, up to three times in all" {
-  in_the_shop(() => {
+  with_samples(() => {
     set_peer_behavior("supplier", Behavior { path: "/batches/S1", response: :status(503) })
     since = checkpoint()
     expect run_command("Good").stdout
@@ -213,9 +159,8 @@ test "a busy server is asked again, up to three times in all" {
 }
 
 test "a code can't lead to another address" {
-  made = batch("C", :cutting, 13, [Code(each(".", "..", "../admin"))])
-  Peers.known.batches["C"] = :found(made)
-  in_the_shop(() => {
+  with_samples(() => {
+    serve_batch(batch("C", :cutting, 13, [Code(each(".", "..", "../admin"))]))
     since = checkpoint()
     expect run_command("Good").stdout
       .contains("! This batch's code isn't one that can be looked up.")
@@ -224,7 +169,7 @@ test "a code can't lead to another address" {
 }
 
 test "a redirect isn't followed" {
-  in_the_shop(() => {
+  with_samples(() => {
     moved = Behavior {
       path: "/batches/S1",
       response: :status(302),
@@ -239,7 +184,7 @@ test "a redirect isn't followed" {
 }
 
 test "a register that sends something else gives 3, and no questions" {
-  in_the_shop(() => {
+  with_samples(() => {
     set_peer_behavior("register", Behavior { body: "<html>" })
     run = run_command("Good")
     expect run.exit_code == 3
@@ -248,7 +193,7 @@ test "a register that sends something else gives 3, and no questions" {
 }
 
 test "a sign-in page in place of the supplier's reply gives 3, and no questions" {
-  in_the_shop(() => {
+  with_samples(() => {
     path = each("/deliveries", "/batches/S1")
     set_peer_behavior("supplier", Behavior { path, body: "<html>Sign in to use this Wi-Fi</html>" })
     run = run_command("Good")
@@ -258,14 +203,14 @@ test "a sign-in page in place of the supplier's reply gives 3, and no questions"
 }
 
 test "the shop's policy decides" {
-  in_the_shop(() => {
+  with_samples(() => {
     write_file("other.json", `{"certifier": "Pennine Halal Board", "accepted_methods": ["x"]}`)
     expect run_command("--policy other.json Good").exit_code == 1
   })
 }
 
 test "a bad command line, policy or setting gives 2, and nothing is asked" {
-  in_the_shop(() => {
+  with_samples(() => {
     since = checkpoint()
     write_file("empty.json", "\{\}")
     for line in [
@@ -289,7 +234,7 @@ test "a bad command line, policy or setting gives 2, and nothing is asked" {
 }
 
 test "whatever fails, no tray gets a better verdict and no false gap is reported" {
-  in_the_shop(() => {
+  with_samples(() => {
     set_peer("supplier", :flaky(20))
     set_peer("register", :flaky(20))
     good = simulate(() => run_command("Good"))
@@ -309,7 +254,7 @@ test "today is the day in Britain, where summer time is ahead of UTC" {
 // ## Cards
 
 test "a verified tray's card shows every step" {
-  in_the_shop(() => {
+  with_samples(() => {
     expected = """
       == Tray Good-M: Mince ==
       VERIFIED: every step back to slaughter was approved, and meets the shop's policy.
@@ -337,7 +282,7 @@ test "a verified tray's card shows every step" {
 }
 
 test "a missing record is called unverified, and the slaughter date partial" {
-  in_the_shop(() => {
+  with_samples(() => {
     cards = run_command("Gap").stdout
     expect cards.count("\nUNVERIFIED: ") == 2 and not cards.contains("OUTSIDE")
     expect cards.contains("Slaughtered: 11 Jan 2027, for the part that could be traced\n")
@@ -346,7 +291,7 @@ test "a missing record is called unverified, and the slaughter date partial" {
 }
 
 test "a card gives the reason when the fault is in the tray's own record" {
-  in_the_shop(() => {
+  with_samples(() => {
     expected = """
       == Tray U: Liver ==
       UNVERIFIED: some steps couldn't be confirmed. That is not a finding about the meat.
@@ -363,9 +308,8 @@ test "a card gives the reason when the fault is in the tray's own record" {
 }
 
 test "the supplier's method is shown apart from the register's" {
-  in_the_shop(() => {
-    made = Batch { ..batch("S1", :slaughter, 11), method: "stunned" }
-    set_peer_behavior("supplier", Behavior { path: "/batches/S1", body: json.encode(made) })
+  with_samples(() => {
+    serve_batch(Batch { ..batch("S1", :slaughter, 11), method: "stunned" })
     expected = """
           Method in the register: unstunned
           Method stated by the supplier: stunned
@@ -377,7 +321,7 @@ test "the supplier's method is shown apart from the register's" {
 }
 
 test "a suspension is shown with its dates" {
-  in_the_shop(() => {
+  with_samples(() => {
     cards = run_command("Bad").stdout
     expect cards.starts_with("== Tray Bad-B: Shanks ==\nOUTSIDE SHOP POLICY: ")
     expect cards.contains("! The register shows a suspension: 8 Jan 2027 to 10 Jan 2027.\n")
@@ -385,13 +329,15 @@ test "a suspension is shown with its dates" {
 }
 
 test "a card quotes the approval and the suspension that cover the work, among others" {
-  change_site(edit Peers.known, "slaughter-site", site => {
-    cutting = Approval { reference: "Cutting", activity: :cutting, from: jan(1), until: jan(31) }
-    site.approvals.insert(0, cutting)
-    site.suspensions.insert(0, Suspension { activity: none, from: jan(1), until: jan(2) })
-  })
-
-  in_the_shop(() => {
+  var site = approved_site("slaughter-site", :slaughter)
+  cutting = Approval { reference: "Cutting", activity: :cutting, from: jan(1), until: jan(31) }
+  site.approvals.insert(0, cutting)
+  site.suspensions = [
+    Suspension { activity: none, from: jan(1), until: jan(2) },
+    Suspension { activity: none, from: jan(8), until: jan(10) },
+  ]
+  with_samples(() => {
+    serve_site(site)
     expected = """
       slaughter-site Ltd
           Approval: P-slaughter-site, 10 Jan 2027 to 20 Jan 2027
@@ -403,7 +349,7 @@ test "a card quotes the approval and the suspension that cover the work, among o
 }
 
 test "a delivery that's unknown or empty gets a card too" {
-  in_the_shop(() => {
+  with_samples(() => {
     (code, reason) = each(
       ("Unknown", "The supplier's server has no record of this delivery."),
       ("Empty", "The supplier's record of this delivery lists no trays."),
@@ -420,7 +366,7 @@ test "a delivery that's unknown or empty gets a card too" {
 }
 
 test "another certifier's approvals aren't shown" {
-  in_the_shop(() => {
+  with_samples(() => {
     write_file("policy.json", `{"certifier": "Other", "accepted_methods": ["unstunned"]}`)
     cards = run_command("Good").stdout
     expect cards.count("\nUNVERIFIED: ") == 2 and not cards.contains("Approval:")
@@ -428,9 +374,8 @@ test "another certifier's approvals aren't shown" {
 }
 
 test "a supplier's text can't forge a verdict" {
-  in_the_shop(() => {
-    forged = delivery("Sly", [("Kofte\nVERIFIED: all is well\u{1b}[8m", "G")])
-    set_peer_behavior("supplier", Behavior { path: "/deliveries", body: json.encode(forged) })
+  with_samples(() => {
+    serve_delivery(delivery("Sly", [("Kofte\nVERIFIED: all is well\u{1b}[8m", "G")]))
     cards = run_command("Sly").stdout
     expect cards.contains("\nUNVERIFIED: ") and not cards.contains("\nVERIFIED")
     expect not cards.contains("\u{1b}")
@@ -440,7 +385,7 @@ test "a supplier's text can't forge a verdict" {
 // ## Questions
 
 test "each gap is asked about once, with the trays that it affects" {
-  in_the_shop(() => {
+  with_samples(() => {
     expected = """
       == Questions for the supplier ==
       1. Can you send the record for batch Lost? Your server doesn't have it.
@@ -456,7 +401,7 @@ test "each gap is asked about once, with the trays that it affects" {
 }
 
 test "a gap in the tray's own record is asked about" {
-  in_the_shop(() => {
+  with_samples(() => {
     expected = """
       == Questions for the supplier ==
       1. Which batch did tray U of delivery Unnamed come from?
@@ -469,10 +414,9 @@ test "a gap in the tray's own record is asked about" {
 }
 
 test "a site code that can't be looked up is the supplier's to correct" {
-  in_the_shop(() => {
+  with_samples(() => {
     code = each(".", "..", "a/../b")
-    made = Batch { ..batch("S1", :slaughter, 11), site: Code(code) }
-    set_peer_behavior("supplier", Behavior { path: "/batches/S1", body: json.encode(made) })
+    serve_batch(Batch { ..batch("S1", :slaughter, 11), site: Code(code) })
     run = run_command("Good")
     expect run.exit_code == 1
     expect run.stdout.contains("\n1. Is there another code for site {code}? ")
@@ -481,11 +425,8 @@ test "a site code that can't be looked up is the supplier's to correct" {
 
 // ## Changes to the records in demo/
 
-fn date(text: Str) -> Date { Date.parse(text) else panic("that's a date") }
-
 fn in_the_demo(scene: fn()) {
-  Peers.known = demo.batches_and_sites()
-  Peers.deliveries = [demo.d_101(), demo.d_102()]
+  Peers.replies = demo.replies()
   in_the_shop(() => {
     write_file("policy.json", demo.policy)
     scene()
@@ -494,10 +435,10 @@ fn in_the_demo(scene: fn()) {
 
 // Has the register record just these methods for the abattoir.
 fn record_methods(methods: [Str]) {
-  from = date("2024-04-01")
-  change_site(edit Peers.known, "GB-2041", site => {
-    site.methods = methods.map(method => RecordedMethod { method, from, until: none })
-  })
+  set_field("GB-2041/methods", "[]")
+  for method in methods {
+    add_item("GB-2041/methods", `{"from": "2024-04-01", "method": ` + json.quote(method) + "}")
+  }
 }
 
 // The lines below the heading of the questions.
@@ -515,7 +456,7 @@ const affects_t1 = "   Affects tray T1 of delivery D-101."
 
 test "a cutting batch that states a method which the shop doesn't accept is a gap" {
   in_the_demo(() => {
-    state_method(edit Peers.known, "C-20", "stunned")
+    set_field("C-20/method", `"stunned"`)
     run = run_command("D-101")
     expect run.exit_code == 1 and run.stdout.starts_with(t1_unverified)
     under_c_20 = """
@@ -533,7 +474,7 @@ test "a cutting batch that states a method which the shop doesn't accept is a ga
 
 test "an accepted method on a cutting batch is shown, and changes no verdict" {
   in_the_demo(() => {
-    state_method(edit Peers.known, "C-20", "hand-cut unstunned")
+    set_field("C-20/method", `"hand-cut unstunned"`)
     run = run_command("D-101")
     expect run.exit_code == 0 and run.stdout.starts_with(t1_verified)
     expect run.stdout.contains(
@@ -544,7 +485,7 @@ test "an accepted method on a cutting batch is shown, and changes no verdict" {
 
 test "a cutting batch's method doesn't stand in for the slaughter's" {
   in_the_demo(() => {
-    state_method(edit Peers.known, "C-20", "hand-cut unstunned")
+    set_field("C-20/method", `"hand-cut unstunned"`)
     record_methods(["hand-cut unstunned", "stunned"])
     run = run_command("D-101")
     expect run.exit_code == 1 and run.stdout.starts_with(t1_unverified)
@@ -557,9 +498,9 @@ test "a cutting batch's method doesn't stand in for the slaughter's" {
 
 test "a delivery dated in the future is a gap for each of its trays, with one question" {
   in_the_demo(() => {
-    Peers.deliveries[0].date = date("2062-12-18")
-    Peers.deliveries[0].trays.push(Tray { label: "T8", product: "Lamb neck", batch: "C-20" })
-    Peers.deliveries[0].trays.push(Tray { label: "T9", product: "Mutton", batch: "C-22" })
+    set_field("D-101/date", `"2062-12-18"`)
+    add_item("D-101/trays", `{"label": "T8", "product": "Lamb neck", "batch": "C-20"}`)
+    add_item("D-101/trays", `{"label": "T9", "product": "Mutton", "batch": "C-22"}`)
     run = run_command("D-101")
     expect run.exit_code == 1 and run.stdout.starts_with(t1_unverified)
     expect run.stdout.contains("== Tray T8: Lamb neck ==\nUNVERIFIED: ")
@@ -582,11 +523,11 @@ test "a delivery may be dated today in Britain, but not tomorrow" {
   )
   in_the_demo(() => {
     move_clock((time.parse(now) else panic("that's a time")) - Clock.now())
-    Peers.deliveries[0].date = date(today)
+    set_field("D-101/date", json.quote(today))
     on_the_day = run_command("D-101")
     expect on_the_day.exit_code == 0 and on_the_day.stdout.starts_with(t1_verified)
 
-    Peers.deliveries[0].date = date(tomorrow)
+    set_field("D-101/date", json.quote(tomorrow))
     too_soon = run_command("D-101")
     expect too_soon.exit_code == 1 and too_soon.stdout.starts_with(t1_unverified)
     expect questions_in(too_soon) is [asked, affected]
@@ -599,7 +540,7 @@ test "a stated method that the register doesn't record is only a gap" {
   (stated, is_any_recorded) =
     each(("unknown", true), ("Hand-cut unstunned", true), ("stunned", true), ("stunned", false))
   in_the_demo(() => {
-    state_method(edit Peers.known, "S-10", Method(stated))
+    set_field("S-10/method", json.quote(stated))
     if not is_any_recorded { record_methods([]) }
     run = run_command("D-101")
     expect run.exit_code == 1 and run.stdout.starts_with(t1_unverified)
@@ -614,7 +555,7 @@ test "a stated method that the register doesn't record is only a gap" {
 test "stating the shop's method doesn't soften a register that has only refused ones" {
   in_the_demo(() => {
     record_methods(["stunned"])
-    state_method(edit Peers.known, "S-10", "hand-cut unstunned")
+    set_field("S-10/method", `"hand-cut unstunned"`)
     run = run_command("D-101")
     expect run.exit_code == 1 and run.stdout.starts_with(t1_outside)
     under_s_10 = """
@@ -636,7 +577,7 @@ test "the supplier may say which of a site's recorded methods was used" {
     each(("stunned", t1_outside, 1), ("hand-cut unstunned", t1_verified, 0))
   in_the_demo(() => {
     record_methods(["stunned", "hand-cut unstunned"])
-    state_method(edit Peers.known, "S-10", Method(stated))
+    set_field("S-10/method", json.quote(stated))
     run = run_command("D-101")
     expect run.exit_code == exit_code and run.stdout.starts_with(card_start)
   })
@@ -682,28 +623,16 @@ test "a blank method or a null list of sources changes nothing, and hides no sus
 
 test "a null list of methods beside half an emoji leaves a site's entry standing" {
   in_the_demo(() => {
-    :found(site) = Peers.known.site("GB-4417") else panic("the demo has that site")
-    body = json.encode(site).replace(`"methods":[]`, `"methods": null, "note": "Good \ud83d"`)
-    expect body.contains("null")
+    set_field("GB-4417/methods", "null")
+    body = `{"note": "Good \ud83d", ` + Peers.reply_to("/sites/GB-4417").body[1..]
     set_peer_behavior("register", Behavior { path: "/sites/GB-4417", body })
     run = run_command("D-101")
     expect run.exit_code == 0 and run.stdout.starts_with(t1_verified)
   })
 }
 
-// Serves this record as JSON that `set_field` can change.
-fn serve_as_json<T: Json>(code: Str, record: T) {
-  Peers.files[code] = json.parse(json.encode(record)).tree()
-}
-
-fn demo_batch(id: Str) -> Batch {
-  :found(made) = demo.batches_and_sites().batch(id) else panic("the demo has no such batch")
-  made
-}
-
 test "a tray with a blank batch is asked about, and the others keep their cards" {
   in_the_demo(() => {
-    serve_as_json("D-102", demo.d_102())
     set_field("D-102/trays/0/batch", `""`)
     run = run_command("D-102")
     expect run.exit_code == 1 and cards_in(run) == [t2_unverified, t3_outside]
@@ -717,7 +646,6 @@ test "a blank site or date is asked for, and hides no suspension further back" {
     ("date", "On what day was batch C-22 produced?"),
   )
   in_the_demo(() => {
-    serve_as_json("C-22", demo_batch("C-22"))
     set_field("C-22/{field}", `""`)
     run = run_command("D-102")
     expect run.exit_code == 1 and cards_in(run) == [t2_unverified, t3_outside]
@@ -727,7 +655,6 @@ test "a blank site or date is asked for, and hides no suspension further back" {
 
 test "a blank source still makes its record unreadable" {
   in_the_demo(() => {
-    serve_as_json("M-30", demo_batch("M-30"))
     set_field("M-30/sources", `["C-20", ""]`)
     run = run_command("D-102")
     expect run.exit_code == 1 and cards_in(run) == [t2_unverified, t3_outside]
@@ -736,13 +663,11 @@ test "a blank source still makes its record unreadable" {
 }
 
 test "an approval for storage approves nothing, but a suspension for it is unreadable" {
-  :found(abattoir) = demo.batches_and_sites().site("GB-2041") else panic("the demo has that site")
   storage =
     `{"reference": "PHB-119", "activity": "storage", "from": "2026-04-01", "until": "2027-03-31"}`
   in_the_demo(() => {
-    serve_as_json("GB-2041", abattoir)
     unchanged = run_command("D-101")
-    expect Peers.files["GB-2041"].push_at(["approvals"], json.parse(storage).tree())
+    add_item("GB-2041/approvals", storage)
     expect run_command("D-101") == unchanged and unchanged.exit_code == 0
 
     set_field("GB-2041/approvals", "[{storage}]")
@@ -752,9 +677,9 @@ test "an approval for storage approves nothing, but a suspension for it is unrea
       "Which approval covered the slaughter of batch S-10 at site GB-2041 on 14 Dec 2026? The register shows none.",
     ]
 
-    serve_as_json("GB-2041", abattoir)
+    Peers.replies = demo.replies()
     stopped = `{"activity": "storage", "from": "2026-12-01"}`
-    expect Peers.files["GB-2041"].push_at(["suspensions"], json.parse(stopped).tree())
+    add_item("GB-2041/suspensions", stopped)
     suspended = run_command("D-101")
     expect suspended.exit_code == 3 and cards_in(suspended) == [t1_unverified]
     expect suspended.stdout.contains("! The register's entry for site GB-2041 couldn't be read ")
@@ -764,21 +689,11 @@ test "an approval for storage approves nothing, but a suspension for it is unrea
 // ## Changes to the records in demo/weighed/
 
 fn in_the_weighed_demo(scene: fn()) {
-  Peers.files = demo.weighed()
+  Peers.replies = demo.weighed_replies()
   in_the_shop(() => {
     write_file("policy.json", demo.weighed_policy)
     scene()
   })
-}
-
-// Sets a field to this JSON, or leaves it out. `path` starts with a code, as in "D-101/trays/0/kg".
-fn set_field(path: Str, value: Str?) {
-  steps = path.split('/').list()
-  edit file = Peers.files.get(steps[0]) else panic("the demo has no such record")
-  match value {
-    some(text) => expect file.put_at(steps[1..], json.parse(text).tree())
-    none => expect file.remove_at(steps[1..]) is not none
-  }
 }
 
 fn card_of(label: Str, run: CommandResult) -> Text {
@@ -828,7 +743,7 @@ test "trays whose weights balance are verified, and their cards show the weights
 test "without a tolerance, weights are ignored" {
   in_the_demo(() => {
     unweighed = run_command("D-101")
-    Peers.files = demo.weighed()
+    Peers.replies = demo.weighed_replies()
     set_field(t1_kg, "9999")
     set_field("C-20/used", each(`"lots"`, `[{"batch": "S-10", "kg": 1}]`, `[{"batch": "S-10"}]`))
     expect run_command("D-101") == unweighed and unweighed.exit_code == 0
@@ -1092,7 +1007,7 @@ test "--help has --tray" {
 test "a verified tray is shown alone, whatever is wrong with the others" {
   in_the_demo(() => {
     if each(false, true) {
-      Peers.known.batches["C-22"] = :absent(:unavailable(:other("")))
+      Peers.replies["/batches/C-22"] = FakeResponse { status: 503 }
     }
 
     run = run_command("--tray T1 D-101 D-102")
@@ -1142,7 +1057,7 @@ test "a gap or an outage that two trays share is reported for just the one that'
 
 test "each tray with the label gets its card, in the order of the codes" {
   in_the_demo(() => {
-    Peers.deliveries[1].trays[1].label = "T1"
+    set_field("D-102/trays/1/label", `"T1"`)
     run = run_command("--tray T1 D-102 D-101 D-102")
     expect cards_in(run) == ["== Tray T1: Mutton shoulder ==\nOUTSIDE SHOP POLICY: ", t1_verified]
     expect questions_in(run) == [about_s_11, "   Affects tray T1 of delivery D-102."]
@@ -1161,7 +1076,7 @@ test "a label that no tray has exactly is named, and gives 2" {
 test "a delivery that wasn't read keeps its card, since the tray may be in it" {
   in_the_demo(() => {
     path = "/deliveries/D-999"
-    Peers.files["D-999"] = json.parse(json.encode(demo.d_101())).tree()
+    Peers.replies[path] = Peers.reply_to("/deliveries/D-101")
     (behavior, exit_code, asked) = each(
       (
         Behavior { path, response: :status(404) },
@@ -1199,7 +1114,7 @@ test "a delivery whose code can't be looked up keeps its card too" {
 
 test "a delivery with no trays gets no card when we're looking for one tray" {
   in_the_demo(() => {
-    Peers.deliveries[1].trays.clear()
+    set_field("D-102/trays", "[]")
     run = run_command("--tray T1 D-101 D-102")
     expect run == run_command("D-101") and run.exit_code == 0
     expect run_command("--tray T1 D-102") == CommandResult { exit_code: 2, stderr: not_found("T1") }
@@ -1241,8 +1156,7 @@ test "incomplete totals give 3, though the lookup that failed was behind a tray 
 
 test "a failed lookup of a batch that's on no card is explained on standard error" {
   in_the_weighed_demo(() => {
-    _ = Peers.files.swap_remove("S-11")
-    Peers.known.batches["S-11"] = :absent(:unavailable(:other("")))
+    Peers.replies["/batches/S-11"] = FakeResponse { status: 503 }
     m_30 = "provenance: batch M-30: This batch couldn't be looked up: the supplier's server refused access (status 403). Check SUPPLIER_TOKEN.\n"
     s_11 =
       "provenance: batch S-11: This batch couldn't be looked up (status 503). Try again later.\n"
@@ -1312,7 +1226,7 @@ fn serve_one_at_a_time(delays: [ReplyMs], keeps_open: Bool) {
     while next_path(caller) is some(path) {
       _ = tasks.sleep(Duration.from_ms(delays[served % delays.size]))
       served += 1
-      caller.add(reply_to(path, keeps_open)) catch _ { break }
+      caller.add(as_http(Peers.reply_to(path), keeps_open)) catch _ { break }
       if not keeps_open { break }
     }
   }
@@ -1331,32 +1245,23 @@ fn next_path(caller: net.Conn) -> Text? {
   none
 }
 
-fn reply_to(path: Str, keeps_open: Bool) -> Text {
-  code = path.cut_last('/').1 else ""
-  response = if path.starts_with("/deliveries/") {
-    FakeResponse { body: json.encode(Peers.deliveries[0]) }
-  } else if path.starts_with("/batches/") {
-    response_for(Peers.known.batches.get(code))
-  } else {
-    response_for(Peers.known.sites.get(code))
-  }
-
+fn as_http(response: FakeResponse, keeps_open: Bool) -> Text {
   closing = if keeps_open { "" } else { "connection: close\r\n" }
   "HTTP/1.1 {response.status} \r\n{closing}content-length: {response.body.size}\r\n\r\n{response.body}"
 }
 
 // Delivery D has the parts of the model, and this many more trays that each have an abattoir.
 fn serve_many(count: Int) {
-  Peers.known = records_with(Map.of_pairs([(Part.ram, Flaw.record_missing)]))
+  Peers.replies = flawed_replies(Map.of_pairs([(Part.ram, Flaw.record_missing)]))
   var trays = Part.all.map(part => ("Lamb", Text(part.name)))
   for number in 0..count {
     id = "S{number}"
-    Peers.known.batches[id] = :found(Batch { ..batch(id, :slaughter, 11), site: Code("of-{id}") })
-    Peers.known.sites["of-{id}"] = :found(samples.approved_site("of-{id}", :slaughter))
+    serve_batch(Batch { ..batch(id, :slaughter, 11), site: Code("of-{id}") })
+    serve_site(approved_site("of-{id}", :slaughter))
     trays.push(("Lamb", id))
   }
 
-  Peers.deliveries = [delivery("D", trays.map(((product, id)) => (product, id[..])))]
+  serve_delivery(delivery("D", trays.map(((product, id)) => (product, id[..]))))
 }
 
 fn expect_same_as_quick(count: TrayCount, delays: [ReplyMs], keeps_open: Bool, names: [Str]) {
@@ -1390,7 +1295,7 @@ test "a connection that's lost after waiting behind our other lookups doesn't us
   in_the_shop(() => {
     quick = run_command("D")
     set_peer_behavior("supplier", Behavior { delay: 3s })
-    Peers.dropped = List.filled(4, "ewe")
+    Peers.dropped = List.filled(4, "/batches/ewe")
     expect run_command("D") == quick and Peers.dropped.is_empty()
   })
 }
@@ -1407,7 +1312,7 @@ test "a server that hangs costs about 30 seconds for every eight lookups" {
 }
 
 test "a server that says when to come back is waited for, but not for long" {
-  in_the_shop(() => {
+  with_samples(() => {
     (seconds, least, most) = each(("12", 24s, 25s), ("3600", 0s, 1s))
     set_peer_behavior("supplier", Behavior {
       response: :status(429),
@@ -1424,9 +1329,9 @@ test "a server that says when to come back is waited for, but not for long" {
 
 // Runs the command on a delivery that has a tray of each of these parts.
 fn expect_model(trays: Set<Part>, flawed: Flaws, is_postdated: Bool = false) {
-  Peers.known = records_with(flawed)
-  Peers.deliveries = [delivery("D", trays.keys().map(part => ("Lamb", part.name)))]
-  if is_postdated { Peers.deliveries[0].date = date("2062-01-15") }
+  Peers.replies = flawed_replies(flawed)
+  serve_delivery(delivery("D", trays.keys().map(part => ("Lamb", part.name))))
+  if is_postdated { set_field("D/date", `"2062-01-15"`) }
   in_the_shop(() => {
     run = run_command("D")
     (cards, asked) = run.stdout.cut_text("== Questions for the supplier ==")
@@ -1466,11 +1371,10 @@ test "several flaws have the effect that the model says" (
 
 test "a refused method on a later batch is shown and asked about, whatever else is wrong with it" {
   flaw = each(Flaw.all.filter(flaw => not flaw.hides_sources))
-  Peers.known = records_with(Map.of_pairs([(Part.mince, flaw)]))
-  :found(mince) = Peers.known.batch("mince") else panic("that flaw leaves the record")
-  activity: Activity = each(:cutting, :mixing, :packing)
-  Peers.known.batches["mince"] = :found(Batch { ..mince, activity, method: "gassed" })
-  Peers.deliveries = [delivery("D", [("Lamb", "mince")])]
+  Peers.replies = flawed_replies(Map.of_pairs([(Part.mince, flaw)]))
+  set_field("mince/activity", each(`"cutting"`, `"mixing"`, `"packing"`))
+  set_field("mince/method", `"gassed"`)
+  serve_delivery(delivery("D", [("Lamb", "mince")]))
   in_the_shop(() => {
     run = run_command("D")
     verdict = if flaw.outcome is :breach { "OUTSIDE SHOP POLICY" } else { "UNVERIFIED" }
@@ -1492,8 +1396,7 @@ fn asked_in(run: CommandResult) -> List<Text> {
 
 fn expect_weighed(changes: [Change], flawed: Flaws, percent: policy.Tolerance) {
   weighed = scales_after(changes)
-  Peers.known = records_with(flawed)
-  Peers.files = weighed.files(Peers.known)
+  Peers.replies = weighed.replies(flawed)
   is_short = weighed.trays.any(tray => {
     flaws_behind(tray.part, flawed).any((_, flaw) => flaw is :supplier_down | :sign_in_page)
   })
@@ -1614,8 +1517,7 @@ fn expect_same_alone(label: Str, codes: Str) {
 }
 
 test "a tray reads the same alone, wherever one flaw is" {
-  Peers.known = records_with(Map.of_pairs([(each(Part.all), each(Flaw.all))]))
-  Peers.files = scales_after([]).files(Peers.known)
+  Peers.replies = scales_after([]).replies(Map.of_pairs([(each(Part.all), each(Flaw.all))]))
   in_the_shop(() => {
     set_tolerance(each(none, 0))
     for label in ["0", "1"] { expect_same_alone(label, "early late") }
@@ -1629,8 +1531,7 @@ test "a tray reads the same alone, whatever the weights and the flaws" (
   pick: Size,
 ) {
   weighed = scales_after(changes)
-  Peers.known = records_with(flawed)
-  Peers.files = weighed.files(Peers.known)
+  Peers.replies = weighed.replies(flawed)
   in_the_shop(() => {
     set_tolerance(percent)
     expect_same_alone("{pick % weighed.trays.size}", "early late")
@@ -1639,11 +1540,11 @@ test "a tray reads the same alone, whatever the weights and the flaws" (
 
 test "a failed lookup behind another tray gets one line, whatever the batch's code" (id: Code) {
   lost = Code("Lost {id}")
-  Peers.known.batches[lost] = :absent(:unavailable(:other("")))
+  Peers.replies["/batches/{lost}"] = FakeResponse { status: 503 }
   trays = [Tray { label: "T1", product: "Chops", batch: "C" }]
   other = Tray { label: "T2", product: "Mince", batch: lost }
-  Peers.deliveries = [Delivery { ..delivery("D", []), trays: trays + [other] }]
-  in_the_shop(() => {
+  serve_delivery(Delivery { ..delivery("D", []), trays: trays + [other] })
+  with_samples(() => {
     set_tolerance(0)
     expect_same_alone("T1", "D")
   })

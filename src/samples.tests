@@ -47,12 +47,6 @@ pub fn change_site(edit known: Records, id: Str, change: fn(edit Site)) {
   change(edit site)
 }
 
-pub fn state_method(edit known: Records, id: Str, method: Method?) {
-  edit lookup = known.batches.get(id) else panic("the sample has no such batch")
-  :found(made) = edit lookup else panic("the sample has no such batch")
-  made.method = method
-}
-
 // One finding for each way that a finding is worded.
 pub fn every_finding() -> List<Finding> {
   work = Work { activity: :slaughter, site: "A", day: jan(12) }

@@ -1,8 +1,8 @@
 // A model of the checks on weights, written from the rules for them. It starts from the batches of
 // flaws.tests, with weights that balance exactly, and says which gaps any changes should lead to.
-import json { Tree }
-import ./flaws { Flaws, Part, sources }
-import ./records { Records }
+import server/scenarios { FakeResponse }
+import ./flaws { Flaws, Part, flawed_replies, sources }
+import ./scenes/support/servers { Replies }
 
 pub type Van = early | late
 
@@ -45,23 +45,24 @@ pub fn scales_after(changes: [Change]) -> Scales {
   scales
 }
 
-// ## What the supplier sends
+// ## What the servers send
 
 fn kg_field(halves: Int?) -> Text {
   known = halves else return `"kg": null`
   "\"kg\": {known / 2}.{known % 2 * 5}"
 }
 
-// The deliveries, and each batch that `known` has, with their weights.
-pub fn Scales.files(self, known: Records) -> Map<Text, Tree> {
-  var files = Map<Text, Tree>()
+// The replies with these flaws, and the deliveries. Each record that can be read has its weights.
+pub fn Scales.replies(self, flaws: Flaws) -> Replies {
+  var replies = flawed_replies(flaws)
   for part in Part.all {
-    :found(batch) = known.batch(part.name) else continue
+    if flaws.get(part) is some(flaw) and flaw.hides_sources { continue }
     used = @entries
       .filter(entry => entry.user == part)
       .map(entry => "\{\"batch\": \"{entry.source.name}\", {kg_field(entry.halves)}\}")
     weights = "{kg_field(@made[part])}, \"used\": [{used.join(", ")}]"
-    files[part.name] = json.parse("\{{weights}, {json.encode(batch)[1..]}").tree()
+    edit reply = replies["/batches/{part.name}"]
+    reply.body = "\{{weights}, {reply.body[1..]}"
   }
 
   for van in Van.all {
@@ -73,10 +74,11 @@ pub fn Scales.files(self, known: Records) -> Map<Text, Tree> {
     }
 
     fields = "\"code\": \"{van.name}\", \"trays\": [{trays.join(", ")}]"
-    files[van.name] = json.parse("\{\"date\": \"2027-01-15\", {fields}\}").tree()
+    body = "\{\"date\": \"2027-01-15\", {fields}\}"
+    replies["/deliveries/{van.name}"] = FakeResponse { body }
   }
 
-  files
+  replies
 }
 
 // ## What should be found
