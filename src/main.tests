@@ -14,6 +14,9 @@ import ./records {
 }
 import ./samples { approved_site, batch, jan, passes_judgement, records_of, shop_policy }
 import ./scales { Change, scales_after }
+import ./scenes/support/printout {
+  asked_in, card_of, cards_in, openings_in, question_lines, questions_in,
+}
 import ./scenes/support/servers {
   Servers, add_item, serve_batch, serve_delivery, serve_site, set_field,
 }
@@ -441,12 +444,6 @@ fn record_methods(methods: [Str]) {
   }
 }
 
-// The lines below the heading of the questions.
-fn questions_in(run: CommandResult) -> List<Text> {
-  (_, asked) = run.stdout.cut_text("\n== Questions for the supplier ==\n")
-  (asked else "").trim_end().lines().map(line => Text(line))
-}
-
 const t1_verified = "== Tray T1: Lamb chops ==\nVERIFIED: "
 const t1_unverified = "== Tray T1: Lamb chops ==\nUNVERIFIED: "
 const t1_outside = "== Tray T1: Lamb chops ==\nOUTSIDE SHOP POLICY: "
@@ -465,7 +462,7 @@ test "a cutting batch that states a method which the shop doesn't accept is a ga
           ! The record gives the slaughter method as stunned, which the shop doesn't accept.
       """
     expect run.stdout.contains(under_c_20)
-    expect questions_in(run) == [
+    expect question_lines(run) == [
       "1. How were the animals in batch C-20 slaughtered? Its record says stunned, which we don't accept.",
       affects_t1,
     ]
@@ -489,7 +486,7 @@ test "a cutting batch's method doesn't stand in for the slaughter's" {
     record_methods(["hand-cut unstunned", "stunned"])
     run = run_command("D-101")
     expect run.exit_code == 1 and run.stdout.starts_with(t1_unverified)
-    expect questions_in(run) == [
+    expect question_lines(run) == [
       "1. Which method was used for batch S-10, slaughtered at site GB-2041 on 14 Dec 2026: hand-cut unstunned or stunned?",
       affects_t1,
     ]
@@ -507,7 +504,7 @@ test "a delivery dated in the future is a gap for each of its trays, with one qu
     expect run.stdout.contains("== Tray T9: Mutton ==\nOUTSIDE SHOP POLICY: ")
     expect run.stdout.count("\n  Batch ") == 6
     expect run.stdout.count("\n  ! The delivery's date is in the future.\n") == 3
-    expect questions_in(run) == [
+    expect question_lines(run) == [
       "1. On what day did delivery D-101 come? Its date, 18 Dec 2062, is in the future.",
       "   Affects tray T1 of delivery D-101, tray T8 of delivery D-101, tray T9 of delivery D-101.",
       "2. Was batch S-11 really produced at site GB-2041 on 10 Dec 2026? The register shows a suspension: 7 Dec 2026 to 11 Dec 2026.",
@@ -530,7 +527,7 @@ test "a delivery may be dated today in Britain, but not tomorrow" {
     set_field("D-101/date", json.quote(tomorrow))
     too_soon = run_command("D-101")
     expect too_soon.exit_code == 1 and too_soon.stdout.starts_with(t1_unverified)
-    expect questions_in(too_soon) is [asked, affected]
+    expect question_lines(too_soon) is [asked, affected]
       and asked.starts_with("1. On what day did delivery D-101 come? ")
       and affected == affects_t1
   })
@@ -545,7 +542,7 @@ test "a stated method that the register doesn't record is only a gap" {
     run = run_command("D-101")
     expect run.exit_code == 1 and run.stdout.starts_with(t1_unverified)
     expect run.stdout.contains("\n    Method stated by the supplier: {stated}\n")
-    expect questions_in(run) == [
+    expect question_lines(run) == [
       "1. Can the certifier confirm the method {stated} for batch S-10, slaughtered at site GB-2041 on 14 Dec 2026? The register doesn't record it.",
       affects_t1,
     ]
@@ -565,7 +562,7 @@ test "stating the shop's method doesn't soften a register that has only refused 
         Batch C-20
       """
     expect run.stdout.contains(under_s_10)
-    expect questions_in(run) == [
+    expect question_lines(run) == [
       "1. Can you confirm the method for batch S-10, slaughtered at site GB-2041 on 14 Dec 2026? Its record says hand-cut unstunned, but the register has only stunned, which we don't accept.",
       affects_t1,
     ]
@@ -604,7 +601,7 @@ test "if the register refuses access, the card says so, and doesn't blame the to
       "! Site GB-2041 couldn't be looked up: the register's server refused access (status 403).\n"
     )
     expect not run.stdout.contains("SUPPLIER_TOKEN") and not run.stdout.contains("Try again")
-    expect questions_in(run).is_empty()
+    expect question_lines(run).is_empty()
   })
 }
 
@@ -635,8 +632,8 @@ test "a tray with a blank batch is asked about, and the others keep their cards"
   in_the_demo(() => {
     set_field("D-102/trays/0/batch", `""`)
     run = run_command("D-102")
-    expect run.exit_code == 1 and cards_in(run) == [t2_unverified, t3_outside]
-    expect questions_in(run)[0] == "1. Which batch did tray T2 of delivery D-102 come from?"
+    expect run.exit_code == 1 and openings_in(run) == [t2_unverified, t3_outside]
+    expect question_lines(run)[0] == "1. Which batch did tray T2 of delivery D-102 come from?"
   })
 }
 
@@ -648,7 +645,7 @@ test "a blank site or date is asked for, and hides no suspension further back" {
   in_the_demo(() => {
     set_field("C-22/{field}", `""`)
     run = run_command("D-102")
-    expect run.exit_code == 1 and cards_in(run) == [t2_unverified, t3_outside]
+    expect run.exit_code == 1 and openings_in(run) == [t2_unverified, t3_outside]
     expect asked_in(run).has(asked)
   })
 }
@@ -657,7 +654,7 @@ test "a blank source still makes its record unreadable" {
   in_the_demo(() => {
     set_field("M-30/sources", `["C-20", ""]`)
     run = run_command("D-102")
-    expect run.exit_code == 1 and cards_in(run) == [t2_unverified, t3_outside]
+    expect run.exit_code == 1 and openings_in(run) == [t2_unverified, t3_outside]
     expect asked_in(run)[0].starts_with("Can you correct the record for batch M-30? ")
   })
 }
@@ -672,7 +669,7 @@ test "an approval for storage approves nothing, but a suspension for it is unrea
 
     set_field("GB-2041/approvals", "[{storage}]")
     alone = run_command("D-101")
-    expect alone.exit_code == 1 and cards_in(alone) == [t1_unverified]
+    expect alone.exit_code == 1 and openings_in(alone) == [t1_unverified]
     expect asked_in(alone) == [
       "Which approval covered the slaughter of batch S-10 at site GB-2041 on 14 Dec 2026? The register shows none.",
     ]
@@ -681,7 +678,7 @@ test "an approval for storage approves nothing, but a suspension for it is unrea
     stopped = `{"activity": "storage", "from": "2026-12-01"}`
     add_item("GB-2041/suspensions", stopped)
     suspended = run_command("D-101")
-    expect suspended.exit_code == 3 and cards_in(suspended) == [t1_unverified]
+    expect suspended.exit_code == 3 and openings_in(suspended) == [t1_unverified]
     expect suspended.stdout.contains("! The register's entry for site GB-2041 couldn't be read ")
   })
 }
@@ -696,25 +693,16 @@ fn in_the_weighed_demo(scene: fn()) {
   })
 }
 
-fn card_of(label: Str, run: CommandResult) -> Text {
-  (_, some(rest)) = run.stdout.cut_text("== Tray {label}: ") else panic("that tray has no card")
-  rest.cut_text("\n== ").0
-}
-
-fn verdict_of(label: Str, run: CommandResult) -> Text { card_of(label, run).lines()[1].cut(':').0 }
-
 // Checks a run of both deliveries, in which T3 is always outside the policy. `asked` has each
 // question but the one on that suspension, with the labels of the trays that it affects.
 fn expect_run(run: CommandResult, t1: Str, t2: Str, asked: [(Str, Str)], exit_code: Int = 1) {
   expect run.exit_code == exit_code
-  expect verdict_of("T1", run) == t1 and verdict_of("T2", run) == t2
-  expect verdict_of("T3", run) == "OUTSIDE SHOP POLICY"
+  expect card_of("T1", run).verdict == t1 and card_of("T2", run).verdict == t2
+  expect card_of("T3", run).verdict == "OUTSIDE SHOP POLICY"
 
-  var found = List<(Text, Text)>()
-  for pair in questions_in(run).chunks(2) {
-    affected = ["T1", "T2", "T3"].filter(label => pair[1].contains("tray {label} "))
-    found.push((pair[0].cut(' ').1 else "", affected.join(" ")))
-  }
+  found = questions_in(run).map(question => {
+    (question.text, ["T1", "T2", "T3"].filter(label => question.affects(label)).join(" "))
+  })
 
   suspension = "Was batch S-11 really produced at site GB-2041 on 10 Dec 2026? The register shows a suspension: 7 Dec 2026 to 11 Dec 2026."
   var expected: List<(Text, Text)> = [(suspension, "T3")]
@@ -730,9 +718,10 @@ test "trays whose weights balance are verified, and their cards show the weights
   in_the_weighed_demo(() => {
     run = run_command("D-101 D-102")
     expect_run(run, "VERIFIED", "VERIFIED", [])
-    expect card_of("T2", run).contains("in delivery D-102\nWeight:      10 kg\nChecked: ")
-    expect card_of("T2", run).contains("Wharfe Abattoir\n    Weight: 20 kg\n    Approval: ")
-    expect card_of("T2", run).contains("\n    Weight: 10 kg\n    From: C-20 (6 kg), C-21 (4 kg)\n")
+    expect card_of("T2", run).text.contains("in delivery D-102\nWeight:      10 kg\nChecked: ")
+    expect card_of("T2", run).text.contains("Wharfe Abattoir\n    Weight: 20 kg\n    Approval: ")
+    expect card_of("T2", run).text
+      .contains("\n    Weight: 10 kg\n    From: C-20 (6 kg), C-21 (4 kg)\n")
     expect run_command("D-101 D-102 D-101") == run
 
     set_field("M-30/sources", `["C-20", "C-21", "C-20"]`)
@@ -767,8 +756,8 @@ test "a tray with no usable weight is traced in full, and its weight is asked fo
     run = run_command("D-101 D-102")
     asked = "What was the weight of the meat in tray T2 of delivery D-102?"
     expect_run(run, "VERIFIED", "UNVERIFIED", [(asked, "T2")])
-    expect card_of("T2", run).contains("\nWeight:      not known\n")
-    expect card_of("T2", run).count("\n  Batch ") == 5
+    expect card_of("T2", run).text.contains("\nWeight:      not known\n")
+    expect card_of("T2", run).text.count("\n  Batch ") == 5
   })
 }
 
@@ -790,7 +779,7 @@ test "a batch is asked how much it used of the source that has no weight" {
     run = run_command("D-101 D-102")
     asked = "What weight of batch C-21 went into batch M-30?"
     expect_run(run, "VERIFIED", "UNVERIFIED", [(asked, "T2")])
-    expect card_of("T2", run).contains("\n    From: C-20 (6 kg), C-21\n")
+    expect card_of("T2", run).text.contains("\n    From: C-20 (6 kg), C-21\n")
   })
 }
 
@@ -803,7 +792,7 @@ test "a source that's used but not listed is a gap, and isn't followed" {
     asked = "Did batch C-21 go into batch M-30? Its record says that it was used, but doesn't list it as a source."
     expect_run(run, "VERIFIED", "UNVERIFIED", [(asked, "T2")])
     expect not run.stdout.contains("S-12") and since.outgoing_calls("GET /batches/C-21").is_empty()
-    expect card_of("T2", run).contains("14 Dec 2026, for the part that could be traced\n")
+    expect card_of("T2", run).text.contains("14 Dec 2026, for the part that could be traced\n")
   })
 }
 
@@ -820,7 +809,7 @@ test "an unlisted source is a gap with weights off too, whatever its weight" {
     )
     since = checkpoint()
     run = run_command("--tray T2 D-102")
-    expect run.exit_code == 1 and verdict_of("T2", run) == "UNVERIFIED"
+    expect run.exit_code == 1 and card_of("T2", run).verdict == "UNVERIFIED"
     expect run.stdout.contains("\nSlaughtered: 14 Dec 2026, for the part that could be traced\n")
     expect run.stdout.contains(
       "\n    ! The record says that it used batch C-22, but doesn't list that as a source.\n"
@@ -833,7 +822,7 @@ test "an unlisted source is a gap with weights off too, whatever its weight" {
 
     set_field("M-30/used", each(`[{"batch": "C-21", "kg": 4}]`, `"none"`))
     mended = run_command("--tray T2 D-102")
-    expect mended.exit_code == 0 and verdict_of("T2", mended) == "VERIFIED"
+    expect mended.exit_code == 0 and card_of("T2", mended).verdict == "VERIFIED"
   })
 }
 
@@ -846,7 +835,7 @@ test "a batch may weigh more than it used by the tolerance, and not a gram more"
     run = run_command("D-101 D-102")
     asked = "What else went into batch M-30? It weighed 10.201 kg, but used only 10 kg."
     expect_run(run, "VERIFIED", "UNVERIFIED", [(asked, "T2")])
-    expect card_of("T2", run).contains("! The record shows 10.201 kg made from only 10 kg.\n")
+    expect card_of("T2", run).text.contains("! The record shows 10.201 kg made from only 10 kg.\n")
   })
 }
 
@@ -884,8 +873,8 @@ test "a tray that's outside the policy shows too much taken as well" {
     run = run_command("D-101 D-102")
     asked = "Can you check the weights for batch C-22? It weighed 25 kg, but 26 kg was taken from it. Of that, tray T3 of delivery D-102 took 26 kg."
     expect_run(run, "VERIFIED", "VERIFIED", [(asked, "T3")])
-    expect card_of("T3", run).contains("! The register shows a suspension: ")
-    expect card_of("T3", run).contains("26 kg was taken from this batch's 25 kg.\n")
+    expect card_of("T3", run).text.contains("! The register shows a suspension: ")
+    expect card_of("T3", run).text.contains("26 kg was taken from this batch's 25 kg.\n")
   })
 }
 
@@ -930,7 +919,7 @@ test "if a lookup of a delivery or a batch fails, no tray is verified, and nothi
     set_peer_behavior("supplier", Behavior { path, response: :status(each(503, 403)) })
     run = run_command(codes)
     expect_run(run, "UNVERIFIED", "UNVERIFIED", [], exit_code: 3)
-    for label in ["T1", "T2", "T3"] { expect card_of(label, run).contains(incomplete) }
+    for label in ["T1", "T2", "T3"] { expect card_of(label, run).text.contains(incomplete) }
 
     set_tolerance(none)
     unweighed = run_command(codes)
@@ -979,19 +968,6 @@ test "a failed lookup in the register leaves the totals complete" {
 
 // ## One tray
 
-// Each card's title and verdict, in order.
-fn cards_in(run: CommandResult) -> List<Text> {
-  var cards = List<Text>()
-  lines = run.stdout.lines()
-  for at, line in lines {
-    if line.starts_with("== Tray ") or line.starts_with("== Delivery ") {
-      cards.push("{line}\n{lines[at + 1].cut(':').0}: ")
-    }
-  }
-
-  cards
-}
-
 fn not_found(label: Str) -> Text {
   "provenance: no tray is labelled {label} in the deliveries that were read\n"
 }
@@ -1018,12 +994,12 @@ test "a verified tray is shown alone, whatever is wrong with the others" {
 test "only the shown tray's questions are asked, numbered from 1" {
   in_the_demo(() => {
     shoulder = run_command("--tray T3 D-101 D-102")
-    expect cards_in(shoulder) == ["== Tray T3: Mutton shoulder ==\nOUTSIDE SHOP POLICY: "]
-    expect questions_in(shoulder) == [about_s_11, "   Affects tray T3 of delivery D-102."]
+    expect openings_in(shoulder) == ["== Tray T3: Mutton shoulder ==\nOUTSIDE SHOP POLICY: "]
+    expect question_lines(shoulder) == [about_s_11, "   Affects tray T3 of delivery D-102."]
 
     mince = run_command("--tray T2 D-101 D-102")
-    expect cards_in(mince) == ["== Tray T2: Lamb mince ==\nUNVERIFIED: "]
-    expect questions_in(mince) == [
+    expect openings_in(mince) == ["== Tray T2: Lamb mince ==\nUNVERIFIED: "]
+    expect question_lines(mince) == [
       "1. Can you send the record for batch C-21? Your server doesn't have it.",
       "   Affects tray T2 of delivery D-102.",
       "2. Which approval covered the mixing of batch M-30 at site GB-4417 on 17 Dec 2026? The register shows none.",
@@ -1043,15 +1019,15 @@ test "a gap or an outage that two trays share is reported for just the one that'
   in_the_demo(() => {
     set_peer_behavior("supplier", Behavior { path: "/batches/S-10", response: :status(404) })
     gap = run_command("--tray T1 D-101 D-102")
-    expect gap.exit_code == 1 and cards_in(gap) == [t1_unverified]
-    expect questions_in(gap)
+    expect gap.exit_code == 1 and openings_in(gap) == [t1_unverified]
+    expect question_lines(gap)
       == ["1. Can you send the record for batch S-10? Your server doesn't have it.", affects_t1]
     expect not "{gap.stdout}{gap.stderr}".contains("T2")
 
     set_peer_behavior("supplier", Behavior { path: "/batches/S-10", response: :status(503) })
     outage = run_command("--tray T1 D-101 D-102")
-    expect outage.exit_code == 3 and cards_in(outage) == [t1_unverified]
-    expect questions_in(outage).is_empty()
+    expect outage.exit_code == 3 and openings_in(outage) == [t1_unverified]
+    expect question_lines(outage).is_empty()
   })
 }
 
@@ -1059,8 +1035,9 @@ test "each tray with the label gets its card, in the order of the codes" {
   in_the_demo(() => {
     set_field("D-102/trays/1/label", `"T1"`)
     run = run_command("--tray T1 D-102 D-101 D-102")
-    expect cards_in(run) == ["== Tray T1: Mutton shoulder ==\nOUTSIDE SHOP POLICY: ", t1_verified]
-    expect questions_in(run) == [about_s_11, "   Affects tray T1 of delivery D-102."]
+    expect openings_in(run)
+      == ["== Tray T1: Mutton shoulder ==\nOUTSIDE SHOP POLICY: ", t1_verified]
+    expect question_lines(run) == [about_s_11, "   Affects tray T1 of delivery D-102."]
     expect run.exit_code == 1
   })
 }
@@ -1094,13 +1071,13 @@ test "a delivery that wasn't read keeps its card, since the tray may be in it" {
     d_999 = "== Delivery D-999 ==\nUNVERIFIED: "
 
     hit = run_command("--tray T1 D-101 D-999")
-    expect cards_in(hit) == [t1_verified, d_999] and hit.stderr == ""
+    expect openings_in(hit) == [t1_verified, d_999] and hit.stderr == ""
 
     miss = run_command("--tray T9 D-101 D-999")
-    expect cards_in(miss) == [d_999] and miss.stderr == not_found("T9")
+    expect openings_in(miss) == [d_999] and miss.stderr == not_found("T9")
 
     for run in [hit, miss] {
-      expect run.exit_code == exit_code and questions_in(run).join("\n") == asked
+      expect run.exit_code == exit_code and question_lines(run).join("\n") == asked
     }
   })
 }
@@ -1125,7 +1102,7 @@ test "one tray is shown with its weight" {
   in_the_weighed_demo(() => {
     run = run_command("--tray T1 D-101")
     expect run == run_command("D-101") and run.exit_code == 0
-    expect cards_in(run) == [t1_verified] and run.stdout.contains("\nWeight:      10 kg\n")
+    expect openings_in(run) == [t1_verified] and run.stdout.contains("\nWeight:      10 kg\n")
   })
 }
 
@@ -1137,8 +1114,8 @@ test "what the trays that aren't shown took from a batch still counts, and so do
   in_the_weighed_demo(() => {
     set_field(t1_kg, kg)
     run = run_command("--tray T1 {codes}")
-    expect run.exit_code == 1 and cards_in(run) == [t1_unverified]
-    expect questions_in(run) == [
+    expect run.exit_code == 1 and openings_in(run) == [t1_unverified]
+    expect question_lines(run) == [
       "1. Can you check the weights for batch C-20? It weighed 16 kg, but {taken} kg was taken from it. Of that, tray T1 of delivery D-101 took {kg} kg, {other} kg.",
       affects_t1,
     ]
@@ -1149,8 +1126,8 @@ test "incomplete totals give 3, though the lookup that failed was behind a tray 
   in_the_weighed_demo(() => {
     set_peer_behavior("supplier", Behavior { path: "/batches/M-30", response: :status(503) })
     run = run_command("--tray T1 D-101 D-102")
-    expect cards_in(run) == [t1_unverified] and run.stdout.contains(incomplete)
-    expect run.exit_code == 3 and questions_in(run).is_empty()
+    expect openings_in(run) == [t1_unverified] and run.stdout.contains(incomplete)
+    expect run.exit_code == 3 and question_lines(run).is_empty()
   })
 }
 
@@ -1166,7 +1143,7 @@ test "a failed lookup of a batch that's on no card is explained on standard erro
 
     t1 = run_command("--tray T1 D-101 D-102")
     expect t1.exit_code == 3 and whole.stdout.starts_with(t1.stdout)
-    expect cards_in(t1) == [t1_unverified] and t1.stdout.contains(incomplete)
+    expect openings_in(t1) == [t1_unverified] and t1.stdout.contains(incomplete)
     expect t1.stderr == m_30 + s_11
 
     t2 = run_command("--tray T2 D-101 D-102")
@@ -1334,24 +1311,27 @@ fn expect_model(trays: Set<Part>, flawed: Flaws, is_postdated: Bool = false) {
   if is_postdated { set_field("D/date", `"2062-01-15"`) }
   in_the_shop(() => {
     run = run_command("D")
-    (cards, asked) = run.stdout.cut_text("== Questions for the supplier ==")
+    cards = cards_in(run)
+    asked = question_lines(run).join("\n")
     var seen = Map<Part, Flaw>()
     for part in trays {
       behind = flaws_behind(part, flawed)
-      expect cards.contains("== Tray D-{part.name}: Lamb ==\n{verdict_for(behind, is_postdated)}: ")
-      expect (asked else "").contains("tray D-{part.name} ")
+      expect openings_in(run)
+        .has("== Tray D-{part.name}: Lamb ==\n{verdict_for(behind, is_postdated)}: ")
+      expect asked.contains("tray D-{part.name} ")
         == (is_postdated or behind.any((_, flaw) => flaw.outcome is not :outage))
       for other, flaw in behind { seen[other] = flaw }
     }
 
     for part in Part.all {
-      is_named = ["batch ", "site of-"].any(kind => (asked else "").contains("{kind}{part.name}"))
+      is_named = ["batch ", "site of-"].any(kind => asked.contains("{kind}{part.name}"))
       expect is_named == (seen.get(part) is some(flaw) and flaw.outcome is not :outage)
     }
 
-    expect cards.count("== Tray ") == trays.size
-    expect cards.count("date is in the future") == if is_postdated { trays.size } else { 0 }
-    expect (asked else "").count("is in the future") == if is_postdated { 1 } else { 0 }
+    expect cards.size == trays.size
+    expect cards.sum(card => card.text.count("date is in the future"))
+      == if is_postdated { trays.size } else { 0 }
+    expect asked.count("is in the future") == if is_postdated { 1 } else { 0 }
     expect run.exit_code == exit_code_for(seen, is_postdated)
     expect not passes_judgement(run.stdout.replace(shop_policy().certifier, ""), "")
   })
@@ -1380,19 +1360,14 @@ test "a refused method on a later batch is shown and asked about, whatever else 
     verdict = if flaw.outcome is :breach { "OUTSIDE SHOP POLICY" } else { "UNVERIFIED" }
     expect run.stdout.contains("\n{verdict}: ")
     expect run.stdout.contains("\n    Method stated by the supplier: gassed\n")
-    expect questions_in(run).count(line => line.contains("batch mince") and line.contains("gassed"))
+    expect question_lines(run)
+        .count(line => line.contains("batch mince") and line.contains("gassed"))
       == 1
     expect run.exit_code == if flaw.outcome is :outage { 3 } else { 1 }
   })
 }
 
 // ## Weights against a model
-
-fn asked_in(run: CommandResult) -> List<Text> {
-  questions_in(run)
-    .filter(line => not line.starts_with(" "))
-    .map(line => Text(line.cut(' ').1 else ""))
-}
 
 fn expect_weighed(changes: [Change], flawed: Flaws, percent: policy.Tolerance) {
   weighed = scales_after(changes)
@@ -1415,7 +1390,7 @@ fn expect_weighed(changes: [Change], flawed: Flaws, percent: policy.Tolerance) {
 
       unlisted = weighed.unlisted_behind(at, flawed)
       all_unlisted.add_all(unlisted)
-      expect card_of(label, off).count("but doesn't list that as a source") == unlisted.size
+      expect card_of(label, off).text.count("but doesn't list that as a source") == unlisted.size
 
       by_flaws = verdict_for(flaws_behind(tray.part, flawed), false)
       before = if by_flaws == "VERIFIED" and not unlisted.is_empty() {
@@ -1425,11 +1400,11 @@ fn expect_weighed(changes: [Change], flawed: Flaws, percent: policy.Tolerance) {
       }
 
       is_held_back = before == "VERIFIED" and (is_short or not gaps.is_empty())
-      expect verdict_of(label, off) == before
-      expect verdict_of(label, on) == if is_held_back { "UNVERIFIED" } else { before }
-      expect card_of(label, reordered).trim_end() == card_of(label, on).trim_end()
-      expect card_of(label, on).count(" ! ")
-        == card_of(label, off).count(" ! ") + gaps.size + if is_short { 1 } else { 0 }
+      expect card_of(label, off).verdict == before
+      expect card_of(label, on).verdict == if is_held_back { "UNVERIFIED" } else { before }
+      expect card_of(label, reordered) == card_of(label, on)
+      expect card_of(label, on).text.count(" ! ")
+        == card_of(label, off).text.count(" ! ") + gaps.size + if is_short { 1 } else { 0 }
     }
 
     expect asked_in(on).size == asked_in(off).size + all_gaps.size
@@ -1490,9 +1465,9 @@ fn expect_same_alone(label: Str, codes: Str) {
   alone = run_command("--tray {label} {codes}")
   shown = card_of(label, alone)
   expect cards_in(alone).size == 1 and whole.stderr == ""
-  expect shown.trim_end() == card_of(label, whole).trim_end()
+  expect shown == card_of(label, whole)
 
-  if shown.contains("\nWeight: ") {
+  if shown.text.contains("\nWeight: ") {
     on_stderr = alone.stderr.lines().map(line => Text(line))
     expect (failures_on_cards(alone).keys() + on_stderr).sorted()
       == failures_on_cards(whole).keys().sorted()
@@ -1500,19 +1475,16 @@ fn expect_same_alone(label: Str, codes: Str) {
     expect alone.stderr == ""
   }
 
-  var expected = List<Text>()
-  for pair in questions_in(whole).chunks(2) {
-    if pair[1].contains("tray {label} ") { expected.push(pair[0].cut(' ').1 else "") }
+  expected = questions_in(whole).filter(question => question.affects(label))
+  expect asked_in(alone).sorted() == expected.map(question => question.text).sorted()
+  for question in questions_in(alone) {
+    expect question.affects(label) and question.trays.size == 1
   }
 
-  expect asked_in(alone).sorted() == expected.sorted()
-  for pair in questions_in(alone).chunks(2) {
-    expect pair[1].starts_with("   Affects tray {label} ") and pair[1].count("tray ") == 1
-  }
-
-  reports_failure =
-    ["couldn't be looked up", "The register's entry for site"].any(words => shown.contains(words))
-  is_verified = verdict_of(label, alone) == "VERIFIED"
+  reports_failure = ["couldn't be looked up", "The register's entry for site"].any(
+    words => shown.text.contains(words)
+  )
+  is_verified = shown.verdict == "VERIFIED"
   expect alone.exit_code == if is_verified { 0 } else if reports_failure { 3 } else { 1 }
 }
 
