@@ -1,106 +1,33 @@
 // These tests run the real main against a fake supplier and a fake register.
-import json { Json }
+import json
 import net
 import streams
 import tasks
 import server/scenarios {
-  Behavior, Checkpoint, CommandResult, FakeResponse, PeerRequest, Peers, checkpoint, move_clock,
-  peer_address, read_file, run_command, set_peer, set_peer_behavior, write_file,
+  Behavior, CommandResult, FakeResponse, Peers, checkpoint, move_clock, run_command, set_peer,
+  set_peer_behavior, write_file,
 }
-import ./demo
-import ./flaws { Flaw, Flaws, Part, exit_code_for, flawed_replies, flaws_behind, verdict_for }
-import ./records {
-  Activity, Approval, Batch, Delivery, Lookup, Method, RecordedMethod, Records, Suspension, Tray,
+import ./records { Approval, Batch, Code, Delivery, Suspension, Tray }
+import ./samples { approved_site, batch, jan, passes_judgement, shop_policy }
+import ./scenes/support/demo {
+  affects_t1, in_the_demo, in_the_weighed_demo, t1_kg, t1_outside, t1_unverified, t1_verified,
+  t2_kg, t2_unverified, t3_outside,
 }
-import ./samples { approved_site, batch, jan, passes_judgement, records_of, shop_policy }
-import ./scales { Change, scales_after }
+import ./scenes/support/flaws {
+  Flaw, Flaws, Part, exit_code_for, flawed_replies, flaws_behind, verdict_for,
+}
 import ./scenes/support/printout {
-  asked_in, card_of, cards_in, openings_in, question_lines, questions_in,
+  asked_in, card_of, cards_in, incomplete, openings_in, question_lines, questions_in,
 }
+import ./scenes/support/scales { Change, scales_after }
 import ./scenes/support/servers {
   Servers, add_item, serve_batch, serve_delivery, serve_site, set_field,
 }
-
-with scenarios
-
-fn delivery(code: Str, trays: [(Str, Str)]) -> Delivery {
-  Delivery {
-    code,
-    date: jan(15),
-    trays: trays.map(((product, id)) => Tray { label: "{code}-{id}", product, batch: Code(id) }),
-  }
+import ./scenes/support/shop {
+  delivery, in_the_shop, in_the_shop_with, looked_up, set_tolerance, with_samples,
 }
 
-// "Good" is in order. "Gap" has a source with no record, and "Bad" one from a suspended abattoir.
-// "Early" came the day before its batch was packed, and "Later" has the same batch on that day.
-fn serve_samples() {
-  batches = [
-    batch("M", :mixing, 14, ["C", "S/2"]),
-    batch("C", :cutting, 13, ["S1"]),
-    batch("S1", :slaughter, 11),
-    batch("S/2", :slaughter, 12),
-    batch("G", :mixing, 14, ["C", "Lost"]),
-    batch("H", :packing, 14, ["G"]),
-    batch("B", :cutting, 13, ["S3"]),
-    batch("S3", :slaughter, 10),
-    batch("L", :mixing, 14, ["C", "L"]),
-    batch("P", :packing, 16, ["C"]),
-  ]
-  for made in batches { serve_batch(made) }
-  for activity in Activity.all { serve_site(approved_site("{activity.name}-site", activity)) }
-  add_item("slaughter-site/suspensions", `{"from": "2027-01-08", "until": "2027-01-10"}`)
-
-  deliveries = [
-    delivery("Good", [("Mince", "M"), ("Chops", "C")]),
-    delivery("Gap", [("Kofte", "G"), ("Burgers", "H")]),
-    delivery("Bad", [("Shanks", "B")]),
-    delivery("Loop", [("Mince", "L")]),
-    delivery("Empty", []),
-    delivery("Early", [("Chops", "P")]),
-    Delivery { ..delivery("Later", [("Chops", "P")]), date: jan(16) },
-    Delivery {
-      ..delivery("Unnamed", []),
-      trays: [Tray { label: "U", product: "Liver", batch: none }],
-    },
-  ]
-  for sent in deliveries { serve_delivery(sent) }
-}
-
-with Peers = Servers {}
-
-fn in_the_shop(scene: fn()) {
-  in_the_shop_with(() => {}, scene)
-}
-
-fn with_samples(scene: fn()) {
-  serve_samples()
-  in_the_shop(scene)
-}
-
-fn in_the_shop_with(other_server: concurrent fn(), scene: fn()) {
-  variables: [Str] = [
-    "SUPPLIER_URL={peer_address("supplier")}",
-    "SUPPLIER_TOKEN=placeholder-token",
-    "REGISTER_URL={peer_address("register")}",
-  ]
-  accepted = json.encode(shop_policy())
-  scenarios.run(
-    main,
-    autostart: false,
-    settings: variables,
-    files: [("policy.json", accepted)],
-    beside: other_server,
-    scene,
-  )
-}
-
-fn set_tolerance(percent: policy.Tolerance?) {
-  shop = policy.parse(read_file("policy.json") else panic("the shop has a policy"))
-  write_file("policy.json", json.encode(policy.Policy {
-    ..shop,
-    weight_tolerance_percent: percent,
-  }))
-}
+with scenarios, Peers = Servers {}
 
 test "the exit code is 0 only if every delivery is verified" {
   with_samples(() => {
@@ -428,14 +355,6 @@ test "a site code that can't be looked up is the supplier's to correct" {
 
 // ## Changes to the records in demo/
 
-fn in_the_demo(scene: fn()) {
-  Peers.replies = demo.replies()
-  in_the_shop(() => {
-    write_file("policy.json", demo.policy)
-    scene()
-  })
-}
-
 // Has the register record just these methods for the abattoir.
 fn record_methods(methods: [Str]) {
   set_field("GB-2041/methods", "[]")
@@ -443,13 +362,6 @@ fn record_methods(methods: [Str]) {
     add_item("GB-2041/methods", `{"from": "2024-04-01", "method": ` + json.quote(method) + "}")
   }
 }
-
-const t1_verified = "== Tray T1: Lamb chops ==\nVERIFIED: "
-const t1_unverified = "== Tray T1: Lamb chops ==\nUNVERIFIED: "
-const t1_outside = "== Tray T1: Lamb chops ==\nOUTSIDE SHOP POLICY: "
-const t2_unverified = "== Tray T2: Lamb mince ==\nUNVERIFIED: "
-const t3_outside = "== Tray T3: Mutton shoulder ==\nOUTSIDE SHOP POLICY: "
-const affects_t1 = "   Affects tray T1 of delivery D-101."
 
 test "a cutting batch that states a method which the shop doesn't accept is a gap" {
   in_the_demo(() => {
@@ -685,14 +597,6 @@ test "an approval for storage approves nothing, but a suspension for it is unrea
 
 // ## Changes to the records in demo/weighed/
 
-fn in_the_weighed_demo(scene: fn()) {
-  Peers.replies = demo.weighed_replies()
-  in_the_shop(() => {
-    write_file("policy.json", demo.weighed_policy)
-    scene()
-  })
-}
-
 // Checks a run of both deliveries, in which T3 is always outside the policy. `asked` has each
 // question but the one on that suspension, with the labels of the trays that it affects.
 fn expect_run(run: CommandResult, t1: Str, t2: Str, asked: [(Str, Str)], exit_code: Int = 1) {
@@ -710,9 +614,6 @@ fn expect_run(run: CommandResult, t1: Str, t2: Str, asked: [(Str, Str)], exit_co
 
   expect found.sorted() == expected.sorted()
 }
-
-const t1_kg = "D-101/trays/0/kg"
-const t2_kg = "D-102/trays/0/kg"
 
 test "trays whose weights balance are verified, and their cards show the weights" {
   in_the_weighed_demo(() => {
@@ -909,8 +810,6 @@ test "sums are exact, with a tolerance of 0" {
     expect_run(run_command("D-101 D-102"), "VERIFIED", "UNVERIFIED", [(asked, "T2")])
   })
 }
-
-const incomplete = "\n  ! The totals are incomplete, "
 
 test "if a lookup of a delivery or a batch fails, no tray is verified, and nothing more is asked" {
   in_the_weighed_demo(() => {
@@ -1149,12 +1048,6 @@ test "a failed lookup of a batch that's on no card is explained on standard erro
     t2 = run_command("--tray T2 D-101 D-102")
     expect t2.exit_code == 3 and t2.stderr == s_11
   })
-}
-
-// The code in each request since then, sorted.
-fn looked_up(since: Checkpoint) -> Text {
-  paths = since.outgoing_calls("GET").map(call => Text(call.text.words().list()[1]))
-  paths.map(path => Text(path.cut_last('/').1 else "")).sorted().join(" ")
 }
 
 test "the other trays' batches and sites aren't looked up" {

@@ -32,6 +32,8 @@ pub fn openings_in(run: CommandResult) -> List<Text> {
   cards_in(run).map(card => "{card.title}\n{card.verdict}: ")
 }
 
+pub const incomplete = "\n  ! The totals are incomplete, "
+
 // ## Questions
 
 // `text` has no number. Each of `trays` is named as in "tray T1 of delivery D-101".

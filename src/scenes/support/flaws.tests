@@ -1,9 +1,9 @@
 // A model of the whole command, written from the rules in NOTES.md. It starts from records that are
 // in order, and says what each flaw in them should lead to.
 import server/scenarios { FakeResponse }
-import ./records { Activity, Batch, Code, Records, Site, Suspension }
-import ./samples { approved_site, batch, jan }
-import ./scenes/support/servers { Replies, reply_with }
+import /src/records { Activity, Batch, Code, Suspension }
+import /src/samples { approved_site, batch, jan }
+import ./servers { Replies, reply_with }
 
 // One slaughter is split in two, and both halves are mixed with a second slaughter. Each batch has
 // a site of its own, so that a flaw at the site touches no other batch.

@@ -2,7 +2,7 @@
 // flaws.tests, with weights that balance exactly, and says which gaps any changes should lead to.
 import server/scenarios { FakeResponse }
 import ./flaws { Flaws, Part, flawed_replies, sources }
-import ./scenes/support/servers { Replies }
+import ./servers { Replies }
 
 pub type Van = early | late
 
