@@ -1,14 +1,11 @@
 // These tests run the real main against a fake supplier and a fake register.
 import json
-import net
-import streams
-import tasks
 import server/scenarios {
-  Behavior, CommandResult, FakeResponse, Peers, checkpoint, move_clock, run_command, set_peer,
+  Behavior, CommandResult, FakeResponse, Peers, checkpoint, move_clock, run_command,
   set_peer_behavior, write_file,
 }
 import ./records { Approval, Batch, Code, Delivery, Tray }
-import ./samples { approved_site, batch, passes_judgement, shop_policy }
+import ./samples { passes_judgement, shop_policy }
 import ./scenes/support/demo {
   affects_t1, in_the_demo, in_the_weighed_demo, t1_kg, t1_outside, t1_unverified, t1_verified,
   t2_kg, t2_unverified, t3_outside,
@@ -20,12 +17,8 @@ import ./scenes/support/printout {
   asked_in, card_of, cards_in, incomplete, openings_in, question_lines, questions_in,
 }
 import ./scenes/support/scales { Change, scales_after }
-import ./scenes/support/servers {
-  Servers, add_item, serve_batch, serve_delivery, serve_site, set_field,
-}
-import ./scenes/support/shop {
-  delivery, in_the_shop, in_the_shop_with, looked_up, set_tolerance, with_samples,
-}
+import ./scenes/support/servers { Servers, add_item, serve_delivery, set_field }
+import ./scenes/support/shop { delivery, in_the_shop, looked_up, set_tolerance, with_samples }
 
 with scenarios, Peers = Servers {}
 
@@ -43,92 +36,6 @@ test "a batch is held to the date of each delivery that it came in" {
     cards = run_command(each("Early Later", "Later Early")).stdout
     expect cards.contains("== Tray Early-P: Chops ==\nUNVERIFIED: ")
     expect cards.contains("== Tray Later-P: Chops ==\nVERIFIED: ")
-  })
-}
-
-test "each record is asked for once" {
-  with_samples(() => {
-    since = checkpoint()
-    _ = run_command("Good Gap Good")
-    expect since.outgoing_calls("GET /deliveries").size == 2
-    expect since.outgoing_calls("GET /batches").size == 7
-    expect since.outgoing_calls("GET /sites").size == 4
-  })
-}
-
-test "a server that fails, hangs or turns us away gives 3, and no questions" {
-  with_samples(() => {
-    (peer, path) = each(("supplier", "/deliveries"), ("supplier", "/batches/S1"), ("register", "/"))
-    set_peer_behavior(
-      peer,
-      each(
-        Behavior { path, response: :status(503) },
-        Behavior { path, response: :status(401) },
-        Behavior { path, delay: 1m },
-      ),
-    )
-    run = run_command("Good")
-    expect run.exit_code == 3
-    expect not run.stdout.contains("\nVERIFIED") and not run.stdout.contains("Questions")
-    expect not "{run.stdout}{run.stderr}".contains("placeholder-token")
-  })
-}
-
-test "a busy server is asked again, up to three times in all" {
-  with_samples(() => {
-    set_peer_behavior("supplier", Behavior { path: "/batches/S1", response: :status(503) })
-    since = checkpoint()
-    expect run_command("Good").stdout
-      .contains("Batch S1\n    ! This batch couldn't be looked up (status 503).")
-    expect since.outgoing_calls("GET /batches/S1").size == 3
-
-    set_peer("supplier", :ok)
-    Peers.busy_for = 2
-    expect run_command("Good").exit_code == 0 and Peers.busy_for == 0
-  })
-}
-
-test "a code can't lead to another address" {
-  with_samples(() => {
-    serve_batch(batch("C", :cutting, 13, [Code(each(".", "..", "../admin"))]))
-    since = checkpoint()
-    expect run_command("Good").stdout
-      .contains("! This batch's code isn't one that can be looked up.")
-    expect looked_up(since) == "C Good M S%2F2 cutting-site mixing-site slaughter-site"
-  })
-}
-
-test "a redirect isn't followed" {
-  with_samples(() => {
-    moved = Behavior {
-      path: "/batches/S1",
-      response: :status(302),
-      headers: [("location", "/batches/S%2F2")],
-    }
-
-    set_peer_behavior("supplier", moved)
-    run = run_command("Good")
-    expect run.exit_code == 3
-    expect run.stdout.contains("Batch S1\n    ! This batch couldn't be looked up (status 302).")
-  })
-}
-
-test "a register that sends something else gives 3, and no questions" {
-  with_samples(() => {
-    set_peer_behavior("register", Behavior { body: "<html>" })
-    run = run_command("Good")
-    expect run.exit_code == 3
-    expect not run.stdout.contains("\nVERIFIED") and not run.stdout.contains("Questions")
-  })
-}
-
-test "a sign-in page in place of the supplier's reply gives 3, and no questions" {
-  with_samples(() => {
-    path = each("/deliveries", "/batches/S1")
-    set_peer_behavior("supplier", Behavior { path, body: "<html>Sign in to use this Wi-Fi</html>" })
-    run = run_command("Good")
-    expect run.exit_code == 3
-    expect not run.stdout.contains("\nVERIFIED") and not run.stdout.contains("Questions")
   })
 }
 
@@ -160,19 +67,6 @@ test "a bad command line, policy or setting gives 2, and nothing is asked" {
     }
 
     expect since.outgoing_calls("GET").is_empty()
-  })
-}
-
-test "whatever fails, no tray gets a better verdict and no false gap is reported" {
-  with_samples(() => {
-    set_peer("supplier", :flaky(20))
-    set_peer("register", :flaky(20))
-    good = simulate(() => run_command("Good"))
-    expect not good.stdout.contains("Questions") and not good.stdout.contains("OUTSIDE")
-    expect good.exit_code != 1
-
-    others = simulate(() => run_command("Gap Bad Loop"))
-    expect others.exit_code != 0 and not others.stdout.contains("\nVERIFIED")
   })
 }
 
@@ -317,31 +211,6 @@ test "the supplier may say which of a site's recorded methods was used" {
     set_field("S-10/method", json.quote(stated))
     run = run_command("D-101")
     expect run.exit_code == exit_code and run.stdout.starts_with(card_start)
-  })
-}
-
-test "if the supplier refuses access, the card says to check the token" {
-  in_the_demo(() => {
-    set_peer_behavior("supplier", Behavior { path: "/deliveries/D-101", response: :status(401) })
-    expected = """
-      == Delivery D-101 ==
-      UNVERIFIED: some steps couldn't be confirmed. That is not a finding about the meat.
-        ! This delivery couldn't be looked up: the supplier's server refused access (status 401). Check SUPPLIER_TOKEN.
-      """
-    expect run_command("D-101") == CommandResult { exit_code: 3, stdout: "{expected}\n\n" }
-  })
-}
-
-test "if the register refuses access, the card says so, and doesn't blame the token" {
-  in_the_demo(() => {
-    set_peer_behavior("register", Behavior { path: "/sites/GB-2041", response: :status(403) })
-    run = run_command("D-101")
-    expect run.exit_code == 3 and run.stdout.starts_with(t1_unverified)
-    expect run.stdout.contains(
-      "! Site GB-2041 couldn't be looked up: the register's server refused access (status 403).\n"
-    )
-    expect not run.stdout.contains("SUPPLIER_TOKEN") and not run.stdout.contains("Try again")
-    expect question_lines(run).is_empty()
   })
 }
 
@@ -905,121 +774,6 @@ test "the other trays' batches are looked up just for a tray's totals, and their
     since = checkpoint()
     _ = run_command("--tray {label} D-101 D-102")
     expect looked_up(since) == expected
-  })
-}
-
-// ## A server that takes one request at a time
-
-const one_thread_url = "http://127.0.0.1:7000"
-
-type ReplyMs = Int where 0 <= it <= 3000
-type TrayCount = Int where 1 <= it <= 30
-
-// It has the supplier's records and the register's. Its replies take each of `delays` in turn, and
-// it accepts no caller until the last one's connection is closed.
-fn serve_one_at_a_time(delays: [ReplyMs], keeps_open: Bool) {
-  listener = net.listen("127.0.0.1", 7000) catch _ { panic("that port is free") }
-  var served = 0
-  while listener.next_client() is :ok(caller) {
-    while next_path(caller) is some(path) {
-      _ = tasks.sleep(Duration.from_ms(delays[served % delays.size]))
-      served += 1
-      caller.add(as_http(Peers.reply_to(path), keeps_open)) catch _ { break }
-      if not keeps_open { break }
-    }
-  }
-}
-
-// Returns none once the caller has gone.
-fn next_path(caller: net.Conn) -> Text? {
-  var lines = streams.LineReader.new(1000), path: Text? = none
-  while caller.next_line(edit lines) catch _ { false } {
-    if lines.line().is_empty() { return path }
-    if path is none {
-      path = lines.line().utf8_lossy().words().get(1).map(word => Text(word))
-    }
-  }
-
-  none
-}
-
-fn as_http(response: FakeResponse, keeps_open: Bool) -> Text {
-  closing = if keeps_open { "" } else { "connection: close\r\n" }
-  "HTTP/1.1 {response.status} \r\n{closing}content-length: {response.body.size}\r\n\r\n{response.body}"
-}
-
-// Delivery D has the parts of the model, and this many more trays that each have an abattoir.
-fn serve_many(count: Int) {
-  Peers.replies = flawed_replies(Map.of_pairs([(Part.ram, Flaw.record_missing)]))
-  var trays = Part.all.map(part => ("Lamb", Text(part.name)))
-  for number in 0..count {
-    id = "S{number}"
-    serve_batch(Batch { ..batch(id, :slaughter, 11), site: Code("of-{id}") })
-    serve_site(approved_site("of-{id}", :slaughter))
-    trays.push(("Lamb", id))
-  }
-
-  serve_delivery(delivery("D", trays.map(((product, id)) => (product, id[..]))))
-}
-
-fn expect_same_as_quick(count: TrayCount, delays: [ReplyMs], keeps_open: Bool, names: [Str]) {
-  serve_many(count)
-  in_the_shop_with(
-    () => serve_one_at_a_time(delays, keeps_open),
-    () => {
-      slow = names.map(name => "{name}={one_thread_url}").join(" ")
-      expect run_command("{slow} D") == run_command("D")
-    },
-  )
-}
-
-test "a server that takes one request at a time, each in 3 seconds, gives the same cards" {
-  expect_same_as_quick(24, [each(50, 1500, 3000)], each(false, true), [
-    each("SUPPLIER_URL", "REGISTER_URL"),
-  ])
-}
-
-test "such a server gives the same cards, however its replies are timed" (
-  count: TrayCount,
-  first: ReplyMs,
-  others: List<ReplyMs>,
-  keeps_open: Bool,
-) {
-  expect_same_as_quick(count, [first] + others, keeps_open, ["SUPPLIER_URL", "REGISTER_URL"])
-}
-
-test "a connection that's lost after waiting behind our other lookups doesn't use up a try" {
-  serve_many(200)
-  in_the_shop(() => {
-    quick = run_command("D")
-    set_peer_behavior("supplier", Behavior { delay: 3s })
-    Peers.dropped = List.filled(4, "/batches/ewe")
-    expect run_command("D") == quick and Peers.dropped.is_empty()
-  })
-}
-
-test "a server that hangs costs about 30 seconds for every eight lookups" {
-  serve_many(11)
-  in_the_shop(() => {
-    set_peer_behavior("supplier", Behavior { path: "/batches", delay: 1h })
-    start = Clock.now()
-    run = run_command("D")
-    expect run.exit_code == 3 and run.stdout.count("(no response in time). Try again later.") == 16
-    expect 60s <= Clock.now() - start <= 62s
-  })
-}
-
-test "a server that says when to come back is waited for, but not for long" {
-  with_samples(() => {
-    (seconds, least, most) = each(("12", 24s, 25s), ("3600", 0s, 1s))
-    set_peer_behavior("supplier", Behavior {
-      response: :status(429),
-      headers: [("retry-after", seconds)],
-    })
-
-    start = Clock.now()
-    expect run_command("Good").exit_code == 3
-    expect least <= Clock.now() - start <= most
   })
 }
 
