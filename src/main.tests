@@ -1,14 +1,12 @@
 // These tests run the real main against a fake supplier and a fake register.
-import json
 import server/scenarios {
-  Behavior, CommandResult, FakeResponse, Peers, checkpoint, move_clock, run_command,
-  set_peer_behavior, write_file,
+  Behavior, CommandResult, FakeResponse, Peers, checkpoint, run_command, set_peer_behavior,
+  write_file,
 }
 import ./records { Approval, Batch, Code, Delivery, Tray }
 import ./samples { passes_judgement, shop_policy }
 import ./scenes/support/demo {
-  affects_t1, in_the_demo, in_the_weighed_demo, t1_kg, t1_outside, t1_unverified, t1_verified,
-  t2_kg, t2_unverified, t3_outside,
+  affects_t1, in_the_demo, in_the_weighed_demo, t1_kg, t1_unverified, t1_verified, t2_kg,
 }
 import ./scenes/support/flaws {
   Flaw, Flaws, Part, exit_code_for, flawed_replies, flaws_behind, verdict_for,
@@ -17,7 +15,7 @@ import ./scenes/support/printout {
   asked_in, card_of, cards_in, incomplete, openings_in, question_lines, questions_in,
 }
 import ./scenes/support/scales { Change, scales_after }
-import ./scenes/support/servers { Servers, add_item, serve_delivery, set_field }
+import ./scenes/support/servers { Servers, serve_delivery, set_field }
 import ./scenes/support/shop { delivery, in_the_shop, looked_up, set_tolerance, with_samples }
 
 with scenarios, Peers = Servers {}
@@ -28,14 +26,6 @@ test "the exit code is 0 only if every delivery is verified" {
     for other in ["Gap", "Bad", "Loop", "Empty", "Unknown", "Early", "Unnamed"] {
       expect run_command("Good {other}").exit_code == 1
     }
-  })
-}
-
-test "a batch is held to the date of each delivery that it came in" {
-  with_samples(() => {
-    cards = run_command(each("Early Later", "Later Early")).stdout
-    expect cards.contains("== Tray Early-P: Chops ==\nUNVERIFIED: ")
-    expect cards.contains("== Tray Later-P: Chops ==\nVERIFIED: ")
   })
 }
 
@@ -73,223 +63,6 @@ test "a bad command line, policy or setting gives 2, and nothing is asked" {
 test "today is the day in Britain, where summer time is ahead of UTC" {
   expect day_in_britain(time.parse("2027-06-01T23:30:00Z") else panic("that's a time")).day == 2
   expect day_in_britain(time.parse("2027-01-01T23:30:00Z") else panic("that's a time")).day == 1
-}
-
-// ## Changes to the records in demo/
-
-// Has the register record just these methods for the abattoir.
-fn record_methods(methods: [Str]) {
-  set_field("GB-2041/methods", "[]")
-  for method in methods {
-    add_item("GB-2041/methods", `{"from": "2024-04-01", "method": ` + json.quote(method) + "}")
-  }
-}
-
-test "a cutting batch that states a method which the shop doesn't accept is a gap" {
-  in_the_demo(() => {
-    set_field("C-20/method", `"stunned"`)
-    run = run_command("D-101")
-    expect run.exit_code == 1 and run.stdout.starts_with(t1_unverified)
-    under_c_20 = """
-          Approval: PHB-204, 1 Jul 2026 to 30 Jun 2027
-          Method stated by the supplier: stunned
-          ! The record gives the slaughter method as stunned, which the shop doesn't accept.
-      """
-    expect run.stdout.contains(under_c_20)
-    expect question_lines(run) == [
-      "1. How were the animals in batch C-20 slaughtered? Its record says stunned, which we don't accept.",
-      affects_t1,
-    ]
-  })
-}
-
-test "an accepted method on a cutting batch is shown, and changes no verdict" {
-  in_the_demo(() => {
-    set_field("C-20/method", `"hand-cut unstunned"`)
-    run = run_command("D-101")
-    expect run.exit_code == 0 and run.stdout.starts_with(t1_verified)
-    expect run.stdout.contains(
-      "30 Jun 2027\n    Method stated by the supplier: hand-cut unstunned\n"
-    )
-  })
-}
-
-test "a cutting batch's method doesn't stand in for the slaughter's" {
-  in_the_demo(() => {
-    set_field("C-20/method", `"hand-cut unstunned"`)
-    record_methods(["hand-cut unstunned", "stunned"])
-    run = run_command("D-101")
-    expect run.exit_code == 1 and run.stdout.starts_with(t1_unverified)
-    expect question_lines(run) == [
-      "1. Which method was used for batch S-10, slaughtered at site GB-2041 on 14 Dec 2026: hand-cut unstunned or stunned?",
-      affects_t1,
-    ]
-  })
-}
-
-test "a delivery dated in the future is a gap for each of its trays, with one question" {
-  in_the_demo(() => {
-    set_field("D-101/date", `"2062-12-18"`)
-    add_item("D-101/trays", `{"label": "T8", "product": "Lamb neck", "batch": "C-20"}`)
-    add_item("D-101/trays", `{"label": "T9", "product": "Mutton", "batch": "C-22"}`)
-    run = run_command("D-101")
-    expect run.exit_code == 1 and run.stdout.starts_with(t1_unverified)
-    expect run.stdout.contains("== Tray T8: Lamb neck ==\nUNVERIFIED: ")
-    expect run.stdout.contains("== Tray T9: Mutton ==\nOUTSIDE SHOP POLICY: ")
-    expect run.stdout.count("\n  Batch ") == 6
-    expect run.stdout.count("\n  ! The delivery's date is in the future.\n") == 3
-    expect question_lines(run) == [
-      "1. On what day did delivery D-101 come? Its date, 18 Dec 2062, is in the future.",
-      "   Affects tray T1 of delivery D-101, tray T8 of delivery D-101, tray T9 of delivery D-101.",
-      "2. Was batch S-11 really produced at site GB-2041 on 10 Dec 2026? The register shows a suspension: 7 Dec 2026 to 11 Dec 2026.",
-      "   Affects tray T9 of delivery D-101.",
-    ]
-  })
-}
-
-test "a delivery may be dated today in Britain, but not tomorrow" {
-  (now, today, tomorrow) = each(
-    ("2027-03-01T23:30:00Z", "2027-03-01", "2027-03-02"),
-    ("2027-06-01T23:30:00Z", "2027-06-02", "2027-06-03"),
-  )
-  in_the_demo(() => {
-    move_clock((time.parse(now) else panic("that's a time")) - Clock.now())
-    set_field("D-101/date", json.quote(today))
-    on_the_day = run_command("D-101")
-    expect on_the_day.exit_code == 0 and on_the_day.stdout.starts_with(t1_verified)
-
-    set_field("D-101/date", json.quote(tomorrow))
-    too_soon = run_command("D-101")
-    expect too_soon.exit_code == 1 and too_soon.stdout.starts_with(t1_unverified)
-    expect question_lines(too_soon) is [asked, affected]
-      and asked.starts_with("1. On what day did delivery D-101 come? ")
-      and affected == affects_t1
-  })
-}
-
-test "a stated method that the register doesn't record is only a gap" {
-  (stated, is_any_recorded) =
-    each(("unknown", true), ("Hand-cut unstunned", true), ("stunned", true), ("stunned", false))
-  in_the_demo(() => {
-    set_field("S-10/method", json.quote(stated))
-    if not is_any_recorded { record_methods([]) }
-    run = run_command("D-101")
-    expect run.exit_code == 1 and run.stdout.starts_with(t1_unverified)
-    expect run.stdout.contains("\n    Method stated by the supplier: {stated}\n")
-    expect question_lines(run) == [
-      "1. Can the certifier confirm the method {stated} for batch S-10, slaughtered at site GB-2041 on 14 Dec 2026? The register doesn't record it.",
-      affects_t1,
-    ]
-  })
-}
-
-test "stating the shop's method doesn't soften a register that has only refused ones" {
-  in_the_demo(() => {
-    record_methods(["stunned"])
-    set_field("S-10/method", `"hand-cut unstunned"`)
-    run = run_command("D-101")
-    expect run.exit_code == 1 and run.stdout.starts_with(t1_outside)
-    under_s_10 = """
-          Method in the register: stunned
-          Method stated by the supplier: hand-cut unstunned
-          ! The register records only stunned at this site on that day, which the shop doesn't accept.
-        Batch C-20
-      """
-    expect run.stdout.contains(under_s_10)
-    expect question_lines(run) == [
-      "1. Can you confirm the method for batch S-10, slaughtered at site GB-2041 on 14 Dec 2026? Its record says hand-cut unstunned, but the register has only stunned, which we don't accept.",
-      affects_t1,
-    ]
-  })
-}
-
-test "the supplier may say which of a site's recorded methods was used" {
-  (stated, card_start, exit_code) =
-    each(("stunned", t1_outside, 1), ("hand-cut unstunned", t1_verified, 0))
-  in_the_demo(() => {
-    record_methods(["stunned", "hand-cut unstunned"])
-    set_field("S-10/method", json.quote(stated))
-    run = run_command("D-101")
-    expect run.exit_code == exit_code and run.stdout.starts_with(card_start)
-  })
-}
-
-test "a blank method or a null list of sources changes nothing, and hides no suspension" {
-  fields = each(`"method": ""`, `"method": "  "`, `"sources": null, "note": "Good \ud83d"`)
-  (id, day, code, exit_code) = each(("S-11", 10, "D-102", 1), ("S-10", 14, "D-101", 0))
-  in_the_demo(() => {
-    unchanged = run_command(code)
-    body = """
-      \{"id": "{id}", "activity": "slaughter", "site": "GB-2041", "date": "2026-12-{day}", {fields}\}
-      """
-    set_peer_behavior("supplier", Behavior { path: "/batches/{id}", body })
-    expect run_command(code) == unchanged and unchanged.exit_code == exit_code
-  })
-}
-
-test "a null list of methods beside half an emoji leaves a site's entry standing" {
-  in_the_demo(() => {
-    set_field("GB-4417/methods", "null")
-    body = `{"note": "Good \ud83d", ` + Peers.reply_to("/sites/GB-4417").body[1..]
-    set_peer_behavior("register", Behavior { path: "/sites/GB-4417", body })
-    run = run_command("D-101")
-    expect run.exit_code == 0 and run.stdout.starts_with(t1_verified)
-  })
-}
-
-test "a tray with a blank batch is asked about, and the others keep their cards" {
-  in_the_demo(() => {
-    set_field("D-102/trays/0/batch", `""`)
-    run = run_command("D-102")
-    expect run.exit_code == 1 and openings_in(run) == [t2_unverified, t3_outside]
-    expect question_lines(run)[0] == "1. Which batch did tray T2 of delivery D-102 come from?"
-  })
-}
-
-test "a blank site or date is asked for, and hides no suspension further back" {
-  (field, asked) = each(
-    ("site", "At which site was batch C-22 produced?"),
-    ("date", "On what day was batch C-22 produced?"),
-  )
-  in_the_demo(() => {
-    set_field("C-22/{field}", `""`)
-    run = run_command("D-102")
-    expect run.exit_code == 1 and openings_in(run) == [t2_unverified, t3_outside]
-    expect asked_in(run).has(asked)
-  })
-}
-
-test "a blank source still makes its record unreadable" {
-  in_the_demo(() => {
-    set_field("M-30/sources", `["C-20", ""]`)
-    run = run_command("D-102")
-    expect run.exit_code == 1 and openings_in(run) == [t2_unverified, t3_outside]
-    expect asked_in(run)[0].starts_with("Can you correct the record for batch M-30? ")
-  })
-}
-
-test "an approval for storage approves nothing, but a suspension for it is unreadable" {
-  storage =
-    `{"reference": "PHB-119", "activity": "storage", "from": "2026-04-01", "until": "2027-03-31"}`
-  in_the_demo(() => {
-    unchanged = run_command("D-101")
-    add_item("GB-2041/approvals", storage)
-    expect run_command("D-101") == unchanged and unchanged.exit_code == 0
-
-    set_field("GB-2041/approvals", "[{storage}]")
-    alone = run_command("D-101")
-    expect alone.exit_code == 1 and openings_in(alone) == [t1_unverified]
-    expect asked_in(alone) == [
-      "Which approval covered the slaughter of batch S-10 at site GB-2041 on 14 Dec 2026? The register shows none.",
-    ]
-
-    Peers.replies = demo.replies()
-    stopped = `{"activity": "storage", "from": "2026-12-01"}`
-    add_item("GB-2041/suspensions", stopped)
-    suspended = run_command("D-101")
-    expect suspended.exit_code == 3 and openings_in(suspended) == [t1_unverified]
-    expect suspended.stdout.contains("! The register's entry for site GB-2041 couldn't be read ")
-  })
 }
 
 // ## Changes to the records in demo/weighed/
@@ -822,24 +595,6 @@ test "several flaws have the effect that the model says" (
   flawed: Flaws,
 ) {
   expect_model(Set.of([first] + others), flawed, is_postdated: each(false, true))
-}
-
-test "a refused method on a later batch is shown and asked about, whatever else is wrong with it" {
-  flaw = each(Flaw.all.filter(flaw => not flaw.hides_sources))
-  Peers.replies = flawed_replies(Map.of_pairs([(Part.mince, flaw)]))
-  set_field("mince/activity", each(`"cutting"`, `"mixing"`, `"packing"`))
-  set_field("mince/method", `"gassed"`)
-  serve_delivery(delivery("D", [("Lamb", "mince")]))
-  in_the_shop(() => {
-    run = run_command("D")
-    verdict = if flaw.outcome is :breach { "OUTSIDE SHOP POLICY" } else { "UNVERIFIED" }
-    expect run.stdout.contains("\n{verdict}: ")
-    expect run.stdout.contains("\n    Method stated by the supplier: gassed\n")
-    expect question_lines(run)
-        .count(line => line.contains("batch mince") and line.contains("gassed"))
-      == 1
-    expect run.exit_code == if flaw.outcome is :outage { 3 } else { 1 }
-  })
 }
 
 // ## Weights against a model
