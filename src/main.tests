@@ -45,15 +45,13 @@ test "a bad command line, policy or setting gives 2, and nothing is asked" {
   })
 }
 
-test "today is the day in Britain, where summer time is ahead of UTC" {
-  expect day_in_britain(time.parse("2027-06-01T23:30:00Z") else panic("that's a time")).day == 2
-  expect day_in_britain(time.parse("2027-01-01T23:30:00Z") else panic("that's a time")).day == 1
-}
-
-// ## One tray
-
 test "--help has --tray" {
   in_the_shop(() => {
     expect run_command("--help").stdout.contains("\n  --tray LABEL ")
   })
+}
+
+test "today is the day in Britain, where summer time is ahead of UTC" {
+  expect day_in_britain(time.parse("2027-06-01T23:30:00Z") else panic("that's a time")).day == 2
+  expect day_in_britain(time.parse("2027-01-01T23:30:00Z") else panic("that's a time")).day == 1
 }

@@ -1,7 +1,6 @@
 // Compares the whole command with the models in support/flaws.tests and support/scales.tests.
 import server/scenarios { Peers, run_command }
 import /src/policy
-import /src/records { Tray }
 import /src/samples { passes_judgement, shop_policy }
 import ./support/flaws {
   Flaw, Flaws, Part, exit_code_for, flawed_replies, flaws_behind, verdict_for,

@@ -1,7 +1,7 @@
 // Compares what --tray prints with what a run without it prints for that tray.
 import server/scenarios { CommandResult, FakeResponse, Peers, run_command }
 import /src/policy
-import /src/records { Batch, Code, Delivery, Tray }
+import /src/records { Code, Delivery, Tray }
 import ./support/flaws { Flaw, Flaws, Part }
 import ./support/printout { asked_in, card_of, cards_in, questions_in }
 import ./support/scales { Change, scales_after }

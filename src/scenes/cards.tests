@@ -1,6 +1,6 @@
 // What a card shows.
 import server/scenarios { Peers, run_command, write_file }
-import /src/records { Approval, Batch, Delivery, Suspension, Tray }
+import /src/records { Approval, Batch, Suspension }
 import /src/samples { approved_site, batch, jan }
 import ./support/servers { Servers, serve_batch, serve_delivery, serve_site }
 import ./support/shop { delivery, with_samples }

@@ -2,7 +2,6 @@
 import json
 import time
 import server/scenarios { Peers, move_clock, run_command }
-import /src/records { Batch, Tray }
 import ./support/demo { affects_t1, in_the_demo, t1_unverified, t1_verified }
 import ./support/printout { question_lines }
 import ./support/servers { Servers, add_item, set_field }

@@ -2,7 +2,7 @@
 import server/scenarios {
   Behavior, CommandResult, Peers, checkpoint, run_command, set_peer, set_peer_behavior,
 }
-import /src/records { Batch, Code, Delivery }
+import /src/records { Code }
 import /src/samples { batch }
 import ./support/demo { in_the_demo, t1_unverified }
 import ./support/printout { question_lines }

@@ -1,7 +1,6 @@
 // How a method that the supplier states is held to the register and the policy.
 import json
 import server/scenarios { Peers, run_command }
-import /src/records { Approval, Batch }
 import ./support/demo { affects_t1, in_the_demo, t1_outside, t1_unverified, t1_verified }
 import ./support/flaws { Flaw, Part, flawed_replies }
 import ./support/printout { question_lines }

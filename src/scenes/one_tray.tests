@@ -2,7 +2,6 @@
 import server/scenarios {
   Behavior, CommandResult, FakeResponse, Peers, checkpoint, run_command, set_peer_behavior,
 }
-import /src/records { Delivery, Tray }
 import ./support/demo {
   affects_t1, in_the_demo, in_the_weighed_demo, t1_kg, t1_unverified, t1_verified,
 }

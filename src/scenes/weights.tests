@@ -2,7 +2,6 @@
 import server/scenarios {
   Behavior, CommandResult, Peers, checkpoint, run_command, set_peer_behavior, write_file,
 }
-import /src/records { Approval, Batch }
 import ./support/demo { in_the_demo, in_the_weighed_demo, t1_kg, t1_verified, t2_kg }
 import ./support/printout { asked_in, card_of, incomplete, questions_in }
 import ./support/servers { Servers, set_field }
