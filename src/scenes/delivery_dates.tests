@@ -1,7 +1,7 @@
 // How the date of a delivery is checked.
 import json
 import time
-import server/scenarios { Peers, move_clock, run_command }
+import server/scenarios { CommandResult, Peers, move_clock, run_command }
 import ./support/demo { affects_t1, in_the_demo, t1_unverified, t1_verified }
 import ./support/printout { question_lines }
 import ./support/servers { Servers, add_item, set_field }
@@ -54,5 +54,21 @@ test "a delivery may be dated today in Britain, but not tomorrow" {
     expect question_lines(too_soon) is [asked, affected]
       and asked.starts_with("1. On what day did delivery D-101 come? ")
       and affected == affects_t1
+  })
+}
+
+test "a delivery with no trays is asked only about those, even if it's dated in the future" {
+  in_the_demo(() => {
+    set_field("D-101/date", `"2062-12-18"`)
+    set_field("D-101/trays", "[]")
+    expected = """
+      == Delivery D-101 ==
+      UNVERIFIED: some steps couldn't be confirmed. That is not a finding about the meat.
+        ! The supplier's record of this delivery lists no trays.
+
+      == Questions for the supplier ==
+      1. Which trays were in delivery D-101? Its record lists none.
+      """
+    expect run_command("D-101") == CommandResult { exit_code: 1, stdout: "{expected}\n\n" }
   })
 }

@@ -7,7 +7,13 @@ import ./support/servers { Servers, add_item, set_field }
 with scenarios, Peers = Servers {}
 
 test "a blank method or a null list of sources changes nothing, and hides no suspension" {
-  fields = each(`"method": ""`, `"method": "  "`, `"sources": null, "note": "Good \ud83d"`)
+  fields = each(
+    `"method": ""`,
+    `"method": "  "`,
+    `"method": "\t"`,
+    `"method": "\u00a0"`,
+    `"sources": null, "note": "Good \ud83d"`,
+  )
   (id, day, code, exit_code) = each(("S-11", 10, "D-102", 1), ("S-10", 14, "D-101", 0))
   in_the_demo(() => {
     unchanged = run_command(code)
@@ -51,6 +57,18 @@ test "a blank site or date is asked for, and hides no suspension further back" {
   })
 }
 
+test "a date in another form isn't taken for a blank, and makes its record unreadable" {
+  in_the_demo(() => {
+    set_field("S-10/date", `"14/12/2026"`)
+    run = run_command("D-101")
+    expect run.exit_code == 1 and openings_in(run) == [t1_unverified]
+    expect run.stdout.contains("\nSlaughtered: not known\n")
+    expect asked_in(run) == [
+      `Can you correct the record for batch S-10? We couldn't read it ("date": must be a date, such as 2026-01-02).`,
+    ]
+  })
+}
+
 test "a blank source still makes its record unreadable" {
   in_the_demo(() => {
     set_field("M-30/sources", `["C-20", ""]`)
@@ -81,5 +99,19 @@ test "an approval for storage approves nothing, but a suspension for it is unrea
     suspended = run_command("D-101")
     expect suspended.exit_code == 3 and openings_in(suspended) == [t1_unverified]
     expect suspended.stdout.contains("! The register's entry for site GB-2041 couldn't be read ")
+  })
+}
+
+test "an approval with a blank activity makes its entry unreadable" {
+  in_the_demo(() => {
+    set_field("GB-2041/approvals/0/activity", `" "`)
+    run = run_command("D-101")
+    expect run.exit_code == 3 and openings_in(run) == [t1_unverified] and asked_in(run).is_empty()
+    under_s_10 = """
+        Batch S-10: slaughter on 14 Dec 2026 at site GB-2041
+          ! The register's entry for site GB-2041 couldn't be read ("approvals[0].activity": must be slaughter, cutting, mixing or packing).
+        Batch C-20
+      """
+    expect run.stdout.contains(under_s_10)
   })
 }

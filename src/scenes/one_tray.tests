@@ -3,9 +3,9 @@ import server/scenarios {
   Behavior, CommandResult, FakeResponse, Peers, checkpoint, run_command, set_peer_behavior,
 }
 import ./support/demo {
-  affects_t1, in_the_demo, in_the_weighed_demo, t1_kg, t1_unverified, t1_verified,
+  affects_t1, in_the_demo, in_the_weighed_demo, t1_kg, t1_unverified, t1_verified, t2_unverified,
 }
-import ./support/printout { incomplete, openings_in, question_lines }
+import ./support/printout { asked_in, incomplete, openings_in, question_lines }
 import ./support/servers { Servers, set_field }
 import ./support/shop { looked_up, set_tolerance }
 
@@ -86,6 +86,13 @@ test "a label that no tray has exactly is named, and gives 2" {
     label = each("T9", "t1", "T", "T11")
     expect run_command("--tray {label} D-101 D-102")
       == CommandResult { exit_code: 2, stderr: not_found(label) }
+  })
+}
+
+test "a label that isn't found is quoted, with its control characters spelled out" {
+  in_the_demo(() => {
+    expect run_command("--tray T\u{1b}9 D-101")
+      == CommandResult { exit_code: 2, stderr: not_found(`"T\x1b9"`) }
   })
 }
 
@@ -189,6 +196,30 @@ test "a failed lookup of a batch that's on no card is explained on standard erro
 
     t2 = run_command("--tray T2 D-101 D-102")
     expect t2.exit_code == 3 and t2.stderr == s_11
+  })
+}
+
+test "a batch that a card names only as an unlisted source has its failed lookup explained" {
+  in_the_weighed_demo(() => {
+    set_field("M-30/sources", `["C-21"]`)
+    set_field("M-30/used", `[{"batch": "C-22", "kg": 6}, {"batch": "C-21", "kg": 4}]`)
+    Peers.replies["/batches/C-22"] = FakeResponse { status: 503 }
+    run = run_command("--tray T2 D-102")
+    expect run.exit_code == 3 and openings_in(run) == [t2_unverified]
+    expect run.stdout.contains("it used batch C-22, but doesn't list that as a source.\n")
+    expect run.stdout.contains(incomplete)
+    expect asked_in(run) is [asked] and asked.starts_with("Did batch C-22 go into batch M-30? ")
+    expect run.stderr
+      == "provenance: batch C-22: This batch couldn't be looked up (status 503). Try again later.\n"
+  })
+}
+
+test "another tray's code that can't be looked up leaves the totals complete" {
+  in_the_weighed_demo(() => {
+    set_field("D-102/trays/1/batch", `".."`)
+    run = run_command("--tray T1 D-101 D-102")
+    expect run.exit_code == 0 and openings_in(run) == [t1_verified]
+    expect asked_in(run).is_empty() and run.stderr == ""
   })
 }
 

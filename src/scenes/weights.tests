@@ -54,6 +54,20 @@ test "without a tolerance, weights are ignored" {
   })
 }
 
+test "a source that's listed twice is shown twice, unless weights are on" {
+  in_the_weighed_demo(() => {
+    set_field("M-30/sources", `["C-20", "C-21", "C-20"]`)
+    expect run_command("--tray T2 D-102").stdout.contains("\n    From: C-20 (6 kg), C-21 (4 kg)\n")
+
+    set_tolerance(none)
+    run = run_command("--tray T2 D-102")
+    card = card_of("T2", run)
+    expect run.exit_code == 0 and card.verdict == "VERIFIED"
+    expect card.text.count("\n  Batch ") == 5
+      and card.text.contains("\n    From: C-20, C-21, C-20\n")
+  })
+}
+
 test "a bad tolerance gives 2, and no cards" {
   in_the_weighed_demo(() => {
     tolerance = each("11", "-1", "2.5", `"2"`)
@@ -142,6 +156,33 @@ test "an unlisted source is a gap with weights off too, whatever its weight" {
     set_field("M-30/used", each(`[{"batch": "C-21", "kg": 4}]`, `"none"`))
     mended = run_command("--tray T2 D-102")
     expect mended.exit_code == 0 and card_of("T2", mended).verdict == "VERIFIED"
+  })
+}
+
+test "an unlisted source comes after a batch's missing weights, and before too much taken" {
+  in_the_weighed_demo(() => {
+    set_field("M-30/site", `"GB-9"`)
+    set_field("M-30/method", `"stunned"`)
+    set_field("M-30/kg", "9")
+    set_field("M-30/used", `[{"batch": "C-22", "kg": 6}, {"batch": "C-21", "kg": 4}]`)
+    run = run_command("--tray T2 D-102")
+    expect run.exit_code == 1 and card_of("T2", run).verdict == "UNVERIFIED"
+    under_m_30 = """
+          Method stated by the supplier: stunned
+          ! The record gives the slaughter method as stunned, which the shop doesn't accept.
+          ! The register has no entry for site GB-9.
+          ! The record has no usable weight for what it used of C-20.
+          ! The record says that it used batch C-22, but doesn't list that as a source.
+          ! The records show that 10 kg was taken from this batch's 9 kg.
+      """
+    expect card_of("T2", run).text.ends_with("{under_m_30}\n")
+    expect asked_in(run) == [
+      "How were the animals in batch M-30 slaughtered? Its record says stunned, which we don't accept.",
+      "Is site GB-9 in our certifier's register under another code? We found no entry for it.",
+      "What weight of batch C-20 went into batch M-30?",
+      "Did batch C-22 go into batch M-30? Its record says that it was used, but doesn't list it as a source.",
+      "Can you check the weights for batch M-30? It weighed 9 kg, but 10 kg was taken from it. Of that, tray T2 of delivery D-102 took 10 kg.",
+    ]
   })
 }
 
