@@ -1,19 +1,22 @@
-// Checks that a batch lists all that it used. Its weights are checked too, if the shop's policy has
-// a tolerance for them.
+// Checks a batch's weights, if the shop's policy has a tolerance for them.
 import ./findings { Finding }
 import ./policy { Policy, Tolerance }
 import ./records { Batch, Kg }
 
 // ## The terms that the claims use
 
-// The batch lists all that it used. With weights on, it has all its weights, and neither made nor
-// gave too much.
+// With weights on, the batch has a weight, and one for what it used of each source that it lists.
+pub spec fn is_weighed(batch: Batch, shop: Policy) -> Bool {
+  shop.weight_tolerance_percent is none
+    or (batch.kg is not none and every source in batch.sources {
+      batch.used.get(source) is some(usage) and not usage.is_partial
+    })
+}
+
+// With weights on, the batch neither made nor gave too much.
 pub spec fn is_balanced(batch: Batch, grams_taken: Int, shop: Policy) -> Bool {
-  lists_all_it_used(batch)
-    and (shop.weight_tolerance_percent is not some(tolerance)
-      or (has_every_weight(batch)
-        and not made_too_much(batch, tolerance)
-        and not gave_too_much(batch, grams_taken, tolerance)))
+  shop.weight_tolerance_percent is not some(tolerance)
+    or not (made_too_much(batch, tolerance) or gave_too_much(batch, grams_taken, tolerance))
 }
 
 // The first figure is over the second by more than that percentage of the second.
@@ -39,41 +42,14 @@ spec fn has_every_weight(batch: Batch) -> Bool {
     and every _, usage in batch.used { not usage.is_partial }
 }
 
-spec fn lists_all_it_used(batch: Batch) -> Bool {
-  every id, _ in batch.used {
-    any source in batch.sources { source == id }
-  }
-}
-
 // ## The checks
 
-// `taken` is all that the run's trays and batches took from this one.
-pub fn check_weights(batch: Batch, taken: Kg, shop: Policy) -> List<Finding> {
-  claim result.is_empty() == is_balanced(batch, taken.units, shop)
-  claim every finding in result {
-    not (finding.is_breach() or finding.is_failed_lookup() or finding is :loops_through(_))
-  }
-
-  tolerance = shop.weight_tolerance_percent else return unlisted_sources(batch)
-  var found = missing_weights(batch) + unlisted_sources(batch)
-  if batch.activity is not :slaughter
-      and batch.kg is some(made)
-      and total_used(batch) is some(used)
-      and exceeds(made, used, tolerance) {
-    found.push(:too_much_made(made, used))
-  }
-
-  if batch.kg is some(made) and exceeds(taken, made, tolerance) {
-    found.push(:too_much_taken(batch.id, made, taken))
-  }
-
-  found
-}
-
 // An unlisted source isn't also asked for its weight.
-fn missing_weights(batch: Batch) -> List<Finding> {
-  claim if lists_all_it_used(batch) { result.is_empty() == has_every_weight(batch) }
+pub fn missing_weights(batch: Batch, shop: Policy) -> List<Finding> {
+  claim result.is_empty() == is_weighed(batch, shop)
   claim every finding in result { finding is :no_weight | :no_weight_used(_) }
+
+  if not shop.checks_weights() { return [] }
 
   var found = List<Finding>()
   if batch.kg is none { found.push(:no_weight) }
@@ -95,24 +71,35 @@ fn missing_weights(batch: Batch) -> List<Finding> {
   found
 }
 
-fn unlisted_sources(batch: Batch) -> List<Finding> {
-  claim result.is_empty() == lists_all_it_used(batch)
-  claim every finding in result { finding is :unlisted_source(_) }
+// `taken` is all that the run's trays and batches took from this one.
+pub fn check_balance(batch: Batch, taken: Kg, shop: Policy) -> List<Finding> {
+  claim result.is_empty() == is_balanced(batch, taken.units, shop)
+  claim every finding in result {
+    not (finding.is_breach() or finding.is_failed_lookup() or finding is :loops_through(_))
+  }
 
-  listed = Set.of(batch.sources)
+  tolerance = shop.weight_tolerance_percent else return []
   var found = List<Finding>()
-  for id, _ in batch.used {
-    if not listed.has(id) { found.push(:unlisted_source(id)) }
+  if batch.activity is not :slaughter
+      and batch.kg is some(made)
+      and total_used(batch) is some(used)
+      and exceeds(made, used, tolerance) {
+    found.push(:too_much_made(made, used))
+  }
+
+  if batch.kg is some(made) and exceeds(taken, made, tolerance) {
+    found.push(:too_much_taken(batch.id, made, taken))
   }
 
   found
 }
 
-// Returns none if the batch lists no sources, or the weight of something that it used is missing.
+// Returns none if the batch lists no sources, or the weight of something that it used is missing,
+// even if that's an unlisted source.
 fn total_used(batch: Batch) -> Kg? {
   if batch.sources.is_empty()
-      or batch.sources.any(source => not batch.used.has(source))
-      or batch.used.any((_, usage) => usage.is_partial) {
+      or batch.sources.any(source => batch.weight_used(source) is none)
+      or batch.used.any((_, usage) => usage.weight() is none) {
     return none
   }
 

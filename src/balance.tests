@@ -1,14 +1,20 @@
+import ./checks { check_batch }
 import ./records { Activity, Code, Usage }
-import ./samples { batch, shop_policy }
+import ./samples { batch, jan, records_of, shop_policy }
+import ./totals { Totals }
 
-// Checks a batch of 10 kg that used these weights, where none is one that's missing.
+// Checks a batch of 10 kg that used these weights, where none is one that's missing. It leaves out
+// whether such a batch should have sources at all.
 fn findings_for(activity: Activity, sources: List<Code>, used: [(Str, Kg?)]) -> List<Finding> {
   var made = Batch { ..batch("B", activity, 12, sources), kg: 10 }
   for (id, kg) in used {
     made.used[id] = Usage { kg: kg else 0, is_partial: kg is none }
   }
 
-  check_weights(made, 0, Policy { ..shop_policy(), weight_tolerance_percent: 0 })
+  known = records_of([made])
+  shop = Policy { ..shop_policy(), weight_tolerance_percent: 0 }
+  check_batch("B", known, Totals(known), shop, jan(18))
+    .filter(finding => finding is not :no_sources | :slaughter_has_sources)
 }
 
 test "any batch but a slaughter can make too much, and losing weight is fine" {

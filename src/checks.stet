@@ -1,6 +1,6 @@
-// Checks one batch: its own record, and its site's entry in the register.
+// Checks one batch: its own record, its site's entry in the register, and its weights.
 import time { Date }
-import ./balance { check_weights, is_balanced }
+import ./balance { check_balance, is_balanced, is_weighed, missing_weights }
 import ./findings { Finding, Work }
 import ./policy { Policy, is_acceptable, is_ruled_out }
 import ./records { Batch, Records, Site }
@@ -16,6 +16,8 @@ pub spec fn is_in_order(id: Text, known: Records, shop: Policy, today: Date) -> 
   known.batch(id) is :found(batch)
     and is_consistent(batch, known, shop, today)
     and is_certified(batch, known, shop)
+    and is_weighed(batch, shop)
+    and lists_all_it_used(batch)
     and is_balanced(batch, grams_taken(id, known), shop)
 }
 
@@ -27,6 +29,12 @@ pub spec fn is_consistent(batch: Batch, known: Records, shop: Policy, today: Dat
     and every id in batch.sources {
       not (known.batch(id) is :found(source) and source.date is some(made) and day < made)
     }
+}
+
+spec fn lists_all_it_used(batch: Batch) -> Bool {
+  every id, _ in batch.used {
+    any source in batch.sources { source == id }
+  }
 }
 
 pub spec fn is_certified(batch: Batch, known: Records, shop: Policy) -> Bool {
@@ -85,6 +93,8 @@ pub spec fn shows_fault(id: Text, known: Records, shop: Policy, today: Date) -> 
   match known.batch(id) {
     :found(batch) => not is_consistent(batch, known, shop, today)
       or not (is_certified(batch, known, shop) or site_lookup_failed(batch, known))
+      or not is_weighed(batch, shop)
+      or not lists_all_it_used(batch)
       or not is_balanced(batch, grams_taken(id, known), shop)
     :absent(why) => why is not :unavailable(_)
   }
@@ -110,7 +120,9 @@ pub fn check_batch(
   match known.batch(id) {
     :found(batch) => check_record(batch, known, shop, today)
       + check_site(batch, known, shop)
-      + check_weights(batch, totals.taken_from(id), shop)
+      + missing_weights(batch, shop)
+      + unlisted_sources(batch)
+      + check_balance(batch, totals.taken_from(id), shop)
     :absent(why) => [:no_record(why)]
   }
 }
@@ -179,6 +191,20 @@ fn check_site(batch: Batch, known: Records, shop: Policy) -> List<Finding> {
       :ambiguous(methods) => found.push(:method_ambiguous(work, methods))
       :not_recorded(stated) => found.push(:method_not_recorded(work, stated))
     }
+  }
+
+  found
+}
+
+// This is checked with weights on or off, since we don't follow such a source.
+fn unlisted_sources(batch: Batch) -> List<Finding> {
+  claim result.is_empty() == lists_all_it_used(batch)
+  claim every finding in result { finding is :unlisted_source(_) }
+
+  listed = Set.of(batch.sources)
+  var found = List<Finding>()
+  for id, _ in batch.used {
+    if not listed.has(id) { found.push(:unlisted_source(id)) }
   }
 
   found

@@ -39,11 +39,12 @@ pub data Batch {
 // The sum of a batch's entries for one source. If it's partial, one of them has no weight.
 pub data Usage { kg: Kg, is_partial: Bool }
 
-// Returns none if that weight is missing, even in part.
-pub fn Batch.weight_used(self, source: Str) -> Kg? {
-  usage = try @used.get(source)
-  if usage.is_partial { none } else { usage.kg }
+// Returns none if the weight is missing, even in part.
+pub fn Usage.weight(self) -> Kg? {
+  if @is_partial { none } else { @kg }
 }
+
+pub fn Batch.weight_used(self, source: Str) -> Kg? { @used.get(source)?.weight() }
 
 // ## The certifier's register
 // Every period includes both its first day and its last.
