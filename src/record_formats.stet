@@ -1,5 +1,9 @@
 // The records in the form that the servers send them. A field that may be left out is optional
 // here, even if it's a list, since only then does every reader take a null for it.
+//
+// The program only reads records, through `from_stand_in`. StandIn asks for `stand_in` too, which
+// the tests' fake servers use to send one. Both directions drop `kg` and `used`, which
+// record_reading.stet reads afterward, so a record that's written out has neither.
 part of records
 
 pub Delivery is Json
@@ -118,6 +122,8 @@ pub data SentApproval { reference: Text, activity: AnyActivity, from: Date, unti
 pub data AnyActivity { name: Code }
 
 pub AnyActivity is Shown, FromText {
+  // Only a blank is refused. A card prints this reason, so it names the activities that could
+  // approve a step, though any other name is read too.
   misfit = "must be slaughter, cutting, mixing or packing"
 
   fn text(self) -> Text { @name }

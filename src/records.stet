@@ -17,7 +17,6 @@ pub type Kg = Decimal(3)
 pub type Weight = Kg where 0.001 <= it <= 1_000_000
 
 // ## The supplier's records
-// Their weights are read separately, by weights.stet, so that a faulty one can't spoil its record.
 
 pub data Delivery { code: Code, date: Date, trays: List<Tray> }
 pub data Tray { label: Code, product: Text, batch: Code?, kg: Weight? = none }
