@@ -33,10 +33,16 @@ spec fn is_behind(id: Text, selected: Selection, known: Records) -> Bool {
   }
 }
 
-// A batch that went into a selected tray was made at this site.
+// The run shows this batch, if it has its record. Only a run that looks for a label can have
+// others, which it looked up for the totals.
+spec fn is_shown(id: Text, selected: Selection, known: Records) -> Bool {
+  selected is :every_tray or is_behind(id, selected, known)
+}
+
+// A batch that the run shows was made at this site.
 spec fn is_site_behind(site: Text, selected: Selection, known: Records) -> Bool {
   any id: Text {
-    is_behind(id, selected, known) and was_made_at(site, id, known)
+    is_shown(id, selected, known) and was_made_at(site, id, known)
   }
 }
 
@@ -65,15 +71,12 @@ pub fn records_behind(
 
   claim every _, lookup in result.batches {
     if lookup is :found(batch) {
-      (selected is :labelled(_) or batch.site is not some(id) or result.sites.has(id))
-        and every source in batch.sources { result.batches.has(source) }
+      every source in batch.sources { result.batches.has(source) }
     }
   }
 
-  // If we're looking for a label, the register is asked about that tray's sites, and no others.
-  claim if selected is :labelled(_) {
-    every id: Text { result.sites.has(id) == is_site_behind(id, selected, result) }
-  }
+  // The register is asked about the sites of the batches that are shown, and no others.
+  claim every id: Text { result.sites.has(id) == is_site_behind(id, selected, result) }
 
   // With weights on, showing just one tray leaves no other tray's batches out of the totals.
   claim if shop.checks_weights() and selected.is_found_in(result.deliveries) {
@@ -187,11 +190,28 @@ fn new_sources(generation: Lookups<Batch>, so_far: Lookups<Batch>) -> Set<Text> 
 }
 
 fn sites_behind(selected: Selection, known: Records) -> Set<Text> {
-  claim if selected is :labelled(_) {
-    every id: Text { result.has(id) == is_site_behind(id, selected, known) }
+  claim every id: Text { result.has(id) == is_site_behind(id, selected, known) }
+
+  shown = batches_shown(selected, known)
+  var ids = Set<Text>()
+  for done, step in shown {
+    invariant every site: Text {
+      ids.has(site) == any at in 0..done { was_made_at(site, shown[at], known) }
+    }
+
+    if known.batch(step) is :found(batch) and batch.site is some(id) { ids.add(id) }
   }
 
-  if selected is :every_tray { return sites_named(known.batches) }
+  ids
+}
+
+fn batches_shown(selected: Selection, known: Records) -> List<Text> {
+  claim every id: Text {
+    if known.batches.has(id) { result.has(id) == is_shown(id, selected, known) }
+  }
+
+  // This saves following the sources again from each of what may be thousands of trays.
+  if selected is :every_tray { return known.batches.keys() }
 
   named = batches_named(known.deliveries, selected)
   var behind = Set<Text>()
@@ -204,27 +224,5 @@ fn sites_behind(selected: Selection, known: Records) -> Set<Text> {
   }
 
   prove every id: Text { behind.has(id) == is_behind(id, selected, known) }
-  var ids = Set<Text>()
-  for step in behind {
-    invariant every site: Text {
-      ids.has(site) == any id in behind { not _rest.has(id) and was_made_at(site, id, known) }
-    }
-
-    if known.batch(step) is :found(batch) and batch.site is some(id) { ids.add(id) }
-  }
-
-  ids
-}
-
-fn sites_named(batches: Lookups<Batch>) -> Set<Text> {
-  claim every _, lookup in batches {
-    if lookup is :found(batch) and batch.site is some(id) { result.has(id) }
-  }
-
-  var ids = Set<Text>()
-  for _, lookup in batches {
-    if lookup is :found(batch) and batch.site is some(id) { ids.add(id) }
-  }
-
-  ids
+  behind.keys()
 }
