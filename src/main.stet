@@ -11,7 +11,7 @@ import ./gather
 import ./policy
 import ./questions
 import ./records { Code }
-import ./report { Report, is_delivery_in_order, is_delivery_incomplete, misses_the_tray }
+import ./report { Report, depends_on_failed_lookup, is_delivery_in_order, misses_the_tray }
 import ./selection { Selection }
 import ./services
 import ./wording { absence_text }
@@ -104,7 +104,7 @@ fn main() -> u8 {
   claim if cli.read<Options> returned _ {
     (result == 3)
       == any Report.new(codes, selected, known, shop, _) returned _ {
-        any code in codes { is_delivery_incomplete(code, selected, known, shop) }
+        any code in codes { depends_on_failed_lookup(code, selected, known, shop) }
       }
   }
 

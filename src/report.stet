@@ -3,7 +3,7 @@ import time { Date }
 import ./policy { Policy }
 import ./records { Absence, Records, Tray }
 import ./selection { Selection }
-import ./totals { Totals, may_be_short }
+import ./totals { Totals }
 import ./trace { Trail, has_failed_lookup, is_all_in_order, is_true_trail, trace }
 
 pub data TracedTray { tray: Tray, delivered: Date, trail: Trail }
@@ -84,9 +84,8 @@ pub spec fn is_delivery_in_order(
     }
 }
 
-// We failed to get at the delivery's record, or at one that's behind a selected tray of it. Or
-// weights are on, and the totals for such a tray may be short.
-pub spec fn is_delivery_incomplete(
+// We failed to get at the delivery's record, or at one that a selected tray of it depends on.
+pub spec fn depends_on_failed_lookup(
   code: Text,
   selected: Selection,
   known: Records,
@@ -94,8 +93,7 @@ pub spec fn is_delivery_incomplete(
 ) -> Bool {
   match known.delivery(code) {
     :found(delivery) => any tray in delivery.trays {
-      selected.includes(tray)
-        and (has_failed_lookup(tray, known) or (shop.checks_weights() and may_be_short(known)))
+      selected.includes(tray) and has_failed_lookup(tray, known, shop)
     }
     :absent(why) => why is :unavailable(_)
   }
@@ -178,10 +176,9 @@ pub fn Entry.verdict(self) -> trace.Verdict {
   if @subject is :tray(traced) { traced.trail.verdict() } else { :unverified }
 }
 
-// Whether the card reports a failed lookup, so that another run might give a different answer.
-fn Entry.is_incomplete(self) -> Bool {
+fn Entry.reports_failed_lookup(self) -> Bool {
   match @subject {
-    :tray(traced) => traced.trail.is_incomplete() or traced.trail.findings.has(:totals_incomplete)
+    :tray(traced) => traced.trail.reports_failed_lookup()
     :no_trays => false
     :no_delivery(why) => why is :unavailable(_)
   }
@@ -241,10 +238,10 @@ pub fn Report.exit_code(self) -> u8 {
     == (misses_the_tray(@codes, @selected, @known)
       and every code in @codes { @known.delivery(code) is :found(_) })
   claim (result == 3)
-    == any code in @codes { is_delivery_incomplete(code, @selected, @known, @shop) }
+    == any code in @codes { depends_on_failed_lookup(code, @selected, @known, @shop) }
   claim result is 0..=3
 
   if @entries.is_empty() and @selected is :labelled(_) { return 2 }
   if @entries.all(entry => entry.verdict() is :verified) { return 0 }
-  if @entries.any(entry => entry.is_incomplete()) { 3 } else { 1 }
+  if @entries.any(entry => entry.reports_failed_lookup()) { 3 } else { 1 }
 }

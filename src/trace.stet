@@ -30,9 +30,11 @@ pub fn Trail.verdict(self) -> Verdict {
   if is_clear { :verified } else { :unverified }
 }
 
-// Whether a lookup behind this tray failed, so that another run might give a different answer.
-pub fn Trail.is_incomplete(self) -> Bool {
-  @steps.any(step => step.findings.any(finding => finding.is_failed_lookup()))
+// Whether another run might give a different answer. The lookup may be behind this tray, or be one
+// that left the totals incomplete.
+pub fn Trail.reports_failed_lookup(self) -> Bool {
+  @findings.any(finding => finding.is_failed_lookup())
+    or @steps.any(step => step.findings.any(finding => finding.is_failed_lookup()))
 }
 
 // ## The terms that the claims use
@@ -65,9 +67,11 @@ pub spec fn has_breach(tray: Tray, known: Records, shop: Policy) -> Bool {
   }
 }
 
-pub spec fn has_failed_lookup(tray: Tray, known: Records) -> Bool {
-  tray.batch is some(first)
-    and any id: Text { went_into(id, first, known) and lookup_failed(id, known) }
+// We failed to get at a record that's behind the tray, or with weights on, at one for the totals.
+pub spec fn has_failed_lookup(tray: Tray, known: Records, shop: Policy) -> Bool {
+  (shop.checks_weights() and may_be_short(known))
+    or (tray.batch is some(first)
+      and any id: Text { went_into(id, first, known) and lookup_failed(id, known) })
 }
 
 // The tray's delivery is dated after today, or it names no batch, or one that's dated after its
@@ -131,7 +135,7 @@ pub spec fn is_true_trail(
     // A tray is held against the policy only on the evidence of records that are there.
     and (trail.verdict() is :outside_policy) == has_breach(tray, known, shop)
     // A failed lookup and a fault in the records are never taken for each other.
-    and trail.is_incomplete() == has_failed_lookup(tray, known)
+    and trail.reports_failed_lookup() == has_failed_lookup(tray, known, shop)
     and finds_fault(trail) == has_fault(tray, delivered, known, shop, today)
     // The steps are the batches that went into the tray, and each fault is found where it is.
     and (every id: Text {
