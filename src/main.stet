@@ -3,7 +3,6 @@
 // SUPPLIER_URL and REGISTER_URL say where the two servers are. README.md has their formats.
 import cli
 import io
-import printf
 import time { Date }
 import tzdata
 import ./card
@@ -14,7 +13,7 @@ import ./records { Code }
 import ./report { Report, depends_on_failed_lookup, is_delivery_in_order, misses_the_tray }
 import ./selection { Selection }
 import ./services
-import ./wording { absence_text }
+import ./warnings
 
 // Traces each tray of these deliveries back to slaughter, and checks every step against the
 // certifier's register.
@@ -120,16 +119,7 @@ fn main() -> u8 {
   today = day_in_britain(Clock.now())
   found =
     Report(codes, selected, gather.records_behind(codes, selected, shop, servers), shop, today)
-  if selected is :labelled(label) and not selected.is_found_in(found.known.deliveries) {
-    Log.line("provenance: no tray is labelled {label} in the deliveries that were read")
-  }
-
-  for id, why in found.failures_on_no_card() {
-    io.print_error(
-      printf.replace_control_chars("provenance: batch {id}: {absence_text("batch", why)}")
-    )
-  }
-
+  warnings.print(found)
   print_report(found)
   found.exit_code()
 }
