@@ -3,8 +3,14 @@ import ./samples { jan }
 import ./wording { absence_text, statement }
 
 fn batch_from(reply: web.SendResult) -> Lookup<Batch> { read_batch(reply, "S") }
+fn site_from(body: Str) -> Lookup<Site> { read_site(web.reply(200, body), "A") }
 
 const carcass = `{"id": "S", "activity": "slaughter", "weight_kg": 20}`
+
+fn entry_with(details: Str, approvals: [Text] = []) -> Text {
+  listed = "\"approvals\": [{approvals.join(", ")}]"
+  `{"id": "A", "name": "A Ltd", "certifier": "P", ` + "{listed}, {details}\}"
+}
 
 test "a record is read, though it lacks details and has others that we don't know" {
   expect batch_from(web.reply(200, carcass))
@@ -19,45 +25,7 @@ test "a field that we don't know may be repeated, or cut inside an emoji" {
   expect batch_from(web.reply(200, body)) is :found(_)
 }
 
-test "a slaughter may have null for its sources" {
-  with_null = `{"id": "S", "activity": "slaughter", "sources": null}`
-  expect batch_from(web.reply(200, with_null)) == batch_from(web.reply(200, carcass))
-}
-
-// Both ways of saying nothing in a record's optional fields, which stand where its `@` is.
-fn left_out_and_null(record: Str, fields: [Str]) -> List<web.SendResult> {
-  nulls = fields.map(field => ", \"{field}\": null").join("")
-  [web.reply(200, record.replace("@", "")), web.reply(200, record.replace("@", nulls))]
-}
-
-test "each field of a delivery or a batch that may be left out may be null" {
-  delivery = `{"code": "D", "date": "2027-01-15", "trays": [{"label": "1", "product": "Mince"@}]}`
-  deliveries = left_out_and_null(delivery, ["batch"]).map(reply => read_delivery(reply, "D"))
-  expect deliveries[0] is :found(_) and deliveries[1] == deliveries[0]
-
-  made = `{"id": "S", "activity": "slaughter"@}`
-  batches = left_out_and_null(made, ["site", "date", "sources", "method"]).map(batch_from)
-  expect batches[0] is :found(_) and batches[1] == batches[0]
-}
-
-fn entry_with(details: Str) -> Text {
-  `{"id": "A", "name": "A Ltd", "certifier": "P", "approvals": [], ` + details + "}"
-}
-
-test "each field of a register entry that may be left out may be null" {
-  replies = each(
-    left_out_and_null(entry_with(`"suspensions": []@`), ["methods"]),
-    left_out_and_null(entry_with(`"suspensions": [{"from": "2027-01-01"@}]`), [
-      "activity", "until",
-    ]),
-    left_out_and_null(
-      entry_with(`"suspensions": [], "methods": [{"method": "M", "from": "2027-01-01"@}]`),
-      ["until"],
-    ),
-  )
-  sites = replies.map(reply => read_site(reply, "A"))
-  expect sites[0] is :found(_) and sites[1] == sites[0]
-}
+// ## Empty fields
 
 // Every field that may be left out, with a value that it could have.
 table Optional       | key: Str   | value: Str                           | may_be_blank: Bool {
@@ -91,7 +59,7 @@ fn Unknown.json(self) -> Text {
 }
 
 // Reads a record of each kind. `instead` has the JSON for some fields, or none to leave one out.
-fn records_with(
+fn read_each_kind(
   instead: Map<Optional, Text?>,
   unknown: [Unknown],
 ) -> (Lookup<Delivery>, Lookup<Batch>, Lookup<Site>) {
@@ -126,15 +94,24 @@ fn expect_as_left_out(empty: Map<Optional, Emptiness>, unknown: [Unknown]) {
     }
   }
 
-  expected = records_with(left_out, [])
+  expected = read_each_kind(left_out, [])
   expect expected is (:found(_), :found(_), :found(_))
-  expect records_with(sent, unknown) == expected
+  expect read_each_kind(sent, unknown) == expected
 }
 
 test "an empty field reads as if it were left out, beside half an emoji or not" {
   emptiness: Emptiness = each(:null, :blank(0), :blank(2))
   unknown: Unknown = each(:note(""), :half_emoji, :half_emoji_as_name)
   expect_as_left_out(Map.of_pairs([(each(Optional.all), emptiness)]), [unknown])
+}
+
+test "each field that may be left out may be null, alone or with the others" {
+  // A list that's null would take the fields of its entries with it.
+  all_but_lists = Optional.all.filter(field => field is not :used | :methods)
+  groups = Optional.all.map(field => List.filled(1, field)) + [all_but_lists, copy Optional.all[..]]
+  for fields in groups {
+    expect_as_left_out(Map.of(fields, field => (field, Emptiness.null)), [])
+  }
 }
 
 test "any empty fields read as if they were left out, whatever the unknown fields hold" (
@@ -156,9 +133,11 @@ test "every other blank makes its record unreadable" {
     (Optional.methods, `[{"method": @, "from": "2027-01-01"}]`),
   )
   value: Text? = sent.replace("@", blank)
-  expect records_with(Map.of_pairs([(field, value)]), []) is (_, :absent(:unreadable(_)), _)
+  expect read_each_kind(Map.of_pairs([(field, value)]), []) is (_, :absent(:unreadable(_)), _)
     | (_, _, :absent(:unreadable(_)))
 }
+
+// ## Suspensions and approvals
 
 test "an entry that doesn't say whether there are suspensions is unreadable" {
   details = each(
@@ -167,13 +146,25 @@ test "an entry that doesn't say whether there are suspensions is unreadable" {
     `"suspensions": [null]`,
     `"suspensions": [{"from": "2027-01-01"}], "suspensions": []`,
   )
-  expect read_site(web.reply(200, entry_with(details)), "A") is :absent(:unreadable(_))
+  expect site_from(entry_with(details)) is :absent(:unreadable(_))
+}
+
+test "a suspension that makes no sense is refused, and not passed over" {
+  suspension = each(
+    `{"from": "2027-01-10", "until": "2027-01-09"}`,
+    `{"from": "2027-01-10", "activity": "Cutting"}`,
+    `{"from": "2027-02-30"}`,
+  )
+  expect site_from(entry_with("\"suspensions\": [{suspension}]")) is :absent(:unreadable(_))
 }
 
 fn site_approved_for(approvals: [Text]) -> Lookup<Site> {
-  body = entry_with(`"suspensions": []`)
-    .replace(`"approvals": []`, "\"approvals\": [{approvals.join(", ")}]")
-  read_site(web.reply(200, body), "A")
+  site_from(entry_with(`"suspensions": []`, approvals))
+}
+
+test "an approval with no end is refused" {
+  approval = `{"reference": "1", "activity": "cutting", "from": "2027-01-10"}`
+  expect site_approved_for([approval]) is :absent(:unreadable(_))
 }
 
 fn approval_json(activity: Str, period: Approval) -> Text {
@@ -223,6 +214,8 @@ test "an approval for another activity still has to be well-formed" {
   )
   expect site_approved_for(["\{{fields}\}"]) is :absent(:unreadable(_))
 }
+
+// ## Why a record is absent
 
 test "a record is missing only if the server says so" {
   expect batch_from(web.reply(each(404, 410))) == :absent(:missing)
@@ -321,13 +314,13 @@ test "a faulty record is unreadable, even from a server that gives no length" {
 }
 
 // A record that has each kind of token in JSON, and characters of several bytes.
-fn record_with(note: Text) -> List<u8> {
+fn record_with_every_token(note: Text) -> List<u8> {
   details = `"extras": [true, false, null, -1.5E+3, {"mark": "£ 🐑 \ud83d\udc11"}]`
   concat(["\u{feff} \{\"id\": \"S\", \"note\": {json.quote(note)},\n{details}\}"])
 }
 
 test "a reply that's cut off anywhere is a failed lookup" (note: Text) {
-  record = record_with(note)
+  record = record_with_every_token(note)
   for size in 0..record.size {
     cut = web.Response { status: 200, body: copy record[..size], maybe_truncated: true }
     for why in absences_after(cut) { expect why is some(:unavailable(_)) }
@@ -335,7 +328,7 @@ test "a reply that's cut off anywhere is a failed lookup" (note: Text) {
 }
 
 test "a record with a stray byte anywhere is unreadable" (note: Text, maybe_truncated: Bool) {
-  record = record_with(note)
+  record = record_with_every_token(note)
   stray: u8 = each(0x01, 0xa3, 0xff)  // Each makes it stop being JSON, even in a string.
   for at in "\u{feff} \{".size..record.size {
     body = concat([record[..at], [stray], record[at..]])
@@ -352,7 +345,7 @@ test "a delivery that has one label on two trays is unreadable" {
   expect read_delivery(reply, "D") == :absent(:unreadable("more than one tray is labelled 1"))
 }
 
-// ## Weights
+// ## `kg` and `used`
 
 // A mixture of A and B that has these fields too. They mustn't spoil the rest of it.
 fn mixture_with(fields: Str) -> Batch {

@@ -12,6 +12,7 @@ test "a blank method or a null list of sources changes nothing, and hides no sus
     `"method": "  "`,
     `"method": "\t"`,
     `"method": "\u00a0"`,
+    `"sources": null`,
     `"sources": null, "note": "Good \ud83d"`,
   )
   (id, day, code, exit_code) = each(("S-11", 10, "D-102", 1), ("S-10", 14, "D-101", 0))
