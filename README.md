@@ -253,7 +253,7 @@ Questions and failed lookups:
   how a date is written.
 - Joining the lines into the text that's printed, where a server's text can't start a line of its own.
 - Calling the servers over HTTP and HTTPS, including ones that fail, hang or take one request at a
-  time. slow/one_at_a_time.py, which the gate doesn't run, does that with replies of up to 3 seconds.
+  time. slow/slow_replies.py, which the gate doesn't run, does that with replies of up to 3 seconds.
 - Reading the servers' JSON and the policy, and passing each answer on, unchanged, under the code that
   it was for.
 - That a null or a blank that counts as left out gives the same record as leaving the field out.

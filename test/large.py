@@ -2,18 +2,15 @@
 # Runs the built program on records far larger than a shop's: a long chain, a wide mixture, batches
 # that are split and mixed again and again, a delivery of many trays, and some very long records.
 # Each is run with weights off, and then on. Most are also run for just one tray.
-import collections
-import http.server
 import json
 import os
-import subprocess
-import threading
 import time
+
+from harness import run, serving
 
 size = int(os.environ.get("SIZE", "5000"))
 day = "2026-12-14"
 records = {}
-requests = collections.Counter()
 
 
 # The batch uses `each` of a source every time that it lists it.
@@ -67,72 +64,50 @@ add_delivery("one-lamb", [add_batch("lamb", kg=20)] * size)
 refused = [f"refused{n}" for n in range(size)]
 add_delivery("refused", ["start", add_batch("mostly-refused", refused)])
 
-
-class Handler(http.server.BaseHTTPRequestHandler):
-    protocol_version = "HTTP/1.1"
-    disable_nagle_algorithm = True
-
-    def do_GET(self):
-        requests[self.path] += 1
-        body = json.dumps(records.get(self.path)).encode()
-        is_refused = self.path.startswith("/batches/refused")
-        self.send_response(403 if is_refused else 200 if self.path in records else 404)
-        self.send_header("Content-Length", str(len(body)))
-        self.end_headers()
-        self.wfile.write(body)
-
-    def log_message(self, *_):
-        pass
-
-
-class Server(http.server.ThreadingHTTPServer):
-    request_queue_size = 64
-
-
-server = Server(("127.0.0.1", int(os.environ["PORT"])), Handler)
-threading.Thread(target=server.serve_forever, daemon=True).start()
-url = f"http://127.0.0.1:{server.server_port}"
-settings = {**os.environ, "SUPPLIER_URL": url, "REGISTER_URL": url}
+replies = {path: json.dumps(record).encode() for path, record in records.items()}
+replies.update({f"/batches/{id}": 403 for id in refused})
 
 
 def check(line, exit_code, verified, steps, unshown=0, **options):
     with open("policy.json", "w") as policy:
         json.dump(dict(certifier="P", accepted_methods=["unstunned"], **options), policy)
 
-    requests.clear()
+    server.asked.clear()
     start = time.monotonic()
-    command = [os.environ["PROGRAM"], *line.split()]
-    done = subprocess.run(command, env=settings, capture_output=True, text=True, timeout=120)
+    done = run(server.url, server.url, *line.split(), policy=None, time_limit=120)
     print(f"{line} {options}: {time.monotonic() - start:.1f} s")
     found = (done.returncode, done.stdout.count("\nVERIFIED: "), done.stdout.count("\n  Batch "))
     assert found == (exit_code, verified, steps), (line, found, done.stderr)
     assert done.stderr.count("Check SUPPLIER_TOKEN.\n") == unshown, line
-    assert set(requests.values()) == {1}, line
+    assert len(server.asked) == len(set(server.asked)) > 0, line
     return done.stdout
 
 
-for case in [
-    ("chain", 0, 1, size + 1),
-    ("wide", 0, 1, size + 1),
-    ("trays", 0, size, size),
-    ("gap", 1, 0, size + 2),
-    ("remixed", 0, 1, 400),
-    ("repeats", 0, 1, 3),
-]:
-    check(*case)
-    check(*case, weight_tolerance_percent=0)
+with serving(replies, keeps_open=True) as server:
+    for case in [
+        ("chain", 0, 1, size + 1),
+        ("wide", 0, 1, size + 1),
+        ("trays", 0, size, size),
+        ("gap", 1, 0, size + 2),
+        ("remixed", 0, 1, 400),
+        ("repeats", 0, 1, 3),
+    ]:
+        check(*case)
+        check(*case, weight_tolerance_percent=0)
 
-check("one-lamb", 0, size, size)
-assert check("one-lamb", 1, 0, size, weight_tolerance_percent=0).count(" took 10 kg") == size
+    check("one-lamb", 0, size, size)
+    output = check("one-lamb", 1, 0, size, weight_tolerance_percent=0)
+    assert output.count(" took 10 kg") == size
 
-for options in [{}, {"weight_tolerance_percent": 0}]:
-    check("--tray T0 chain wide", 0, 2, 2 * (size + 1), **options)
-    check("--tray T0 remixed", 0, 1, 400, **options)
-    check("--tray T0 repeats", 0, 1, 3, **options)
-    check("--tray T7 trays", 0, 1, 1, **options)
-    assert len(requests) == (size + 2 if options else 3), len(requests)
+    for options in [{}, {"weight_tolerance_percent": 0}]:
+        check("--tray T0 chain wide", 0, 2, 2 * (size + 1), **options)
+        check("--tray T0 remixed", 0, 1, 400, **options)
+        check("--tray T0 repeats", 0, 1, 3, **options)
+        check("--tray T7 trays", 0, 1, 1, **options)
+        assert len(server.asked) == (size + 2 if options else 3), len(server.asked)
 
-assert check("--tray T7 one-lamb", 1, 0, 1, weight_tolerance_percent=0).count(" took 10 kg") == size
+    output = check("--tray T7 one-lamb", 1, 0, 1, weight_tolerance_percent=0)
+    assert output.count(" took 10 kg") == size
 
-check("--tray T0 refused", 3, 0, 1, unshown=size, weight_tolerance_percent=0)
-check("--tray T1 refused", 3, 0, size + 1, weight_tolerance_percent=0)
+    check("--tray T0 refused", 3, 0, 1, unshown=size, weight_tolerance_percent=0)
+    check("--tray T1 refused", 3, 0, size + 1, weight_tolerance_percent=0)

@@ -2,13 +2,13 @@
 # Runs the built program against slow servers that take one request at a time. It takes about a
 # minute and a half:
 #
-#     stet build && PROGRAM=tmp/main slow/one_at_a_time.py
+#     stet build && PROGRAM=tmp/main slow/slow_replies.py
 import concurrent.futures
 import pathlib
 import sys
 
 sys.path.insert(0, str(pathlib.Path(__file__).resolve().parent.parent / "test"))
-from small_servers import expect_verified
+from harness import expect_verified
 
 cases = [
     dict(delay=delay, keeps_open=keeps_open, queue=queue)
