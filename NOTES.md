@@ -40,8 +40,8 @@ None.
   certifier. Until then the batch is unverified.
 - A stated method is a gap, and its question names it, in two cases:
   - It's on a slaughter, and the register doesn't record it for that site and day, even if it's
-    "stunned". But if the register has only methods that the shop refuses, the tray is outside the
-    policy, and one question names both sides' methods.
+    "stunned". Spelling is exact. But if the register has only methods that the shop refuses, the tray
+    is outside the policy, and one question names both sides' methods.
   - It's on any other batch, and the shop doesn't accept it, whatever else is known of that batch. An
     accepted one there changes no verdict, and never stands in for the slaughter's own record.
 
