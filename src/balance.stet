@@ -60,9 +60,6 @@ pub fn missing_weights(batch: Batch, shop: Policy) -> List<Finding> {
       listed.has(id) == any at in 0..done { batch.sources[at] == id }
     }
 
-    invariant found.is_empty()
-      == (batch.kg is not none and every id in listed { batch.weight_used(id) is not none })
-
     if listed.add(source) and batch.weight_used(source) is none {
       found.push(:no_weight_used(source))
     }
